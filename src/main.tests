@@ -1,0 +1,86 @@
+// These tests run the real main on a simulated network, disk and clock.
+import tasks
+import server/scenarios { checkpoint, power_loss, send_sigterm, set_disk_fault, start, write_bytes }
+
+with scenarios
+
+fn with_server(scenario: fn()) { scenarios.run(main, settings: ["--port", "8090"], scenario) }
+
+// Sends a line on the named connection, which stays open. Returns the reply, which is empty if
+// there wasn't one.
+fn send(connection: Str, line: Str) -> Text {
+  write_bytes(connection, "{line}\n", 10s).bytes().utf8_lossy().trim_end()
+}
+
+// Sends each line of a script, and expects it to be accepted.
+fn enter(connection: Str, script: Str) {
+  for line in script.lines() { expect send(connection, line) == "OK" }
+}
+
+// ## The connection
+
+test "comments and blank lines get no reply, and CR LF ends a line too" {
+  with_server(() => {
+    expect send("ann", "# Vienna\n\n  create Ring  # the inner one\r\njunctions\r")
+      == "OK\n  Ring\nOK"
+  })
+}
+
+test "a command with wrong arguments is explained, and the connection stays open" {
+  with_server(() => {
+    expect send("ann", "create") == "ERR usage: create JUNCTION"
+    expect send("ann", "create a/b")
+      == "ERR invalid: expected a name of up to 32 letters, digits, - or _"
+    expect send("ann", "help").contains("create JUNCTION")
+  })
+}
+
+test "nothing is run after quit, a line that isn't a command, or one that's too long" {
+  (line, goodbye) = each(
+    ("quit", "OK\n"),
+    ("HELO", "ERR unknown: not a command; reconnect and try help\n"),
+    ("x".repeat(8_193), "ERR too-long: the limit is 8192 bytes a line\n"),
+  )
+  with_server(() => {
+    reply = write_bytes("ann", "{line}\ncreate Ring\n", 1s)
+    expect reply.bytes().utf8_lossy() == goodbye
+    expect reply.is_closed()
+    expect send("bo", "junctions") == "OK"
+  })
+}
+
+test "a shutdown doesn't wait for an idle engineer" {
+  with_server(() => {
+    enter("ann", "create Ring")
+    since = checkpoint()
+    send_sigterm()
+    expect since.exit_codes() == [0]
+    expect checkpoint().at - since.at < 1000
+  })
+}
+
+// ## Junctions
+
+test "a confirmed junction survives a power failure" {
+  with_server(() => {
+    enter("before", "create Ring\ncreate Gürtel")
+    power_loss()
+    start([])
+    expect send("after", "junctions") == "  Gürtel\n  Ring\nOK"
+  })
+}
+
+test "a change that can't be stored is reported, and isn't visible" {
+  with_server(() => {
+    set_disk_fault(:full)
+    expect send("ann", "create Ring") == "ERR not-saved: the change couldn't be stored"
+    expect send("ann", "junctions") == "OK"
+  })
+}
+
+test "when two engineers create the same junction at once, only one succeeds" {
+  with_server(() => {
+    replies = simulate(only: [], () => tasks.map(["ann", "bo"], who => send(who, "create Ring")))
+    expect replies.sorted() == ["ERR exists: there is already a junction Ring", "OK"]
+  })
+}
