@@ -5,5 +5,6 @@ import ./state { State }
 pub fn apply(edit state: State, change: Change) {
   match change {
     :create(junction) => state.create_junction(junction)
+    :geometry(junction, step) => state.junction_to_edit(junction).edit_geometry(step)
   }
 }

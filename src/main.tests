@@ -1,6 +1,7 @@
 // These tests run the real main on a simulated network, disk and clock.
 import tasks
 import server/scenarios { checkpoint, power_loss, send_sigterm, set_disk_fault, start, write_bytes }
+import ./bench { ring_geometry }
 
 with scenarios
 
@@ -82,5 +83,29 @@ test "when two engineers create the same junction at once, only one succeeds" {
   with_server(() => {
     replies = simulate(only: [], () => tasks.map(["ann", "bo"], who => send(who, "create Ring")))
     expect replies.sorted() == ["ERR exists: there is already a junction Ring", "OK"]
+  })
+}
+
+// ## Modes
+
+test "each connection has its own mode, and a change of mode that's refused leaves the old one" {
+  with_server(() => {
+    enter("ann", ring_geometry)
+    expect send("bo", "unpath main") == "ERR mode: enter geometry mode first"
+    expect send("ann", each("geometry Rnig", "geometry", "geometry a/b")).starts_with("ERR")
+    expect send("ann", "unpath main") == "ERR mode: enter geometry mode first"
+  })
+}
+
+test "when engineers edit one geometry at once, every edit is kept" {
+  with_server(() => {
+    enter("ann", "create Ring\ngeometry Ring")
+    enter("bo", "geometry Ring")
+    simulate(only: [], () => {
+      _ = tasks.map(["ann", "bo"], who => enter(who, "path {who} tram 25 30 35"))
+    })
+
+    expect send("ann", "show").lines().sorted()
+      == ["  path ann tram 25 30 35", "  path bo tram 25 30 35", "OK"]
   })
 }

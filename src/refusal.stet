@@ -1,22 +1,28 @@
 // Why a command is refused. A refused command changes nothing that's saved.
 import ./names { Name }
 
-pub type Thing = junction
+pub type Thing = junction | movement | crossing
 
 pub type Refusal =
   | usage(form: Text)
   | invalid(expected: Text)
+  | wrong_mode(needed: Text)
   | missing(thing: Thing, name: Name)
   | exists(junction: Name)
   | too_many(thing: Thing, limit: Int)
+  | not_crossing(first: Name, second: Name)
+  | off_path(movement: Name)
 
 // Returns a code for scripts, a colon, and an explanation for people.
 pub fn Refusal.message(self) -> Text {
   match self {
     :usage(form) => "usage: {form}"
     :invalid(expected) => "invalid: expected {expected}"
+    :wrong_mode(needed) => "mode: enter {needed} mode first"
     :missing(thing, name) => "missing: there is no {thing.name} {name}"
     :exists(junction) => "exists: there is already a junction {junction}"
     :too_many(thing, limit) => "too-many: the limit is {limit} {thing.name}s"
+    :not_crossing(first, second) => "missing: {first} and {second} don't cross"
+    :off_path(movement) => "off-path: a crossing point would lie beyond the far kerb of {movement}"
   }
 }

@@ -27,3 +27,12 @@ pub fn State.create_junction(edit self, name: Name) {
   if @junctions.size() >= max_junctions { fail Refusal.too_many(:junction, max_junctions) }
   @junctions.insert(name, Junction())
 }
+
+pub fn State.junction(self, name: Name) -> Junction {
+  @junctions.get(name) else fail Refusal.missing(:junction, name)
+}
+
+pub fn State.junction_to_edit(edit self, name: Name) -> edit Junction fails Refusal {
+  edit found = @junctions.get_to_edit(name) else fail Refusal.missing(:junction, name)
+  found
+}

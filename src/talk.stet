@@ -6,7 +6,7 @@ import net
 import server/listener
 import server/rules
 import ./changes
-import ./protocol { Change, Query, Verb }
+import ./protocol { Change, Mode, Query, Verb }
 import ./queries
 import ./refusal { Refusal }
 import ./state { database }
@@ -20,6 +20,7 @@ pub const options: listener.Options = listener.Options {
 }
 
 pub fn handle_connection(edit connection: listener.Connection) {
+  var mode = Mode.top
   loop {
     connection.mark_idle()  // A shutdown doesn't wait for a connection that is between commands.
     line = connection.read_line(max_line_size).utf8_lossy()
@@ -31,9 +32,18 @@ pub fn handle_connection(edit connection: listener.Connection) {
     verb = Verb.from_name(first_word)
       else return connection.send("ERR unknown: not a command; reconnect and try help\n")
 
+    // If a change of mode is refused, the rest of a pasted script mustn't edit what was open
+    // before.
+    if verb.changes_mode() { mode = :top }
+
     reply = {
-      match protocol.parse(verb, words[1..]) {
+      match protocol.parse(mode, verb, words[1..]) {
         :quit => return connection.send("OK\n")
+        :enter(next) => {
+          _ = database.state().junction(next.junction())
+          mode = next
+          "OK\n"
+        }
         :query(query) => answer(query)
         :change(change) => save(change)
       }

@@ -1,0 +1,49 @@
+// Helpers for tests: a console with no server or disk behind it, and a junction to try it on.
+import ./changes
+import ./protocol { Mode, Verb }
+import ./queries
+import ./state { State }
+
+pub const ring_geometry = """
+  create Ring
+  geometry Ring
+  path main vehicle 36 50 6
+  path side vehicle 36 40 6
+  path tram tram 25 30 35
+  path walk pedestrian 4.32 5.4 12
+  cross main 18 side 12
+  cross tram 20 side 16
+  cross main 4 walk 3
+  cross tram 4 walk 7.5
+  """
+
+pub type Bench { pub state: State = State(), mode: Mode = :top }
+
+pub fn Bench.new(script: Str) -> Bench {
+  var bench = Bench {}
+  bench.enter(script)
+  bench
+}
+
+// Runs each line of a script, and expects it to be accepted.
+pub fn Bench.enter(edit self, script: Str) {
+  for line in script.lines() { expect (line, @send(line)[..]) == (line, "") }
+}
+
+// Returns what the command prints, or the reason that it's refused.
+pub fn Bench.send(edit self, line: Str) -> Text {
+  @run(line) catch reason { reason.message() }
+}
+
+fn Bench.run(edit self, line: Str) -> Text {
+  words = line.words().list()
+  verb = Verb.from_name(words[0]) else panic("not a command")
+  match protocol.parse(@mode, verb, words[1..]) {
+    :quit => {}
+    :enter(mode) => @mode = mode
+    :query(query) => return queries.run(@state, query).join("\n")
+    :change(change) => changes.apply(edit @state, change)
+  }
+
+  ""
+}

@@ -1,0 +1,110 @@
+// A junction's geometry: the path of each movement, and the points where two paths cross.
+import bytes { Bytes }
+import ./names { Name }
+import ./refusal { Refusal }
+
+const max_movements = 64
+const max_crossings = 2_048
+
+pub type Hundredths = Decimal(2)
+pub type Metres = Hundredths where 0 <= it <= 1_000
+pub type Speed = Hundredths where 1 <= it <= 200  // In km/h.
+
+pub type Kind = vehicle | tram | pedestrian
+
+// A stream of traffic that has a signal of its own.
+pub data Movement {
+  kind: Kind,
+  clearing_speed: Speed,  // Of the slowest that's still on its way out when the green has ended.
+  entering_speed: Speed,  // Of the fastest that arrives as the green begins.
+  length: Metres,         // Of the vehicle or the tram, or of a footpath from kerb to kerb.
+}
+
+// A place on a movement's path, measured from its stop line, or on a footpath from either kerb.
+pub data Point { movement: Name, distance: Metres }
+
+// One place, as measured along each of two paths.
+pub data Crossing { first: Point, second: Point }
+
+pub type Geometry {
+  pub readonly movements: Map<Name, Movement> = Map(),
+  pub readonly crossings: List<Crossing> = [],
+}
+
+pub Geometry is Bytes, Equal
+
+pub type Edit =
+  | set_path(name: Name, movement: Movement)
+  | remove_path(name: Name)
+  | cross(Crossing)
+  | uncross(first: Name, second: Name)
+
+pub fn Geometry.new() -> Geometry { Geometry {} }
+
+pub fn Geometry.movement(self, name: Name) -> Movement {
+  @movements.get(name) else fail Refusal.missing(:movement, name)
+}
+
+pub fn Geometry.apply(edit self, change: Edit) {
+  match change {
+    :set_path(name, movement) => @set_path(name, movement)
+    :remove_path(name) => @remove_path(name)
+    :cross(crossing) => @cross(crossing)
+    :uncross(first, second) => @uncross(first, second)
+  }
+}
+
+// A movement that's entered again keeps its crossings.
+fn Geometry.set_path(edit self, name: Name, movement: Movement) {
+  if @movements.size >= max_movements and not @movements.has(name) {
+    fail Refusal.too_many(:movement, max_movements)
+  }
+
+  // Speeds that were typed in the wrong order would shorten every clearance time.
+  if movement.clearing_speed > movement.entering_speed {
+    fail Refusal.invalid("a clearing speed no higher than the entering speed")
+  }
+
+  for crossing in @crossings {
+    for point in [crossing.first, crossing.second] {
+      if point.movement == name { movement.check_reaches(point) }
+    }
+  }
+
+  @movements[name] = movement
+}
+
+fn Geometry.remove_path(edit self, name: Name) {
+  _ = @movement(name)
+  @crossings.retain(crossing => not crossing.is_on(name))
+  @movements.retain((other, _) => other != name)
+}
+
+// Two paths may cross at several points.
+fn Geometry.cross(edit self, crossing: Crossing) {
+  Crossing { first, second } = crossing
+  if first.movement == second.movement { fail Refusal.invalid("two different movements") }
+  for point in [first, second] { @movement(point.movement).check_reaches(point) }
+
+  mirrored = Crossing { first: second, second: first }
+  if @crossings.has(crossing) or @crossings.has(mirrored) { return }
+  if @crossings.size >= max_crossings { fail Refusal.too_many(:crossing, max_crossings) }
+  @crossings.push(crossing)
+}
+
+fn Geometry.uncross(edit self, first: Name, second: Name) {
+  if not @crossings.any(crossing => crossing.joins(first, second)) {
+    fail Refusal.not_crossing(first, second)
+  }
+
+  @crossings.retain(crossing => not crossing.joins(first, second))
+}
+
+// Only a footpath has a known end.
+fn Movement.check_reaches(self, point: Point) {
+  if @kind is :pedestrian and point.distance > @length { fail Refusal.off_path(point.movement) }
+}
+
+fn Crossing.is_on(self, name: Name) -> Bool { @first.movement == name or @second.movement == name }
+
+fn Crossing.joins(self, a: Name, b: Name) -> Bool { a != b and @is_on(a) and @is_on(b) }

@@ -1,0 +1,64 @@
+import ./bench { Bench, ring_geometry }
+
+test "show prints the commands that would enter the geometry again" {
+  var ring = Bench(ring_geometry)
+  expect ring.send("show") == ring_geometry.lines()[2..].join("\n")
+}
+
+test "a path that's entered again keeps its crossings, and one that's removed loses them" {
+  var ring = Bench(ring_geometry)
+  ring.enter("path tram tram 20 30 42.5\nunpath main")
+  expect ring.send("show") == """
+    path side vehicle 36 40 6
+    path tram tram 20 30 42.5
+    path walk pedestrian 4.32 5.4 12
+    cross tram 20 side 16
+    cross tram 4 walk 7.5
+    """
+}
+
+test "two paths can cross twice, a point is only kept once, and uncross removes them all" {
+  var ring = Bench(ring_geometry)
+  ring.enter("cross main 18 side 12\ncross side 12 main 18\ncross side 20 main 25")
+  expect ring.send("show").count("cross") == 5
+  ring.enter("uncross side main")
+  expect ring.send("show").count("cross") == 3
+}
+
+test "an edit that makes no sense is refused, and changes nothing" {
+  bad_speed = "invalid: expected a speed from 1 to 200 km/h, with at most two decimals"
+  bad_length = "invalid: expected a length from 0 to 1000 m, with at most two decimals"
+  off_path = "off-path: a crossing point would lie beyond the far kerb of walk"
+  var ring = Bench(ring_geometry)
+  shown = ring.send("show")
+
+  for speed in ["0", "-5", "200.01", "36.005", "4,32", "nan", "1e999"] {
+    expect ring.send("path bus vehicle {speed} 50 12") == bad_speed
+  }
+
+  for length in ["-0.01", "1000.01", "18.001"] {
+    expect ring.send("cross main {length} side 1") == bad_length
+  }
+
+  expect ring.send("path bus boat 36 50 12") == "invalid: expected vehicle, tram or pedestrian"
+  expect ring.send("path bus vehicle 50 36 12")
+    == "invalid: expected a clearing speed no higher than the entering speed"
+  expect ring.send("cross main 1 main 2") == "invalid: expected two different movements"
+  expect ring.send("cross main 1 bus 2") == "missing: there is no movement bus"
+  expect ring.send("unpath bus") == "missing: there is no movement bus"
+  expect ring.send("cross side 1 walk 12.01") == off_path
+  expect ring.send("path walk pedestrian 4 5 7") == off_path
+  expect ring.send("uncross main tram") == "missing: main and tram don't cross"
+  expect ring.send("uncross main main") == "missing: main and main don't cross"
+  expect ring.send("show") == shown
+}
+
+test "a full junction takes no more paths or crossings, but can still be corrected" {
+  var full = Bench("create J\ngeometry J")
+  for i in 0..64 { full.enter("path m{i} vehicle 36 50 6") }
+  for i in 0..2_048 { full.enter("cross m0 {i / 100} m1 {i % 100}") }
+
+  expect full.send("path extra tram 20 30 35") == "too-many: the limit is 64 movements"
+  expect full.send("cross m2 1 m3 1") == "too-many: the limit is 2048 crossings"
+  full.enter("path m0 tram 20 30 35\nuncross m0 m1")
+}
