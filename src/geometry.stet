@@ -30,6 +30,9 @@ pub type Geometry {
   pub readonly movements: Map<Name, Movement> = Map(),
   pub readonly crossings: List<Crossing> = [],
 }
+  claim every crossing in @crossings {
+    @movements.has(crossing.first.movement) and @movements.has(crossing.second.movement)
+  }
 
 pub Geometry is Bytes, Equal
 

@@ -15,13 +15,14 @@ pub table Verb | modes: Str | usage: Str {
   cross        | "geometry" | "cross MOVEMENT METRES MOVEMENT METRES"
   uncross      | "geometry" | "uncross MOVEMENT MOVEMENT"
   show         | "geometry" | "show"
+  clearances   | "geometry" | "clearances"
 }
 
 // What one connection is working on.
 pub type Mode = top | geometry(junction: Name)
 
 pub type Request = quit | enter(Mode) | query(Query) | change(Change)
-pub type Query = help | junctions | geometry(junction: Name)
+pub type Query = help | junctions | geometry(junction: Name) | clearances(junction: Name)
 pub type Change = create(junction: Name) | geometry(junction: Name, change: geometry.Edit)
 
 pub fn Verb.changes_mode(self) -> Bool { self is :geometry }
@@ -57,6 +58,7 @@ pub fn parse(mode: Mode, verb: Verb, arguments: [Str]) -> Request {
     }
     (:uncross, [a, b]) => mode.edit_geometry(:uncross(parse_name(a), parse_name(b)))
     (:show, []) => :query(:geometry(mode.junction()))
+    (:clearances, []) => :query(:clearances(mode.junction()))
     else => fail Refusal.usage(verb.usage)
   }
 }

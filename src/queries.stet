@@ -1,5 +1,6 @@
 // The commands that only read. Each returns the lines to print.
 import unicode
+import ./clearance
 import ./geometry { Geometry, Hundredths }
 import ./protocol { Query, Verb }
 import ./state { State }
@@ -9,6 +10,7 @@ pub fn run(state: State, query: Query) -> List<Text> {
     :help => columns(Verb.all.map(verb => ["{verb.modes}:", verb.usage]))
     :junctions => state.junctions.all().keys().map(name => "{name}")
     :geometry(junction) => geometry_commands(state.junction(junction).geometry)
+    :clearances(junction) => clearance_table(state.junction(junction).geometry)
   }
 }
 
@@ -28,6 +30,18 @@ fn geometry_commands(layout: Geometry) -> List<Text> {
 }
 
 fn number(value: Hundredths) -> Text { value.text().without_trailing_zeros() }
+
+fn clearance_table(layout: Geometry) -> List<Text> {
+  clearances = clearance.derive(layout)
+  movements = layout.movements.keys()
+  var rows: List<List<Text>> = [["ends \\ starts"] + movements.map(name => "{name}")]
+  for ending in movements {
+    cells = movements.map(starting => clearances.get((ending, starting)).map(n => "{n}") else "-")
+    rows.push(["{ending}"] + cells)
+  }
+
+  columns(rows)
+}
 
 fn columns(rows: [List<Text>]) -> List<Text> {
   unicode.format_table(rows, []).lines().map(line => copy line)
