@@ -1,0 +1,141 @@
+// A timeline is a list of stages, each with the seconds in which it's green. The end of a cycle and
+// a change of plans are the same thing here: one timeline followed by another.
+import ./clearance { Clearances }
+import ./names { Name }
+
+// A stage's green, from second `start` up to but not including second `end`.
+pub data Period { stage: Name, movements: List<Name>, start: Int, end: Int }
+
+// Returns how far `next` has to be delayed, so that it can follow `previous`. Every pair of periods
+// counts, since a long clearance time can outlast the stage in between.
+pub fn least_delay(clearances: Clearances, previous: [Period], next: [Period]) -> Int {
+  claim result >= 0 and can_follow(clearances, previous, next, result)
+
+  var delay = 0
+  for i, earlier in previous {
+    invariant delay >= 0 and can_follow(clearances, previous[..i], next, delay)
+
+    for j, later in next {
+      invariant delay >= 0 and can_follow(clearances, previous[..i], next, delay)
+      invariant every done in next[..j] { are_apart(clearances, earlier, done, delay) }
+
+      gap = longest_clearance(clearances, earlier.movements, later.movements)
+      delay = max(delay, earlier.end + gap - later.start)
+    }
+  }
+
+  delay
+}
+
+fn longest_clearance(clearances: Clearances, ending: [Name], starting: [Name]) -> Size {
+  claim is_enough(clearances, ending, starting, result)
+
+  var longest: Size = 0
+  for pair, seconds in clearances {
+    if seconds > longest and ending.has(pair.0) and starting.has(pair.1) { longest = seconds }
+  }
+
+  longest
+}
+
+// Returns `previous`, and then `next` with its times delayed.
+pub fn join(previous: [Period], next: [Period], delay: Int) -> List<Period> {
+  claim result.size == previous.size + next.size
+  claim every i in 0..previous.size { result[i] == previous[i] }
+  claim every i in previous.size..result.size {
+    is_moved(result[i], next[i - previous.size], delay, delay)
+  }
+
+  previous + next.map(period => period.moved(delay, delay))
+}
+
+// Adds seconds to one period's green, and delays all that comes after it.
+pub fn lengthen(periods: [Period], index: Size, seconds: Size) -> List<Period> {
+  claim result.size == periods.size
+  claim every i in 0..periods.size {
+    is_moved(
+      result[i],
+      periods[i],
+      if i > index { seconds } else { 0 },
+      if i >= index { seconds } else { 0 },
+    )
+  }
+
+  List.filled_by(periods.size, i => {
+    if i < index { return periods[i] }
+    periods[i].moved(if i == index { 0 } else { seconds }, seconds)
+  })
+}
+
+fn Period.moved(self, start_by: Int, end_by: Int) -> Period {
+  Period { ..self, start: @start + start_by, end: @end + end_by }
+}
+
+// A movement that's in two stages in a row stays green between them.
+pub fn is_green(periods: [Period], movement: Name, second: Int) -> Bool {
+  any i in 0..periods.size { gives_green(periods, i, movement, second) }
+}
+
+fn gives_green(periods: [Period], index: Size, movement: Name, second: Int) -> Bool {
+  period = periods[index]
+  if second < period.start { return false }
+  if second < period.end { return period.movements.has(movement) }
+  next = periods.get(index + 1) else return false
+  second < next.start and period.movements.has(movement) and next.movements.has(movement)
+}
+
+// ## What makes a timeline safe
+
+pub spec fn is_safe(clearances: Clearances, periods: [Period]) -> Bool {
+  every j in 0..periods.size {
+    periods[j].start < periods[j].end
+      and is_conflict_free(clearances, periods[j].movements)
+      and every i in 0..j { are_apart(clearances, periods[i], periods[j], 0) }
+  }
+}
+
+pub spec fn is_conflict_free(clearances: Clearances, movements: [Name]) -> Bool {
+  every pair, _ in clearances { not (movements.has(pair.0) and movements.has(pair.1)) }
+}
+
+pub spec fn can_follow(
+  clearances: Clearances,
+  previous: [Period],
+  next: [Period],
+  delay: Int,
+) -> Bool {
+  every earlier in previous {
+    every later in next { are_apart(clearances, earlier, later, delay) }
+  }
+}
+
+pub spec fn are_apart(clearances: Clearances, earlier: Period, later: Period, delay: Int) -> Bool {
+  later.start + delay - earlier.end
+    >= longest_clearance(clearances, earlier.movements, later.movements)
+}
+
+spec fn is_enough(clearances: Clearances, ending: [Name], starting: [Name], gap: Int) -> Bool {
+  every pair, seconds in clearances {
+    if ending.has(pair.0) and starting.has(pair.1) { gap >= seconds }
+  }
+}
+
+pub spec fn is_moved(moved: Period, period: Period, start_by: Int, end_by: Int) -> Bool {
+  moved.movements == period.movements
+    and moved.start == period.start + start_by
+    and moved.end == period.end + end_by
+}
+
+// What `is_safe` means on the street: if a movement is green in one second, then one that crosses
+// it isn't green in that second, nor in any later one until the clearance time has passed.
+pub proof fn greens_are_apart(
+  clearances: Clearances,
+  periods: [Period],
+  pair: (Name, Name),
+  second: Int,
+  later: Int,
+) {
+  require is_safe(clearances, periods), clearances.has(pair), second <= later
+  require is_green(periods, pair.0, second), is_green(periods, pair.1, later)
+  claim later - second > clearances[pair]
+}
