@@ -1,6 +1,8 @@
 // The fixed times of a signal's sequence, in seconds.
 import ./geometry { Movement }
 
+pub const min_green = 8
+
 // How long a signal warns of red once its green has ended. A tram needs longer to brake than a car.
 pub fn amber_time(movement: Movement) -> Int {
   speed = movement.entering_speed

@@ -1,0 +1,52 @@
+// Divides a cycle's green time among its stages, by their traffic demand.
+import ./lights { min_green }
+
+pub type Demand = Int where 0 <= it <= 100_000  // In vehicles an hour.
+
+// Returns each stage's seconds of green. Every stage starts with the minimum, and the spare seconds
+// are dealt out one at a time, as seats are by the Sainte-Laguë method.
+pub fn divide(demands: [Demand], spare: Size) -> List<Int> {
+  require not demands.is_empty()
+  claim result.size == demands.size and result.sum() == demands.size * min_green + spare
+  claim is_fair(demands, result)
+
+  var greens = List.filled(demands.size, min_green)
+  for dealt in 0..spare {
+    invariant greens.size == demands.size and greens.sum() == demands.size * min_green + dealt
+    invariant is_fair(demands, greens)
+
+    greens[neediest(demands, greens)] += 1
+  }
+
+  greens
+}
+
+// Returns the stage with the most demand for each second of its green, counting half a second more
+// so that shares round to the nearest. A tie goes to the shorter green, and then the earlier stage.
+fn neediest(demands: [Demand], greens: [Int]) -> Size {
+  require 0 < demands.size == greens.size
+  proved require every green in greens { green >= 0 }
+  claim result < demands.size
+  claim every i in 0..demands.size { demands[i] <= demands[result] or greens[i] > greens[result] }
+
+  var best: Size = 0
+  for stage in 1..demands.size {
+    invariant best < stage
+    invariant every i in 0..stage {
+      demands[i] * (2 * greens[best] + 1) <= demands[best] * (2 * greens[i] + 1)
+    }
+
+    lead = demands[stage] * (2 * greens[best] + 1) - demands[best] * (2 * greens[stage] + 1)
+    if lead > 0 or (lead == 0 and greens[stage] < greens[best]) { best = stage }
+  }
+
+  best
+}
+
+// Every stage has its minimum, and a busier one never has less than a quieter one.
+pub spec fn is_fair(demands: [Demand], greens: [Int]) -> Bool {
+  every i in 0..demands.size {
+    greens[i] >= min_green
+      and every j in 0..demands.size { demands[i] <= demands[j] or greens[i] >= greens[j] }
+  }
+}
