@@ -17,12 +17,32 @@ pub const ring_geometry = """
   cross tram 4 walk 7.5
   """
 
+pub const day_plan = """
+  plan Ring day
+  cycle 60
+  stage A main=900 tram=12
+  stage B side=300 walk
+  """
+
+pub const evening_plan = """
+  plan Ring evening
+  cycle 50
+  stage W walk side=100
+  stage T tram=6
+  stage M main=250
+  """
+
 pub type Bench { pub state: State = State(), mode: Mode = :top }
 
 pub fn Bench.new(script: Str) -> Bench {
   var bench = Bench {}
   bench.enter(script)
   bench
+}
+
+// Returns a console that has the whole Ring, and is in plan mode on its day plan.
+pub fn ring() -> Bench {
+  Bench("{ring_geometry}\n{day_plan}\n{evening_plan}\nplan Ring day")
 }
 
 // Runs each line of a script, and expects it to be accepted.

@@ -1,7 +1,9 @@
 // Parses a command's words into a request. What a command means depends on the console's mode.
 import ./geometry { Crossing, Hundredths, Kind, Metres, Movement, Point, Speed }
 import ./names { Name }
+import ./plan { Cycle, Flow, Stage }
 import ./refusal { Refusal }
+import ./split { Demand }
 
 // A command's first word. `help` prints this table.
 pub table Verb | modes: Str | usage: Str {
@@ -10,28 +12,54 @@ pub table Verb | modes: Str | usage: Str {
   junctions    | "anywhere" | "junctions"
   create       | "anywhere" | "create JUNCTION"
   geometry     | "anywhere" | "geometry JUNCTION"
+  plan         | "anywhere" | "plan JUNCTION PLAN"
   path         | "geometry" | "path MOVEMENT vehicle|tram|pedestrian CLEAR-KM/H ENTER-KM/H LENGTH"
   unpath       | "geometry" | "unpath MOVEMENT"
   cross        | "geometry" | "cross MOVEMENT METRES MOVEMENT METRES"
   uncross      | "geometry" | "uncross MOVEMENT MOVEMENT"
-  show         | "geometry" | "show"
-  clearances   | "geometry" | "clearances"
+  cycle        | "plan"     | "cycle SECONDS"
+  stage        | "plan"     | "stage STAGE MOVEMENT[=DEMAND] ..."
+  unstage      | "plan"     | "unstage STAGE"
+  discard      | "plan"     | "discard"
+  show         | "both"     | "show"
+  clearances   | "both"     | "clearances"
+  plans        | "both"     | "plans"
 }
 
+pub data PlanId { junction: Name, plan: Name }
+
 // What one connection is working on.
-pub type Mode = top | geometry(junction: Name)
+pub type Mode = top | geometry(junction: Name) | plan(PlanId)
 
 pub type Request = quit | enter(Mode) | query(Query) | change(Change)
-pub type Query = help | junctions | geometry(junction: Name) | clearances(junction: Name)
-pub type Change = create(junction: Name) | geometry(junction: Name, change: geometry.Edit)
 
-pub fn Verb.changes_mode(self) -> Bool { self is :geometry }
+pub type Query =
+  | help
+  | junctions
+  | geometry(junction: Name)
+  | clearances(junction: Name)
+  | plans(junction: Name)
+  | plan(PlanId)
+
+pub type Change =
+  | create(junction: Name)
+  | geometry(junction: Name, change: geometry.Edit)
+  | plan(id: PlanId, change: plan.Edit)
+  | discard(PlanId)
+
+pub fn Verb.changes_mode(self) -> Bool { self is :geometry | :plan }
 
 pub fn Mode.junction(self) -> Name {
   match self {
-    :top => fail Refusal.wrong_mode("geometry")
+    :top => fail Refusal.wrong_mode("geometry or plan")
     :geometry(junction) => junction
+    :plan(id) => id.junction
   }
+}
+
+fn Mode.plan_id(self) -> PlanId {
+  :plan(id) = self else fail Refusal.wrong_mode("plan")
+  id
 }
 
 pub fn parse(mode: Mode, verb: Verb, arguments: [Str]) -> Request {
@@ -41,6 +69,8 @@ pub fn parse(mode: Mode, verb: Verb, arguments: [Str]) -> Request {
     (:junctions, []) => :query(:junctions)
     (:create, [junction]) => :change(:create(parse_name(junction)))
     (:geometry, [junction]) => :enter(:geometry(parse_name(junction)))
+    (:plan, [junction, name]) =>
+      :enter(:plan(PlanId { junction: parse_name(junction), plan: parse_name(name) }))
     (:path, [name, kind, clearing_speed, entering_speed, length]) => {
       movement = Movement {
         kind: Kind.from_name(kind) else fail Refusal.invalid("vehicle, tram or pedestrian"),
@@ -57,8 +87,13 @@ pub fn parse(mode: Mode, verb: Verb, arguments: [Str]) -> Request {
       mode.edit_geometry(:cross(crossing))
     }
     (:uncross, [a, b]) => mode.edit_geometry(:uncross(parse_name(a), parse_name(b)))
-    (:show, []) => :query(:geometry(mode.junction()))
+    (:cycle, [seconds]) => mode.edit_plan(:set_cycle(parse_cycle(seconds)))
+    (:stage, [name, _, ..]) => mode.edit_plan(:set_stage(parse_stage(name, arguments[1..])))
+    (:unstage, [name]) => mode.edit_plan(:remove_stage(parse_name(name)))
+    (:discard, []) => :change(:discard(mode.plan_id()))
+    (:show, []) => :query(if mode is :plan(id) { :plan(id) } else { :geometry(mode.junction()) })
     (:clearances, []) => :query(:clearances(mode.junction()))
+    (:plans, []) => :query(:plans(mode.junction()))
     else => fail Refusal.usage(verb.usage)
   }
 }
@@ -67,6 +102,8 @@ fn Mode.edit_geometry(self, change: geometry.Edit) -> Request {
   :geometry(junction) = self else fail Refusal.wrong_mode("geometry")
   :change(:geometry(junction, change))
 }
+
+fn Mode.edit_plan(self, change: plan.Edit) -> Request { :change(:plan(@plan_id(), change)) }
 
 fn parse_name(word: Str) -> Name {
   Name.of(word)
@@ -86,4 +123,25 @@ fn parse_metres(word: Str) -> Metres {
 
 fn parse_point(movement: Str, distance: Str) -> Point {
   Point { movement: parse_name(movement), distance: parse_metres(distance) }
+}
+
+fn parse_cycle(word: Str) -> Cycle {
+  if word.parse_digits(10) is some(number) and Cycle.of(number) is some(cycle) { return cycle }
+  fail Refusal.invalid("a cycle from 1 to 600 s")
+}
+
+fn parse_demand(word: Str) -> Demand {
+  if word.parse_digits(10) is some(number) and Demand.of(number) is some(demand) { return demand }
+  fail Refusal.invalid("a demand from 0 to 100000 an hour")
+}
+
+fn parse_stage(name: Str, words: [Str]) -> Stage {
+  flows = words.map(word => {
+    (movement, demand) = word.cut('=')
+    Flow { movement: parse_name(movement), demand: parse_demand(demand else "0") }
+  })
+
+  stage = Stage { name: parse_name(name), flows }
+  if Set.of(stage.movements()).size < flows.size { fail Refusal.invalid("each movement only once") }
+  stage
 }

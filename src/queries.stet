@@ -2,6 +2,7 @@
 import unicode
 import ./clearance
 import ./geometry { Geometry, Hundredths }
+import ./plan { Plan }
 import ./protocol { Query, Verb }
 import ./state { State }
 
@@ -11,6 +12,8 @@ pub fn run(state: State, query: Query) -> List<Text> {
     :junctions => state.junctions.all().keys().map(name => "{name}")
     :geometry(junction) => geometry_commands(state.junction(junction).geometry)
     :clearances(junction) => clearance_table(state.junction(junction).geometry)
+    :plans(junction) => state.junction(junction).plans.map((name, _) => "{name}")
+    :plan(id) => plan_commands(state.junction(id.junction).plan(id.plan))
   }
 }
 
@@ -30,6 +33,19 @@ fn geometry_commands(layout: Geometry) -> List<Text> {
 }
 
 fn number(value: Hundredths) -> Text { value.text().without_trailing_zeros() }
+
+// Prints a plan as the commands that would enter it again.
+fn plan_commands(entered: Plan) -> List<Text> {
+  stages = entered.stages.map(stage => {
+    flows = stage.flows.map(flow => {
+      if flow.demand == 0 { "{flow.movement}" } else { "{flow.movement}={flow.demand}" }
+    })
+
+    "stage {stage.name} {flows.join(" ")}"
+  })
+
+  ["cycle {entered.cycle}"] + stages
+}
 
 fn clearance_table(layout: Geometry) -> List<Text> {
   clearances = clearance.derive(layout)

@@ -1,7 +1,7 @@
 // Why a command is refused. A refused command changes nothing that's saved.
 import ./names { Name }
 
-pub type Thing = junction | movement | crossing
+pub type Thing = junction | movement | crossing | plan | stage
 
 pub type Refusal =
   | usage(form: Text)
@@ -12,6 +12,8 @@ pub type Refusal =
   | too_many(thing: Thing, limit: Int)
   | not_crossing(first: Name, second: Name)
   | off_path(movement: Name)
+  | no_cycle(plan: Name)
+  | conflict(stage: Name, first: Name, second: Name)
 
 // Returns a code for scripts, a colon, and an explanation for people.
 pub fn Refusal.message(self) -> Text {
@@ -24,5 +26,7 @@ pub fn Refusal.message(self) -> Text {
     :too_many(thing, limit) => "too-many: the limit is {limit} {thing.name}s"
     :not_crossing(first, second) => "missing: {first} and {second} don't cross"
     :off_path(movement) => "off-path: a crossing point would lie beyond the far kerb of {movement}"
+    :no_cycle(plan) => "missing: there is no plan {plan}; set its cycle to create it"
+    :conflict(stage, a, b) => "conflict: {a} and {b} cross, but are both in stage {stage}"
   }
 }

@@ -1,0 +1,71 @@
+// A signal plan as the engineer enters it: the length of its cycle, and its stages in order. Its
+// times are never stored, but are worked out from the current geometry whenever they're needed.
+import bytes { Bytes }
+import ./clearance { Clearances }
+import ./geometry { Geometry }
+import ./names { Name }
+import ./refusal { Refusal }
+import ./split { Demand }
+import ./timeline
+
+const max_stages = 16
+
+pub type Cycle = Int where 1 <= it <= 600  // In seconds.
+
+// A movement that has green in a stage, and how much of its traffic that stage has to carry.
+pub data Flow { movement: Name, demand: Demand }
+
+pub data Stage { name: Name, flows: List<Flow> } where not flows.is_empty()
+
+pub type Plan { pub readonly cycle: Cycle, pub readonly stages: List<Stage> = [] }
+
+pub Plan is Bytes, Equal
+
+pub type Edit = set_cycle(Cycle) | set_stage(Stage) | remove_stage(Name)
+
+pub fn Plan.new(cycle: Cycle) -> Plan { Plan { cycle } }
+
+pub fn Plan.apply(edit self, change: Edit, layout: Geometry) {
+  match change {
+    :set_cycle(cycle) => @cycle = cycle
+    :set_stage(stage) => {
+      check_stage(stage.name, stage.movements(), layout, clearance.derive(layout))
+      @set_stage(stage)
+    }
+    :remove_stage(name) => {
+      index =
+        @stages.find_where(stage => stage.name == name) else fail Refusal.missing(:stage, name)
+      _ = @stages.remove(index)
+    }
+  }
+}
+
+// A stage that's entered again keeps its place, and a new one goes last.
+fn Plan.set_stage(edit self, stage: Stage) {
+  if @stages.find_where(other => other.name == stage.name) is some(index) {
+    @stages[index] = stage
+    return
+  }
+
+  if @stages.size >= max_stages { fail Refusal.too_many(:stage, max_stages) }
+  @stages.push(stage)
+}
+
+pub fn Stage.movements(self) -> List<Name> { @flows.map(flow => flow.movement) }
+
+// A stage's movements run side by side, so the busiest one decides how much green it needs.
+pub fn Stage.demand(self) -> Demand {
+  @flows.max_by(flow => flow.demand)?.demand else panic("a stage has a flow")
+}
+
+// Checks that a stage's movements exist, and can be green together.
+pub fn check_stage(stage: Name, movements: [Name], layout: Geometry, clearances: Clearances) {
+  claim if succeeds { timeline.is_conflict_free(clearances, movements) }
+
+  for name in movements { _ = layout.movement(name) }
+  for pair, _ in clearances {
+    if movements.has(pair.0) and movements.has(pair.1) {
+      fail Refusal.conflict(stage, pair.0, pair.1)
+    }
+  }
+}
