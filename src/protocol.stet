@@ -20,6 +20,7 @@ pub table Verb | modes: Str | usage: Str {
   cycle        | "plan"     | "cycle SECONDS"
   stage        | "plan"     | "stage STAGE MOVEMENT[=DEMAND] ..."
   unstage      | "plan"     | "unstage STAGE"
+  timing       | "plan"     | "timing"
   discard      | "plan"     | "discard"
   show         | "both"     | "show"
   clearances   | "both"     | "clearances"
@@ -40,6 +41,7 @@ pub type Query =
   | clearances(junction: Name)
   | plans(junction: Name)
   | plan(PlanId)
+  | timing(PlanId)
 
 pub type Change =
   | create(junction: Name)
@@ -90,6 +92,7 @@ pub fn parse(mode: Mode, verb: Verb, arguments: [Str]) -> Request {
     (:cycle, [seconds]) => mode.edit_plan(:set_cycle(parse_cycle(seconds)))
     (:stage, [name, _, ..]) => mode.edit_plan(:set_stage(parse_stage(name, arguments[1..])))
     (:unstage, [name]) => mode.edit_plan(:remove_stage(parse_name(name)))
+    (:timing, []) => :query(:timing(mode.plan_id()))
     (:discard, []) => :change(:discard(mode.plan_id()))
     (:show, []) => :query(if mode is :plan(id) { :plan(id) } else { :geometry(mode.junction()) })
     (:clearances, []) => :query(:clearances(mode.junction()))

@@ -2,9 +2,12 @@
 import unicode
 import ./clearance
 import ./geometry { Geometry, Hundredths }
+import ./junction { Junction }
+import ./names { Name }
 import ./plan { Plan }
 import ./protocol { Query, Verb }
 import ./state { State }
+import ./timing
 
 pub fn run(state: State, query: Query) -> List<Text> {
   match query {
@@ -14,6 +17,7 @@ pub fn run(state: State, query: Query) -> List<Text> {
     :clearances(junction) => clearance_table(state.junction(junction).geometry)
     :plans(junction) => state.junction(junction).plans.map((name, _) => "{name}")
     :plan(id) => plan_commands(state.junction(id.junction).plan(id.plan))
+    :timing(id) => timing_table(state.junction(id.junction), id.plan)
   }
 }
 
@@ -58,6 +62,21 @@ fn clearance_table(layout: Geometry) -> List<Text> {
 
   columns(rows)
 }
+
+fn timing_table(site: Junction, name: Name) -> List<Text> {
+  entered = site.plan(name)
+  times = timing.build(entered, site.geometry, clearance.derive(site.geometry))
+  var rows: List<List<Text>> = [["stage", "demand", "start", "green", "changeover"]]
+  for index, period in times.periods {
+    demand = entered.stages[index].demand()
+    numbers = [demand, period.start, period.green(), times.changeover_after(index)]
+    rows.push(["{period.stage}"] + numbers.map(n => "{n}"))
+  }
+
+  [heading(site, name)] + columns(rows)
+}
+
+fn heading(site: Junction, name: Name) -> Text { "plan {name}: cycle {site.plan(name).cycle} s" }
 
 fn columns(rows: [List<Text>]) -> List<Text> {
   unicode.format_table(rows, []).lines().map(line => copy line)

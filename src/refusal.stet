@@ -14,6 +14,9 @@ pub type Refusal =
   | off_path(movement: Name)
   | no_cycle(plan: Name)
   | conflict(stage: Name, first: Name, second: Name)
+  | no_stages
+  | unserved(movement: Name)
+  | cycle_too_short(shortest: Int)
 
 // Returns a code for scripts, a colon, and an explanation for people.
 pub fn Refusal.message(self) -> Text {
@@ -28,5 +31,8 @@ pub fn Refusal.message(self) -> Text {
     :off_path(movement) => "off-path: a crossing point would lie beyond the far kerb of {movement}"
     :no_cycle(plan) => "missing: there is no plan {plan}; set its cycle to create it"
     :conflict(stage, a, b) => "conflict: {a} and {b} cross, but are both in stage {stage}"
+    :no_stages => "incomplete: the plan has no stages"
+    :unserved(movement) => "incomplete: {movement} is in no stage"
+    :cycle_too_short(least) => "cycle-too-short: these stages need a cycle of at least {least} s"
   }
 }

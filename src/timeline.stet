@@ -6,10 +6,13 @@ import ./names { Name }
 // A stage's green, from second `start` up to but not including second `end`.
 pub data Period { stage: Name, movements: List<Name>, start: Int, end: Int }
 
+pub fn Period.green(self) -> Int { @end - @start }
+
 // Returns how far `next` has to be delayed, so that it can follow `previous`. Every pair of periods
 // counts, since a long clearance time can outlast the stage in between.
 pub fn least_delay(clearances: Clearances, previous: [Period], next: [Period]) -> Int {
   claim result >= 0 and can_follow(clearances, previous, next, result)
+  claim if previous.is_empty() { result == 0 }
 
   var delay = 0
   for i, earlier in previous {

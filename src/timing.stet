@@ -1,0 +1,119 @@
+// Works out when each of a plan's stages is green.
+import ./clearance { Clearances }
+import ./geometry { Geometry }
+import ./lights { min_green }
+import ./plan { Cycle, Plan, Stage }
+import ./refusal { Refusal }
+import ./split
+import ./timeline { can_follow, is_safe, Period }
+
+// One cycle, which begins with its first stage's green.
+pub data Timing { cycle: Cycle, periods: List<Period> }
+
+// The cycle is safe, and it's safe to start it again as soon as it ends.
+pub spec fn can_repeat(clearances: Clearances, periods: [Period], cycle: Int) -> Bool {
+  is_safe(clearances, periods) and can_follow(clearances, periods, periods, cycle)
+}
+
+// The stages are first laid out with their shortest greens. The rest of the cycle then lengthens
+// those greens, which can only move two crossing movements further apart.
+pub fn build(entered: Plan, layout: Geometry, clearances: Clearances) -> Timing {
+  claim if succeeds {
+    result.cycle == entered.cycle and can_repeat(clearances, result.periods, result.cycle)
+  }
+
+  // Every stage has at least the shortest green, inside the cycle, and a busier one never has less
+  // than a quieter one.
+  claim if succeeds {
+    result.periods.size == entered.stages.size and every i, period in result.periods {
+      period.start >= 0
+        and period.end <= result.cycle
+        and period.green() >= min_green
+        and every j, other in result.periods {
+          entered.stages[i].demand() <= entered.stages[j].demand()
+            or period.green() >= other.green()
+        }
+    }
+  }
+
+  // No movement is left at red.
+  claim if succeeds {
+    every name, _ in layout.movements {
+      any period in result.periods { period.movements.has(name) }
+    }
+  }
+
+  check_complete(entered, layout)
+  var periods = tightest(entered.stages, layout, clearances)
+  shortest_cycle = timeline.least_delay(clearances, periods, periods)
+  if entered.cycle < shortest_cycle { fail Refusal.cycle_too_short(shortest_cycle) }
+
+  greens = split.divide(entered.stages.map(stage => stage.demand()), entered.cycle - shortest_cycle)
+  for index, green in greens {
+    invariant can_repeat(
+      clearances,
+      periods,
+      shortest_cycle + greens[..index].sum() - index * min_green,
+    )
+    invariant follows_stages(periods, entered.stages)
+    invariant every i, period in periods {
+      period.end - period.start == if i < index { greens[i] } else { min_green }
+    }
+
+    periods = timeline.lengthen(periods, index, green - min_green)
+  }
+
+  Timing { cycle: entered.cycle, periods }
+}
+
+// A movement that's in no stage would have red forever.
+fn check_complete(entered: Plan, layout: Geometry) {
+  claim if succeeds {
+    every name, _ in layout.movements {
+      any i in 0..entered.stages.size { entered.stages[i].movements().has(name) }
+    }
+  }
+
+  if entered.stages.is_empty() { fail Refusal.no_stages }
+  for name, _ in layout.movements {
+    if not entered.stages.any(stage => stage.movements().has(name)) { fail Refusal.unserved(name) }
+  }
+}
+
+// Gives each stage the shortest green, as early as the stages before it allow.
+fn tightest(stages: [Stage], layout: Geometry, clearances: Clearances) -> List<Period> {
+  claim if succeeds {
+    follows_stages(result, stages) and is_safe(clearances, result)
+  }
+
+  claim if succeeds {
+    every period in result { period.end - period.start == min_green }
+  }
+
+  var periods = List<Period>()
+  for index, stage in stages {
+    invariant follows_stages(periods, stages[..index]) and is_safe(clearances, periods)
+    invariant every period in periods { period.end - period.start == min_green }
+
+    // The stage was checked when it was entered, but the geometry may have changed since.
+    movements = stage.movements()
+    plan.check_stage(stage.name, movements, layout, clearances)
+    next = [Period { stage: stage.name, movements, start: 0, end: min_green }]
+    periods = timeline.join(periods, next, timeline.least_delay(clearances, periods, next))
+  }
+
+  periods
+}
+
+// There's a period for each stage, in order, and the first begins at second 0.
+spec fn follows_stages(periods: [Period], stages: [Stage]) -> Bool {
+  periods.size == stages.size and every i, period in periods {
+    periods[0].start == 0 and period.start >= 0 and period.movements == stages[i].movements()
+  }
+}
+
+// The seconds from the end of a stage's green to the start of the next one's.
+pub fn Timing.changeover_after(self, index: Size) -> Int {
+  next_start = @periods.get(index + 1)?.start else @cycle
+  next_start - @periods[index].end
+}

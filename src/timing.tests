@@ -1,0 +1,61 @@
+import ./bench { Bench }
+
+test "changeovers take their longest clearance time, and demand divides the rest" {
+  var ring = bench.ring()
+  expect ring.send("timing") == """
+    plan day: cycle 60 s
+    stage  demand  start  green  changeover
+    A      900     0      30     10
+    B      300     40     10     10
+    """
+}
+
+test "a clearance time that outlasts a stage is kept, even across the end of the cycle" {
+  // The tram needs 3 + 110/5 = 25 s before the car, and the car 3 s before the tram.
+  var slow = Bench("""
+    create J
+    geometry J
+    path tram tram 18 18 40
+    path car vehicle 36 36 6
+    path walk pedestrian 4 5 10
+    cross tram 70 car 0
+    plan J p
+    cycle 44
+    stage W walk
+    stage C car
+    stage T tram
+    """)
+  expect slow.send("timing").lines()[2..].join("\n") == """
+    W      0       0      8      0
+    C      0       8      8      3
+    T      0       19     8      17
+    """
+}
+
+test "a cycle that's one second too short is refused" {
+  var ring = bench.ring()
+  ring.enter("cycle 35")
+  expect ring.send("timing") == "cycle-too-short: these stages need a cycle of at least 36 s"
+  ring.enter("cycle 36")
+  expect ring.send("timing").ends_with("B      300     18     8      10")
+}
+
+test "a plan that no longer fits the geometry has no timing" {
+  (change, reason) = each(
+    ("cross main 9 tram 9", "conflict: main and tram cross, but are both in stage A"),
+    ("path bus vehicle 30 50 12", "incomplete: bus is in no stage"),
+    ("unpath tram", "missing: there is no movement tram"),
+    (
+      "path walk pedestrian 3.6 5 40",
+      "cycle-too-short: these stages need a cycle of at least 66 s",
+    ),
+  )
+  var ring = bench.ring()
+  ring.enter("geometry Ring\n{change}\nplan Ring day")
+  expect ring.send("timing") == reason
+}
+
+test "a plan with no stages has no timing" {
+  var empty = Bench("create J\nplan J p\ncycle 60")
+  expect empty.send("timing") == "incomplete: the plan has no stages"
+}
