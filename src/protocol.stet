@@ -21,6 +21,7 @@ pub table Verb | modes: Str | usage: Str {
   stage        | "plan"     | "stage STAGE MOVEMENT[=DEMAND] ..."
   unstage      | "plan"     | "unstage STAGE"
   timing       | "plan"     | "timing"
+  chart        | "plan"     | "chart"
   discard      | "plan"     | "discard"
   show         | "both"     | "show"
   clearances   | "both"     | "clearances"
@@ -42,6 +43,7 @@ pub type Query =
   | plans(junction: Name)
   | plan(PlanId)
   | timing(PlanId)
+  | chart(PlanId)
 
 pub type Change =
   | create(junction: Name)
@@ -93,6 +95,7 @@ pub fn parse(mode: Mode, verb: Verb, arguments: [Str]) -> Request {
     (:stage, [name, _, ..]) => mode.edit_plan(:set_stage(parse_stage(name, arguments[1..])))
     (:unstage, [name]) => mode.edit_plan(:remove_stage(parse_name(name)))
     (:timing, []) => :query(:timing(mode.plan_id()))
+    (:chart, []) => :query(:chart(mode.plan_id()))
     (:discard, []) => :change(:discard(mode.plan_id()))
     (:show, []) => :query(if mode is :plan(id) { :plan(id) } else { :geometry(mode.junction()) })
     (:clearances, []) => :query(:clearances(mode.junction()))

@@ -1,5 +1,7 @@
 // The commands that only read. Each returns the lines to print.
 import unicode
+import ./chart
+import ./chart_text
 import ./clearance
 import ./geometry { Geometry, Hundredths }
 import ./junction { Junction }
@@ -18,6 +20,7 @@ pub fn run(state: State, query: Query) -> List<Text> {
     :plans(junction) => state.junction(junction).plans.map((name, _) => "{name}")
     :plan(id) => plan_commands(state.junction(id.junction).plan(id.plan))
     :timing(id) => timing_table(state.junction(id.junction), id.plan)
+    :chart(id) => cycle_chart(state.junction(id.junction), id.plan)
   }
 }
 
@@ -74,6 +77,10 @@ fn timing_table(site: Junction, name: Name) -> List<Text> {
   }
 
   [heading(site, name)] + columns(rows)
+}
+
+fn cycle_chart(site: Junction, name: Name) -> List<Text> {
+  [heading(site, name)] + chart_text.lines(chart.of_cycle(site.geometry, site.plan(name)))
 }
 
 fn heading(site: Junction, name: Name) -> Text { "plan {name}: cycle {site.plan(name).cycle} s" }

@@ -76,6 +76,8 @@ fn Period.moved(self, start_by: Int, end_by: Int) -> Period {
 
 // A movement that's in two stages in a row stays green between them.
 pub fn is_green(periods: [Period], movement: Name, second: Int) -> Bool {
+  claim result == has_green(periods, movement, second)
+
   any i in 0..periods.size { gives_green(periods, i, movement, second) }
 }
 
@@ -129,16 +131,30 @@ pub spec fn is_moved(moved: Period, period: Period, start_by: Int, end_by: Int) 
     and moved.end == period.end + end_by
 }
 
+pub spec fn has_green(periods: [Period], movement: Name, second: Int) -> Bool {
+  any i in 0..periods.size { has_green_from(periods, i, movement, second) }
+}
+
+pub spec fn has_green_from(periods: [Period], index: Int, movement: Name, second: Int) -> Bool {
+  period = periods.get(index) else return false
+  is_held =
+    periods.get(index + 1) is some(next) and next.movements.has(movement) and second < next.start
+  period.movements.has(movement) and period.start <= second and (second < period.end or is_held)
+}
+
 // What `is_safe` means on the street: if a movement is green in one second, then one that crosses
 // it isn't green in that second, nor in any later one until the clearance time has passed.
 pub proof fn greens_are_apart(
   clearances: Clearances,
   periods: [Period],
-  pair: (Name, Name),
+  clearing: Name,
+  entering: Name,
   second: Int,
   later: Int,
 ) {
-  require is_safe(clearances, periods), clearances.has(pair), second <= later
-  require is_green(periods, pair.0, second), is_green(periods, pair.1, later)
-  claim later - second > clearances[pair]
+  require is_safe(clearances, periods)
+  claim if clearances.get((clearing, entering)) is some(needed)
+      and second <= later <= second + needed {
+    not (has_green(periods, clearing, second) and has_green(periods, entering, later))
+  }
 }

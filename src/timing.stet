@@ -112,6 +112,43 @@ spec fn follows_stages(periods: [Period], stages: [Stage]) -> Bool {
   }
 }
 
+// Returns this many cycles, one after another.
+pub fn Timing.repeated(self, count: Size, clearances: ProofOnly<Clearances>) -> List<Period> {
+  proved require can_repeat(clearances, @periods, @cycle)
+  claim is_safe(clearances, result)
+  claim result.size == count * @periods.size and is_periodic(result, @periods.size, @cycle)
+  claim if (every period in @periods { period.start >= 0 }) {
+    every period in result { period.start >= 0 }
+  }
+
+  var periods = List<Period>()
+  for done in 0..count {
+    invariant is_safe(clearances, periods)
+    invariant can_follow(clearances, periods, @periods, done * @cycle)
+    invariant periods.size == done * @periods.size and is_periodic(periods, @periods.size, @cycle)
+    invariant if done > 0 {
+      every i in 0..@periods.size {
+        timeline.is_moved(
+          periods[periods.size - @periods.size + i],
+          @periods[i],
+          (done - 1) * @cycle,
+          (done - 1) * @cycle,
+        )
+      }
+    }
+
+    periods = timeline.join(periods, @periods, done * @cycle)
+  }
+
+  periods
+}
+
+pub spec fn is_periodic(periods: [Period], stages: Int, cycle: Int) -> Bool {
+  stages >= 0 and every i in stages..periods.size {
+    timeline.is_moved(periods[i], periods[i - stages], cycle, cycle)
+  }
+}
+
 // The seconds from the end of a stage's green to the start of the next one's.
 pub fn Timing.changeover_after(self, index: Size) -> Int {
   next_start = @periods.get(index + 1)?.start else @cycle
