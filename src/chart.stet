@@ -31,6 +31,29 @@ pub fn of_cycle(layout: Geometry, entered: Plan) -> Chart {
   drawn
 }
 
+// `switch` is the second of the chart at which the new plan's first cycle begins.
+pub data Transition { chart: Chart, switch: Int }
+
+// Charts one plan's last cycle and another's first. After the old plan's last stage, the new one
+// starts as soon as every clearance time allows.
+pub fn of_transition(layout: Geometry, from: Plan, to: Plan) -> Transition {
+  claim if succeeds {
+    keeps_clearances(clearance.derive(layout), result.chart.rows, 0)
+  }
+
+  // Each plan runs for a cycle beyond the chart, which decides the lights at its edges.
+  clearances = clearance.derive(layout)
+  ending = timing.build(from, layout, clearances).repeated(2, proof_only(clearances))
+  starting = timing.build(to, layout, clearances).repeated(2, proof_only(clearances))
+  delay = timeline.least_delay(clearances, ending, starting)
+  periods = timeline.join(ending, starting, delay)
+
+  switch = delay - from.cycle
+  drawn = draw(layout, periods, from.cycle, switch + to.cycle)
+  proof safe_when_drawn(clearances, periods, drawn.rows, from.cycle, 0)
+  Transition { chart: drawn, switch }
+}
+
 fn draw(layout: Geometry, periods: [Period], start: Int, seconds: Size) -> Chart {
   claim result.seconds == seconds and every row in result.rows { row.lights.size == seconds }
   claim shows(result.rows, periods, start)

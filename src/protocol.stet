@@ -26,6 +26,7 @@ pub table Verb | modes: Str | usage: Str {
   show         | "both"     | "show"
   clearances   | "both"     | "clearances"
   plans        | "both"     | "plans"
+  transition   | "both"     | "transition FROM-PLAN TO-PLAN"
 }
 
 pub data PlanId { junction: Name, plan: Name }
@@ -44,6 +45,7 @@ pub type Query =
   | plan(PlanId)
   | timing(PlanId)
   | chart(PlanId)
+  | transition(junction: Name, from: Name, to: Name)
 
 pub type Change =
   | create(junction: Name)
@@ -100,6 +102,8 @@ pub fn parse(mode: Mode, verb: Verb, arguments: [Str]) -> Request {
     (:show, []) => :query(if mode is :plan(id) { :plan(id) } else { :geometry(mode.junction()) })
     (:clearances, []) => :query(:clearances(mode.junction()))
     (:plans, []) => :query(:plans(mode.junction()))
+    (:transition, [from, to]) =>
+      :query(:transition(mode.junction(), parse_name(from), parse_name(to)))
     else => fail Refusal.usage(verb.usage)
   }
 }

@@ -8,6 +8,7 @@ import ./junction { Junction }
 import ./names { Name }
 import ./plan { Plan }
 import ./protocol { Query, Verb }
+import ./refusal { Refusal }
 import ./state { State }
 import ./timing
 
@@ -21,6 +22,7 @@ pub fn run(state: State, query: Query) -> List<Text> {
     :plan(id) => plan_commands(state.junction(id.junction).plan(id.plan))
     :timing(id) => timing_table(state.junction(id.junction), id.plan)
     :chart(id) => cycle_chart(state.junction(id.junction), id.plan)
+    :transition(junction, from, to) => transition_chart(state.junction(junction), from, to)
   }
 }
 
@@ -81,6 +83,21 @@ fn timing_table(site: Junction, name: Name) -> List<Text> {
 
 fn cycle_chart(site: Junction, name: Name) -> List<Text> {
   [heading(site, name)] + chart_text.lines(chart.of_cycle(site.geometry, site.plan(name)))
+}
+
+fn transition_chart(site: Junction, from: Name, to: Name) -> List<Text> {
+  // Each plan is tried by itself first, so that a refusal can say which is at fault.
+  clearances = clearance.derive(site.geometry)
+  for name in [from, to] {
+    entered = site.plan(name)
+    _ = timing.build(entered, site.geometry, clearances) catch reason {
+      fail Refusal.in_plan(name, reason)
+    }
+  }
+
+  transition = chart.of_transition(site.geometry, site.plan(from), site.plan(to))
+  switch = "{from} runs its last cycle from second 0, and {to} starts at second {transition.switch}"
+  [heading(site, from), heading(site, to), switch] + chart_text.lines(transition.chart)
 }
 
 fn heading(site: Junction, name: Name) -> Text { "plan {name}: cycle {site.plan(name).cycle} s" }

@@ -17,6 +17,7 @@ pub type Refusal =
   | no_stages
   | unserved(movement: Name)
   | cycle_too_short(shortest: Int)
+  | in_plan(plan: Name, reason: Refusal)
 
 // Returns a code for scripts, a colon, and an explanation for people.
 pub fn Refusal.message(self) -> Text {
@@ -34,5 +35,6 @@ pub fn Refusal.message(self) -> Text {
     :no_stages => "incomplete: the plan has no stages"
     :unserved(movement) => "incomplete: {movement} is in no stage"
     :cycle_too_short(least) => "cycle-too-short: these stages need a cycle of at least {least} s"
+    :in_plan(plan, reason) => "{reason.message()} (plan {plan})"
   }
 }
