@@ -7,6 +7,7 @@ pub fn apply(edit state: State, change: Change) {
     :create(junction) => state.create_junction(junction)
     :geometry(junction, step) => state.junction_to_edit(junction).edit_geometry(step)
     :plan(id, step) => state.junction_to_edit(id.junction).edit_plan(id.plan, step)
+    :approve(id, revision) => state.junction_to_edit(id.junction).approve(id.plan, revision)
     :discard(id) => state.junction_to_edit(id.junction).discard_plan(id.plan)
   }
 }

@@ -1,40 +1,104 @@
-// One junction: its geometry and its plans.
+// One junction: its geometry, its plans, and which of those are approved.
 import server/store
+import ./clearance
 import ./geometry { Geometry }
 import ./names { Name }
 import ./plan { Plan }
 import ./refusal { Refusal }
+import ./timing
 
 const max_plans = 32
 
+// A plan gets a new revision, which isn't approved, whenever it or the geometry changes.
+pub data Revision { number: Int, plan: Plan, is_approved: Bool = false }
+
 pub type Junction {
   pub readonly geometry: Geometry = Geometry(),
-  pub readonly plans: Map<Name, Plan> = Map(),
+  pub readonly plans: Map<Name, Revision> = Map(),
+  pub readonly last_revision: Int = 0,
 }
+  claim every _, revision in @plans { revision.number <= @last_revision }
+
+  // A revision's number is never used again for another plan or geometry, and an approval never
+  // outlives a change to either.
+  claim every method {
+    @last_revision >= old @last_revision and every name, revision in @plans {
+      is_unchanged(old self, self, name)
+        or (revision.number > old @last_revision and not revision.is_approved)
+    }
+  }
+
+  // Nothing else approves a plan.
+  claim every method except [approve] {
+    every name, revision in @plans { not revision.is_approved or (old self).is_approved(name) }
+  }
 
 pub Junction is store.Row
 
+spec fn is_unchanged(before: Junction, after: Junction, name: Name) -> Bool {
+  identical(before.geometry, after.geometry)
+    and before.plans.get(name) is some(was)
+    and after.plans.get(name) is some(now)
+    and was.number == now.number
+    and identical(was.plan, now.plan)
+}
+
+spec fn Junction.is_approved(self, name: Name) -> Bool { @plans.get(name)?.is_approved else false }
+
 pub fn Junction.new() -> Junction { Junction {} }
 
-pub fn Junction.plan(self, name: Name) -> Plan {
+pub fn Junction.revision(self, name: Name) -> Revision {
   @plans.get(name) else fail Refusal.missing(:plan, name)
 }
 
-pub fn Junction.edit_geometry(edit self, change: geometry.Edit) { @geometry.apply(change) }
+pub fn Junction.plan(self, name: Name) -> Plan { @revision(name).plan }
+
+// A plan has to serve every movement, so each one depends on all of the geometry.
+pub fn Junction.edit_geometry(edit self, change: geometry.Edit) {
+  var edited = copy @geometry
+  edited.apply(change)
+  if edited == @geometry { return }
+
+  @geometry = edited
+  @last_revision += 1
+  for _, edit revision in @plans {
+    revision.number = @last_revision
+    revision.is_approved = false
+  }
+}
+
+pub fn Junction.edit_plan(edit self, name: Name, change: plan.Edit) {
+  current = @plans.get(name)?.plan
+  var edited = current else @new_plan(name, change)
+  edited.apply(change, @geometry)
+  if edited == current { return }
+
+  @last_revision += 1
+  @plans[name] = Revision { number: @last_revision, plan: edited }
+}
 
 // Setting the cycle of a plan that doesn't exist creates it.
-pub fn Junction.edit_plan(edit self, name: Name, change: plan.Edit) {
-  if not @plans.has(name) and change is :set_cycle(cycle) {
-    if @plans.size >= max_plans { fail Refusal.too_many(:plan, max_plans) }
-    @plans[name] = Plan(cycle)
-    return
-  }
-
-  edit found = @plans.get(name) else fail Refusal.no_cycle(name)
-  found.apply(change, @geometry)
+fn Junction.new_plan(self, name: Name, change: plan.Edit) -> Plan {
+  :set_cycle(cycle) = change else fail Refusal.no_cycle(name)
+  if @plans.size >= max_plans { fail Refusal.too_many(:plan, max_plans) }
+  Plan(cycle)
 }
 
 pub fn Junction.discard_plan(edit self, name: Name) {
   if not @plans.has(name) { fail Refusal.missing(:plan, name) }
   @plans.retain((other, _) => other != name)
+}
+
+// `reviewed` is the revision that the engineer looked at, which a colleague may have replaced.
+pub fn Junction.approve(edit self, name: Name, reviewed: Int) {
+  claim if succeeds { @is_approved(name) and @plans[name].number == reviewed }
+  claim if succeeds { timing.build returned _ }
+  claim every other, revision in @plans {
+    (succeeds and other == name) or revision.is_approved == (old self).is_approved(other)
+  }
+
+  current = @revision(name)
+  if current.number != reviewed { fail Refusal.stale(name, reviewed) }
+  _ = timing.build(current.plan, @geometry, clearance.derive(@geometry))
+  @plans[name].is_approved = true
 }

@@ -1,7 +1,7 @@
 // These tests run the real main on a simulated network, disk and clock.
 import tasks
 import server/scenarios { checkpoint, power_loss, send_sigterm, set_disk_fault, start, write_bytes }
-import ./bench { ring_geometry }
+import ./bench { day_plan, ring_geometry }
 
 with scenarios
 
@@ -107,5 +107,48 @@ test "when engineers edit one geometry at once, every edit is kept" {
 
     expect send("ann", "show").lines().sorted()
       == ["  path ann tram 25 30 35", "  path bo tram 25 30 35", "OK"]
+  })
+}
+
+// ## Approval
+
+const longer_tram = "path tram tram 25 30 45"
+
+test "an approved plan has the same chart after a power failure" {
+  with_server(() => {
+    enter("before", "{ring_geometry}\n{day_plan}\napprove 11")
+    printed = send("before", "chart")
+    expect printed.starts_with("  plan day: cycle 60 s, revision 11, approved\n")
+
+    power_loss()
+    start([])
+    enter("after", "plan Ring day")
+    expect send("after", "chart") == printed
+  })
+}
+
+test "when one engineer approves while another edits the geometry, the plan isn't left approved" {
+  with_server(() => {
+    enter("ann", "{ring_geometry}\n{day_plan}")
+    enter("bo", "geometry Ring")
+    (approval, _) = simulate(only: [], () => {
+      tasks.all(() => send("ann", "approve 11"), () => enter("bo", longer_tram))
+    })
+
+    expect approval is "OK" | "ERR stale: plan day isn't at revision 11; look at it again"
+    expect send("ann", "plans") == "  plan day: cycle 60 s, revision 12, not approved\nOK"
+  })
+}
+
+test "whatever fails, an edit and its withdrawal of approval are saved together or not at all" {
+  with_server(() => {
+    enter("ann", "{ring_geometry}\n{day_plan}\napprove 11\ngeometry Ring")
+    reply = simulate(() => send("ann", longer_tram))
+
+    enter("bo", "geometry Ring")
+    was_saved = send("bo", "show").contains(longer_tram)
+    expect send("bo", "plans").contains("not approved") == was_saved
+    if reply == "OK" { expect was_saved }
+    if reply.starts_with("ERR not-saved") { expect not was_saved }
   })
 }

@@ -22,6 +22,7 @@ pub table Verb | modes: Str | usage: Str {
   unstage      | "plan"     | "unstage STAGE"
   timing       | "plan"     | "timing"
   chart        | "plan"     | "chart"
+  approve      | "plan"     | "approve REVISION"
   discard      | "plan"     | "discard"
   show         | "both"     | "show"
   clearances   | "both"     | "clearances"
@@ -51,6 +52,7 @@ pub type Change =
   | create(junction: Name)
   | geometry(junction: Name, change: geometry.Edit)
   | plan(id: PlanId, change: plan.Edit)
+  | approve(id: PlanId, revision: Int)
   | discard(PlanId)
 
 pub fn Verb.changes_mode(self) -> Bool { self is :geometry | :plan }
@@ -98,6 +100,10 @@ pub fn parse(mode: Mode, verb: Verb, arguments: [Str]) -> Request {
     (:unstage, [name]) => mode.edit_plan(:remove_stage(parse_name(name)))
     (:timing, []) => :query(:timing(mode.plan_id()))
     (:chart, []) => :query(:chart(mode.plan_id()))
+    (:approve, [word]) => {
+      revision = word.parse_digits(10) else fail Refusal.invalid("the number of a revision")
+      :change(:approve(mode.plan_id(), revision))
+    }
     (:discard, []) => :change(:discard(mode.plan_id()))
     (:show, []) => :query(if mode is :plan(id) { :plan(id) } else { :geometry(mode.junction()) })
     (:clearances, []) => :query(:clearances(mode.junction()))

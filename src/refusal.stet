@@ -17,6 +17,7 @@ pub type Refusal =
   | no_stages
   | unserved(movement: Name)
   | cycle_too_short(shortest: Int)
+  | stale(plan: Name, revision: Int)
   | in_plan(plan: Name, reason: Refusal)
 
 // Returns a code for scripts, a colon, and an explanation for people.
@@ -35,6 +36,7 @@ pub fn Refusal.message(self) -> Text {
     :no_stages => "incomplete: the plan has no stages"
     :unserved(movement) => "incomplete: {movement} is in no stage"
     :cycle_too_short(least) => "cycle-too-short: these stages need a cycle of at least {least} s"
+    :stale(plan, revision) => "stale: plan {plan} isn't at revision {revision}; look at it again"
     :in_plan(plan, reason) => "{reason.message()} (plan {plan})"
   }
 }

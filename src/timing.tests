@@ -3,7 +3,7 @@ import ./bench { Bench }
 test "changeovers take their longest clearance time, and demand divides the rest" {
   var ring = bench.ring()
   expect ring.send("timing") == """
-    plan day: cycle 60 s
+    plan day: cycle 60 s, revision 11, not approved
     stage  demand  start  green  changeover
     A      900     0      30     10
     B      300     40     10     10
