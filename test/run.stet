@@ -17,6 +17,56 @@ fn receive(client: net.Conn) -> Text {
   }
 }
 
+// Sends a command that has to succeed, and returns the lines that it prints.
+fn ask(client: net.Conn, command: Str) -> List<Text> {
+  client.add("{command}\n".bytes)
+  reply = receive(client)
+  printed = reply.strip_suffix("OK") else panic("{command}: {reply}")
+  printed.lines().map(line => copy line.trim())
+}
+
+fn longest_name(id: Int) -> Text { "ß".repeat(28) + id.zero_pad(4) }
+
+// Fills a junction to every limit. Each of the first 32 movements crosses each of the others twice.
+fn enter_largest_junction(client: net.Conn) {
+  for command in ["create Big", "geometry Big"] { _ = ask(client, command) }
+  for id in 0..64 { _ = ask(client, "path {longest_name(id)} tram 36 70 40") }
+  for i in 0..2_048 {
+    _ = ask(client, "cross {longest_name(i % 32)} {i / 64} {longest_name(32 + i / 32 % 32)} 20")
+  }
+
+  for plan in 0..32 {
+    for command in ["plan Big p{plan}", "cycle 600"] { _ = ask(client, command) }
+    for stage in 0..16 {
+      flows = List.filled_by(32, i => "{longest_name(stage % 2 * 32 + i)}=100000")
+      _ = ask(client, "stage {longest_name(stage)} {flows.join(" ")}")
+    }
+  }
+}
+
+fn check_largest_junction(client: net.Conn) {
+  enter_largest_junction(client)
+  _ = ask(client, "approve {64 + 2_048 + 32 * 17}")
+
+  // A minute of a chart has a ruler, the stages, each movement and a blank line.
+  line_counts = [
+    ("show", 17),
+    ("plans", 32),
+    ("clearances", 65),
+    ("timing", 18),
+    ("chart", 10 * 67 + 2),
+    ("transition p0 p31", 20 * 67 + 4),
+    ("geometry Big", 0),
+    ("show", 64 + 2_048),
+  ]
+  for (command, expected) in line_counts {
+    printed = ask(client, command).size
+    if printed != expected {
+      panic("{command} printed {printed} lines, and not {expected}")
+    }
+  }
+}
+
 fn check_many_engineers(port: net.Port) {
   var clients = List<net.Conn>()
   for _ in 0..100 { clients.push(net.connect("127.0.0.1", port)) }
@@ -33,6 +83,7 @@ fn main() {
   if Exec.stream(server, :output)?.next() is none { panic("the server didn't start") }
 
   check_many_engineers(port)
+  check_largest_junction(net.connect("127.0.0.1", port))
 
   if exec.stop(server, :term, 10s) is not :exited(0) { panic("the server didn't stop cleanly") }
 }
