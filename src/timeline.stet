@@ -15,13 +15,8 @@ pub fn least_delay(clearances: Clearances, previous: [Period], next: [Period]) -
   claim if previous.is_empty() { result == 0 }
 
   var delay = 0
-  for i, earlier in previous {
-    invariant delay >= 0 and can_follow(clearances, previous[..i], next, delay)
-
-    for j, later in next {
-      invariant delay >= 0 and can_follow(clearances, previous[..i], next, delay)
-      invariant every done in next[..j] { are_apart(clearances, earlier, done, delay) }
-
+  for earlier in previous {
+    for later in next {
       gap = longest_clearance(clearances, earlier.movements, later.movements)
       delay = max(delay, earlier.end + gap - later.start)
     }

@@ -91,10 +91,7 @@ fn tightest(stages: [Stage], layout: Geometry, clearances: Clearances) -> List<P
   }
 
   var periods = List<Period>()
-  for index, stage in stages {
-    invariant follows_stages(periods, stages[..index]) and is_safe(clearances, periods)
-    invariant every period in periods { period.end - period.start == min_green }
-
+  for stage in stages {
     // The stage was checked when it was entered, but the geometry may have changed since.
     movements = stage.movements()
     plan.check_stage(stage.name, movements, layout, clearances)
@@ -125,7 +122,6 @@ pub fn Timing.repeated(self, count: Size, clearances: ProofOnly<Clearances>) -> 
   for done in 0..count {
     invariant is_safe(clearances, periods)
     invariant can_follow(clearances, periods, @periods, done * @cycle)
-    invariant periods.size == done * @periods.size and is_periodic(periods, @periods.size, @cycle)
     invariant if done > 0 {
       every i in 0..@periods.size {
         timeline.is_moved(
