@@ -59,6 +59,14 @@ fn draw(layout: Geometry, periods: [Period], start: Int, seconds: Size) -> Chart
   claim result.seconds == seconds and every row in result.rows { row.lights.size == seconds }
   claim shows(result.rows, periods, start)
 
+  // A chart could otherwise be safe by leaving out a signal, or some of its green.
+  claim every name, _ in layout.movements { result.rows.any(row => row.movement == name) }
+  claim every row in result.rows {
+    every i, light in row.lights {
+      lets_go(light) == has_green(periods, row.movement, start + i)
+    }
+  }
+
   var rows = List<Row>()
   for name, movement in layout.movements {
     shown = List.filled_by(seconds, i => lights.light_at(periods, name, movement, start + i))

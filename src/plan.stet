@@ -55,6 +55,8 @@ pub fn Stage.movements(self) -> List<Name> { @flows.map(flow => flow.movement) }
 
 // A stage's movements run side by side, so the busiest one decides how much green it needs.
 pub fn Stage.demand(self) -> Demand {
+  claim @flows.all(flow => flow.demand <= result) and @flows.any(flow => flow.demand == result)
+
   @flows.max_by(flow => flow.demand)?.demand else panic("a stage has a flow")
 }
 
