@@ -12,3 +12,18 @@
 4. Editing a junction's geometry withdraws approval from all of its plans, and nobody approves a plan that has changed since they looked at it.
 5. A plan fills its cycle exactly, every movement gets green in it, and a busier stage never gets less green than a quieter one.
 6. An edit that was confirmed is never lost, and one that was refused changes nothing.
+
+## Other rules
+- Movements conflict only if a crossing point was entered. There's no "give way on green": turning traffic that's meant to yield is entered with no crossing point, and gets no clearance time.
+- Entering `cross` again with other distances adds a point. To correct one, `uncross` the pair first.
+- A stage's movements start and end together, so a changeover lasts for its longest clearance time. A movement that's in two stages in a row stays green between them.
+- Changeovers are sized as if every green were at its minimum, so they don't depend on demand. Where a clearance time outlasts a whole stage, that can leave more time than is needed.
+- A demand that's left out is 0. If all are 0, the stages share equally.
+- A plan that isn't approved can be charted, and its heading says so.
+- An edit that changes nothing keeps approvals. Undoing an edit doesn't bring them back.
+- An edit to the geometry is accepted even if it breaks a plan. That plan can't be timed, charted or approved until it's mended.
+- A `geometry` or `plan` command that's refused leaves the console in no mode, so that the rest of a pasted script can't edit the wrong thing.
+- Speeds run from 1 to 200 km/h, and the clearing speed can't be above the entering one. Lengths run to 1,000 m. Both have a decimal point and at most two decimals, and more are refused rather than rounded.
+- A name has up to 32 letters (with umlauts and ß), digits, `-` or `_`, and case matters.
+- There's room for 10,000 junctions, which can be emptied but not deleted. Each has up to 64 movements, 2,048 crossing points and 32 plans. A plan has up to 16 stages, a cycle of 600 s and demands of 100,000.
+- A connection is closed after an hour of silence, or a line of over 8,192 bytes.
