@@ -15,11 +15,27 @@ pub fn derive(layout: Geometry) -> Clearances {
       and protects(result, layout, crossing.second, crossing.first)
   }
 
+  // Only paths that cross are in conflict, and their time is no longer than one of their points
+  // needs.
+  claim every pair, seconds in result {
+    any crossing in layout.crossings {
+      calls_for(layout, crossing.first, crossing.second, pair, seconds)
+        or calls_for(layout, crossing.second, crossing.first, pair, seconds)
+    }
+  }
+
   var clearances: Clearances = Map()
   for at, crossing in layout.crossings {
     invariant every done in layout.crossings[..at] {
       protects(clearances, layout, done.first, done.second)
         and protects(clearances, layout, done.second, done.first)
+    }
+
+    invariant every pair, seconds in clearances {
+      any other in layout.crossings {
+        calls_for(layout, other.first, other.second, pair, seconds)
+          or calls_for(layout, other.second, other.first, pair, seconds)
+      }
     }
 
     protect(edit clearances, layout, crossing.first, crossing.second)
@@ -34,6 +50,10 @@ fn protect(edit clearances: Clearances, layout: Geometry, clearing: Point, enter
   claim protects(clearances, layout, clearing, entering)
   claim every key: (Name, Name) {
     if (old clearances).get(key) is some(was) { clearances.get(key) is some(now) and now >= was }
+  }
+
+  claim every key, now in clearances {
+    (old clearances).get(key) == now or calls_for(layout, clearing, entering, key, now)
   }
 
   seconds = time_at_point(
@@ -112,4 +132,17 @@ spec fn protects(clearances: Clearances, layout: Geometry, from: Point, to: Poin
     and layout.movements.get(from.movement) is some(clearing)
     and layout.movements.get(to.movement) is some(entering)
     and seconds >= time_at_point(clearing, from.distance, entering, to.distance)
+}
+
+spec fn calls_for(
+  layout: Geometry,
+  from: Point,
+  to: Point,
+  pair: (Name, Name),
+  seconds: Int,
+) -> Bool {
+  pair == (from.movement, to.movement)
+    and layout.movements.get(from.movement) is some(clearing)
+    and layout.movements.get(to.movement) is some(entering)
+    and seconds == time_at_point(clearing, from.distance, entering, to.distance)
 }
