@@ -62,7 +62,7 @@ pub fn Stage.demand(self) -> Demand {
 
 // Checks that a stage's movements exist, and can be green together.
 pub fn check_stage(stage: Name, movements: [Name], layout: Geometry, clearances: Clearances) {
-  claim if succeeds { timeline.is_conflict_free(clearances, movements) }
+  claim succeeds == can_be_green(movements, layout, clearances)
 
   for name in movements { _ = layout.movement(name) }
   for pair, _ in clearances {
@@ -70,4 +70,9 @@ pub fn check_stage(stage: Name, movements: [Name], layout: Geometry, clearances:
       fail Refusal.conflict(stage, pair.0, pair.1)
     }
   }
+}
+
+pub spec fn can_be_green(movements: [Name], layout: Geometry, clearances: Clearances) -> Bool {
+  timeline.is_conflict_free(clearances, movements)
+    and every name in movements { layout.movements.has(name) }
 }

@@ -12,7 +12,7 @@ pub fn Period.green(self) -> Int { @end - @start }
 // counts, since a long clearance time can outlast the stage in between.
 pub fn least_delay(clearances: Clearances, previous: [Period], next: [Period]) -> Int {
   claim result >= 0 and can_follow(clearances, previous, next, result)
-  claim if previous.is_empty() { result == 0 }
+  claim result == 0 or has_no_slack(clearances, previous, next, result)
 
   var delay = 0
   for earlier in previous {
@@ -27,6 +27,9 @@ pub fn least_delay(clearances: Clearances, previous: [Period], next: [Period]) -
 
 fn longest_clearance(clearances: Clearances, ending: [Name], starting: [Name]) -> Size {
   claim is_enough(clearances, ending, starting, result)
+  claim result == 0 or any pair, seconds in clearances {
+    ending.has(pair.0) and starting.has(pair.1) and seconds == result
+  }
 
   var longest: Size = 0
   for pair, seconds in clearances {
@@ -114,6 +117,16 @@ pub spec fn are_apart(clearances: Clearances, earlier: Period, later: Period, de
     >= longest_clearance(clearances, earlier.movements, later.movements)
 }
 
+// If `next` came a second sooner, it would overlap `previous` or cut a clearance time short.
+pub spec fn has_no_slack(
+  clearances: Clearances,
+  previous: [Period],
+  next: [Period],
+  delay: Int,
+) -> Bool {
+  not can_follow(clearances, previous, next, delay - 1)
+}
+
 spec fn is_enough(clearances: Clearances, ending: [Name], starting: [Name], gap: Int) -> Bool {
   every pair, seconds in clearances {
     if ending.has(pair.0) and starting.has(pair.1) { gap >= seconds }
@@ -121,7 +134,8 @@ spec fn is_enough(clearances: Clearances, ending: [Name], starting: [Name], gap:
 }
 
 pub spec fn is_moved(moved: Period, period: Period, start_by: Int, end_by: Int) -> Bool {
-  moved.movements == period.movements
+  moved.stage == period.stage
+    and moved.movements == period.movements
     and moved.start == period.start + start_by
     and moved.end == period.end + end_by
 }

@@ -22,6 +22,26 @@ pub fn build(entered: Plan, layout: Geometry, clearances: Clearances) -> Timing 
     result.cycle == entered.cycle and can_repeat(clearances, result.periods, result.cycle)
   }
 
+  claim if succeeds { follows_stages(result.periods, entered.stages) }
+
+  // The plan fills its cycle. Each changeover, including the one that ends the cycle, is as short
+  // as it is between the shortest greens, so every spare second has gone to a stage.
+  claim if succeeds {
+    tightest(entered.stages, layout, clearances) returns tight
+      and have_same_changeovers(
+        result.periods,
+        result.cycle,
+        tight,
+        timeline.least_delay(clearances, tight, tight),
+      )
+  }
+
+  // A plan is refused only if it's incomplete, a stage can't be green, or the cycle is too short.
+  claim succeeds
+    == (is_complete(entered, layout)
+      and tightest(entered.stages, layout, clearances) returns tight
+      and can_follow(clearances, tight, tight, entered.cycle))
+
   // Every stage has at least the shortest green, inside the cycle, and a busier one never has less
   // than a quieter one.
   claim if succeeds {
@@ -45,6 +65,7 @@ pub fn build(entered: Plan, layout: Geometry, clearances: Clearances) -> Timing 
 
   check_complete(entered, layout)
   var periods = tightest(entered.stages, layout, clearances)
+  spec at_first = periods
   shortest_cycle = timeline.least_delay(clearances, periods, periods)
   if entered.cycle < shortest_cycle { fail Refusal.cycle_too_short(shortest_cycle) }
 
@@ -56,6 +77,12 @@ pub fn build(entered: Plan, layout: Geometry, clearances: Clearances) -> Timing 
       shortest_cycle + greens[..index].sum() - index * min_green,
     )
     invariant follows_stages(periods, entered.stages)
+    invariant have_same_changeovers(
+      periods,
+      shortest_cycle + greens[..index].sum() - index * min_green,
+      at_first,
+      shortest_cycle,
+    )
     invariant every i, period in periods {
       period.end - period.start == if i < index { greens[i] } else { min_green }
     }
@@ -68,15 +95,17 @@ pub fn build(entered: Plan, layout: Geometry, clearances: Clearances) -> Timing 
 
 // A movement that's in no stage would have red forever.
 fn check_complete(entered: Plan, layout: Geometry) {
-  claim if succeeds {
-    every name, _ in layout.movements {
-      any i in 0..entered.stages.size { entered.stages[i].movements().has(name) }
-    }
-  }
+  claim succeeds == is_complete(entered, layout)
 
   if entered.stages.is_empty() { fail Refusal.no_stages }
   for name, _ in layout.movements {
     if not entered.stages.any(stage => stage.movements().has(name)) { fail Refusal.unserved(name) }
+  }
+}
+
+spec fn is_complete(entered: Plan, layout: Geometry) -> Bool {
+  not entered.stages.is_empty() and every name, _ in layout.movements {
+    any i in 0..entered.stages.size { entered.stages[i].movements().has(name) }
   }
 }
 
@@ -90,6 +119,10 @@ fn tightest(stages: [Stage], layout: Geometry, clearances: Clearances) -> List<P
     every period in result { period.end - period.start == min_green }
   }
 
+  claim if succeeds { is_packed(clearances, result) }
+  claim succeeds
+    == every stage in stages { plan.can_be_green(stage.movements(), layout, clearances) }
+
   var periods = List<Period>()
   for stage in stages {
     // The stage was checked when it was entered, but the geometry may have changed since.
@@ -102,10 +135,28 @@ fn tightest(stages: [Stage], layout: Geometry, clearances: Clearances) -> List<P
   periods
 }
 
+// No period after the first could start a second sooner.
+spec fn is_packed(clearances: Clearances, periods: [Period]) -> Bool {
+  every j in 1..periods.size {
+    any i in 0..j {
+      not timeline.are_apart(clearances, periods[i], periods[j], -1)
+    }
+  }
+}
+
+spec fn have_same_changeovers(a: [Period], a_cycle: Int, b: [Period], b_cycle: Int) -> Bool {
+  0 < a.size == b.size
+    and a_cycle - a[a.size - 1].end == b_cycle - b[b.size - 1].end
+    and every i in 1..a.size { a[i].start - a[i - 1].end == b[i].start - b[i - 1].end }
+}
+
 // There's a period for each stage, in order, and the first begins at second 0.
 spec fn follows_stages(periods: [Period], stages: [Stage]) -> Bool {
   periods.size == stages.size and every i, period in periods {
-    periods[0].start == 0 and period.start >= 0 and period.movements == stages[i].movements()
+    periods[0].start == 0
+      and period.start >= 0
+      and period.stage == stages[i].name
+      and period.movements == stages[i].movements()
   }
 }
 
