@@ -5,7 +5,9 @@ import ./lights { lets_go, Light }
 import ./names { Name }
 import ./plan { Plan }
 import ./timeline { has_green, is_safe, Period }
-import ./timing { is_periodic }
+import ./timing { is_periodic, runs_at, Timing }
+
+part proofs/chart
 
 pub data Row { movement: Name, lights: List<Light> }
 
@@ -18,13 +20,36 @@ pub fn of_cycle(layout: Geometry, entered: Plan) -> Chart {
     keeps_clearances(clearance.derive(layout), result.rows, result.seconds)
   }
 
+  // It has every signal for one whole cycle, with exactly the greens of the plan's timing.
+  claim succeeds == (timing.build(entered, layout, clearance.derive(layout)) succeeds)
+  claim if succeeds {
+    result.seconds == entered.cycle and has_every_signal(result, layout)
+  }
+
+  claim if succeeds {
+    timing.build(entered, layout, clearance.derive(layout)) returns times
+      and shows_cycle(result.rows, 0, result.seconds, times, times)
+  }
+
   clearances = clearance.derive(layout)
   cycle = entered.cycle
 
   // The chart is the second cycle, since its lights depend on those before and after it. The fourth
   // lets the proof see all of the third.
-  periods = timing.build(entered, layout, clearances).repeated(4, proof_only(clearances))
+  times = timing.build(entered, layout, clearances)
+  periods = times.repeated(4, proof_only(clearances))
   drawn = draw(layout, periods, cycle, cycle)
+  proof cycle_when_drawn(
+    clearances,
+    periods,
+    times.periods.size,
+    drawn.rows,
+    cycle,
+    0,
+    cycle,
+    times,
+    times,
+  )
   proof safe_when_drawn(clearances, periods, drawn.rows, cycle, 0)
 
   // The same rows show the third cycle too, so they're safe beside a copy that's a cycle later.
@@ -42,25 +67,69 @@ pub fn of_transition(layout: Geometry, from: Plan, to: Plan) -> Transition {
     keeps_clearances(clearance.derive(layout), result.chart.rows, 0)
   }
 
+  // It has every signal, with exactly the greens of one cycle of each plan's timing. The new plan
+  // starts as soon as it can.
+  claim succeeds
+    == (timing.build(from, layout, clearance.derive(layout)) succeeds
+      and timing.build(to, layout, clearance.derive(layout)) succeeds)
+  claim if succeeds {
+    result.chart.seconds == result.switch + to.cycle and has_every_signal(result.chart, layout)
+  }
+
+  claim if succeeds {
+    timing.build(from, layout, clearance.derive(layout)) returns old_times
+      and timing.build(to, layout, clearance.derive(layout)) returns new_times
+      and timeline.can_follow(
+        clearance.derive(layout),
+        old_times.periods,
+        new_times.periods,
+        result.switch,
+      )
+      and timeline.has_no_slack(
+        clearance.derive(layout),
+        old_times.periods,
+        new_times.periods,
+        result.switch,
+      )
+      and shows_cycle(result.chart.rows, 0, result.switch, old_times, new_times)
+      and shows_cycle(result.chart.rows, result.switch, result.chart.seconds, new_times, new_times)
+  }
+
   // Each plan runs for a cycle beyond the chart, which decides the lights at its edges.
   clearances = clearance.derive(layout)
-  ending = timing.build(from, layout, clearances).repeated(2, proof_only(clearances))
-  starting = timing.build(to, layout, clearances).repeated(2, proof_only(clearances))
+  old_times = timing.build(from, layout, clearances)
+  new_times = timing.build(to, layout, clearances)
+  ending = old_times.repeated(2, proof_only(clearances))
+  starting = new_times.repeated(2, proof_only(clearances))
   delay = timeline.least_delay(clearances, ending, starting)
   periods = timeline.join(ending, starting, delay)
 
   switch = delay - from.cycle
   drawn = draw(layout, periods, from.cycle, switch + to.cycle)
   proof safe_when_drawn(clearances, periods, drawn.rows, from.cycle, 0)
+  proof switch_is_soonest(clearances, old_times, new_times, ending, starting, delay)
+  proof cycle_when_drawn(
+    clearances,
+    periods,
+    old_times.periods.size,
+    drawn.rows,
+    from.cycle,
+    0,
+    switch,
+    old_times,
+    new_times,
+  )
+  proof cycle_when_drawn(
+    clearances, periods, ending.size, drawn.rows, from.cycle, switch, drawn.seconds, new_times,
+    new_times,
+  )
   Transition { chart: drawn, switch }
 }
 
 fn draw(layout: Geometry, periods: [Period], start: Int, seconds: Size) -> Chart {
-  claim result.seconds == seconds and every row in result.rows { row.lights.size == seconds }
+  claim result.seconds == seconds and has_every_signal(result, layout)
   claim shows(result.rows, periods, start)
 
-  // A chart could otherwise be safe by leaving out a signal, or some of its green.
-  claim every name, _ in layout.movements { result.rows.any(row => row.movement == name) }
   claim every row in result.rows {
     every i, light in row.lights {
       lets_go(light) == has_green(periods, row.movement, start + i)
@@ -74,6 +143,33 @@ fn draw(layout: Geometry, periods: [Period], start: Int, seconds: Size) -> Chart
   }
 
   Chart { periods, start, seconds, rows }
+}
+
+// ## What a chart has to show
+
+// There's one row for each movement, in their order, and it has a light for each second.
+spec fn has_every_signal(drawn: Chart, layout: Geometry) -> Bool {
+  drawn.rows.map(row => row.movement) == layout.movements.keys()
+    and every row in drawn.rows { row.lights.size == drawn.seconds }
+}
+
+// From second `from`, the rows have the greens of one cycle of `times`, and no others. A cycle of
+// `next` begins at second `to`.
+spec fn shows_cycle(rows: [Row], from: Int, to: Int, times: Timing, next: Timing) -> Bool {
+  every row in rows {
+    0 <= from and to <= row.lights.size and every i in from..to {
+      lets_go(row.lights[i]) == is_planned_green(times, next, row.movement, i - from)
+    }
+  }
+}
+
+// A movement that's in a cycle's last stage, and in the next cycle's first, stays green between
+// them.
+spec fn is_planned_green(times: Timing, next: Timing, movement: Name, second: Int) -> Bool {
+  last = times.periods.last() else return false
+  first = next.periods.first() else return false
+  has_green(times.periods, movement, second)
+    or (second >= last.end and last.movements.has(movement) and first.movements.has(movement))
 }
 
 // ## What makes a chart safe
@@ -94,32 +190,4 @@ spec fn keeps_clearances(clearances: Clearances, rows: [Row], delay: Int) -> Boo
 spec fn is_kept(clearances: Clearances, a: Row, i: Int, b: Row, j: Int, delay: Int) -> Bool {
   needed = clearances.get((a.movement, b.movement)) else return true
   not (lets_go(a.lights[i]) and lets_go(b.lights[j]) and i <= j + delay <= i + needed)
-}
-
-spec fn shows(rows: [Row], periods: [Period], start: Int) -> Bool {
-  every row in rows {
-    every i in 0..row.lights.size {
-      if lets_go(row.lights[i]) { has_green(periods, row.movement, start + i) }
-    }
-  }
-}
-
-proof fn safe_when_drawn(
-  clearances: Clearances,
-  periods: [Period],
-  rows: [Row],
-  start: Int,
-  delay: Int,
-) {
-  require is_safe(clearances, periods)
-  require shows(rows, periods, start), shows(rows, periods, start + delay)
-  claim keeps_clearances(clearances, rows, delay)
-}
-
-proof fn drawn_a_cycle_later(periods: [Period], stages: Int, cycle: Int, rows: [Row]) {
-  require cycle > 0
-  require periods.size == 4 * stages, is_periodic(periods, stages, cycle)
-  require every period in periods { period.start >= 0 }
-  require shows(rows, periods, cycle), every row in rows { row.lights.size == cycle }
-  claim shows(rows, periods, 2 * cycle)
 }

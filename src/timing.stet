@@ -164,6 +164,7 @@ spec fn follows_stages(periods: [Period], stages: [Stage]) -> Bool {
 pub fn Timing.repeated(self, count: Size, clearances: ProofOnly<Clearances>) -> List<Period> {
   proved require can_repeat(clearances, @periods, @cycle)
   claim is_safe(clearances, result)
+  claim count == 0 or runs_at(result, 0, @periods, 0)
   claim result.size == count * @periods.size and is_periodic(result, @periods.size, @cycle)
   claim if (every period in @periods { period.start >= 0 }) {
     every period in result { period.start >= 0 }
@@ -188,6 +189,13 @@ pub fn Timing.repeated(self, count: Size, clearances: ProofOnly<Clearances>) -> 
   }
 
   periods
+}
+
+// From its period at `index`, a timeline runs through a cycle that begins at second `start`.
+pub spec fn runs_at(periods: [Period], index: Int, cycle: [Period], start: Int) -> Bool {
+  0 <= index <= periods.size - cycle.size and every i in 0..cycle.size {
+    timeline.is_moved(periods[index + i], cycle[i], start, start)
+  }
 }
 
 pub spec fn is_periodic(periods: [Period], stages: Int, cycle: Int) -> Bool {
