@@ -5,7 +5,7 @@ import ./lights { lets_go, Light }
 import ./names { Name }
 import ./plan { Plan }
 import ./timeline { has_green, is_safe, Period }
-import ./timing { is_periodic, runs_at, Timing }
+import ./timing { runs_at, Timing }
 
 part proofs/chart
 
@@ -15,9 +15,8 @@ pub data Row { movement: Name, lights: List<Light> }
 pub data Chart { periods: List<Period>, start: Int, seconds: Size, rows: List<Row> }
 
 pub fn of_cycle(layout: Geometry, entered: Plan) -> Chart {
-  claim if succeeds { keeps_clearances(clearance.derive(layout), result.rows, 0) }
   claim if succeeds {
-    keeps_clearances(clearance.derive(layout), result.rows, result.seconds)
+    is_safe_inside(layout, result) and leads_into(layout, result, result)
   }
 
   // It has every signal for one whole cycle, with exactly the greens of the plan's timing.
@@ -34,26 +33,13 @@ pub fn of_cycle(layout: Geometry, entered: Plan) -> Chart {
   clearances = clearance.derive(layout)
   cycle = entered.cycle
 
-  // The chart is the second cycle, since its lights depend on those before and after it. The fourth
-  // lets the proof see all of the third.
+  // The chart is the second of three cycles, since its lights depend on those before and after it.
   times = timing.build(entered, layout, clearances)
-  periods = times.repeated(4, proof_only(clearances))
+  periods = times.repeated(3, proof_only(clearances))
   drawn = draw(layout, periods, cycle, cycle)
-  proof cycle_when_drawn(
-    clearances,
-    periods,
-    times.periods.size,
-    drawn.rows,
-    cycle,
-    0,
-    cycle,
-    times,
-    times,
-  )
-  proof safe_when_drawn(clearances, periods, drawn.rows, cycle, 0)
-
-  // The same rows show the third cycle too, so they're safe beside a copy that's a cycle later.
-  proof drawn_a_cycle_later(periods, entered.stages.size, cycle, drawn.rows)
+  proof safe_when_drawn(clearances, drawn)
+  proof cycle_when_drawn(clearances, drawn, times.periods.size, 0, cycle, times, times)
+  proof charts_join(layout, entered, times, drawn, drawn, cycle, times)
   drawn
 }
 
@@ -63,9 +49,7 @@ pub data Transition { chart: Chart, switch: Int }
 // Charts one plan's last cycle and another's first. After the old plan's last stage, the new one
 // starts as soon as every clearance time allows.
 pub fn of_transition(layout: Geometry, from: Plan, to: Plan) -> Transition {
-  claim if succeeds {
-    keeps_clearances(clearance.derive(layout), result.chart.rows, 0)
-  }
+  claim if succeeds { is_safe_inside(layout, result.chart) }
 
   // It has every signal, with exactly the greens of one cycle of each plan's timing. The new plan
   // starts as soon as it can.
@@ -73,24 +57,15 @@ pub fn of_transition(layout: Geometry, from: Plan, to: Plan) -> Transition {
     == (timing.build(from, layout, clearance.derive(layout)) succeeds
       and timing.build(to, layout, clearance.derive(layout)) succeeds)
   claim if succeeds {
-    result.chart.seconds == result.switch + to.cycle and has_every_signal(result.chart, layout)
+    result.switch > 0
+      and result.chart.seconds == result.switch + to.cycle
+      and has_every_signal(result.chart, layout)
   }
 
   claim if succeeds {
     timing.build(from, layout, clearance.derive(layout)) returns old_times
       and timing.build(to, layout, clearance.derive(layout)) returns new_times
-      and timeline.can_follow(
-        clearance.derive(layout),
-        old_times.periods,
-        new_times.periods,
-        result.switch,
-      )
-      and timeline.has_no_slack(
-        clearance.derive(layout),
-        old_times.periods,
-        new_times.periods,
-        result.switch,
-      )
+      and is_soonest(clearance.derive(layout), old_times, new_times, result.switch)
       and shows_cycle(result.chart.rows, 0, result.switch, old_times, new_times)
       and shows_cycle(result.chart.rows, result.switch, result.chart.seconds, new_times, new_times)
   }
@@ -106,35 +81,69 @@ pub fn of_transition(layout: Geometry, from: Plan, to: Plan) -> Transition {
 
   switch = delay - from.cycle
   drawn = draw(layout, periods, from.cycle, switch + to.cycle)
-  proof safe_when_drawn(clearances, periods, drawn.rows, from.cycle, 0)
+  proof timeline.safe_when_joined(clearances, ending, starting, delay)
+  proof safe_when_drawn(clearances, drawn)
   proof switch_is_soonest(clearances, old_times, new_times, ending, starting, delay)
+  proof cycle_when_drawn(clearances, drawn, old_times.periods.size, 0, switch, old_times, new_times)
   proof cycle_when_drawn(
-    clearances,
-    periods,
-    old_times.periods.size,
-    drawn.rows,
-    from.cycle,
-    0,
-    switch,
-    old_times,
-    new_times,
-  )
-  proof cycle_when_drawn(
-    clearances, periods, ending.size, drawn.rows, from.cycle, switch, drawn.seconds, new_times,
-    new_times,
+    clearances, drawn, ending.size, switch, drawn.seconds, new_times, new_times,
   )
   Transition { chart: drawn, switch }
 }
 
-fn draw(layout: Geometry, periods: [Period], start: Int, seconds: Size) -> Chart {
-  claim result.seconds == seconds and has_every_signal(result, layout)
-  claim shows(result.rows, periods, start)
+// Clearance times hold from the old plan's own cycle into a change of plans, and from there into
+// the new plan's own cycle, or straight into another change.
+pub proof fn transition_joins_up(layout: Geometry, from: Plan, to: Plan, third: Plan) {
+  claim if of_cycle(layout, from) returns cycle and of_transition(layout, from, to) returns change {
+    leads_into(layout, cycle, change.chart)
+  }
 
-  claim every row in result.rows {
-    every i, light in row.lights {
-      lets_go(light) == has_green(periods, row.movement, start + i)
+  claim if of_transition(layout, from, to) returns change and of_cycle(layout, to) returns cycle {
+    leads_into(layout, change.chart, cycle)
+  }
+
+  claim if of_transition(layout, from, to) returns change
+      and of_transition(layout, to, third) returns next {
+    leads_into(layout, change.chart, next.chart)
+  }
+
+  clearances = clearance.derive(layout)
+  if of_transition(layout, from, to) returns change
+      and timing.build(from, layout, clearances) returns old_times
+      and timing.build(to, layout, clearances) returns new_times {
+    if of_cycle(layout, from) returns cycle {
+      charts_join(layout, from, old_times, cycle, change.chart, change.switch, new_times)
+    }
+
+    if of_cycle(layout, to) returns cycle {
+      charts_join(layout, to, new_times, change.chart, cycle, to.cycle, new_times)
+    }
+
+    if of_transition(layout, to, third) returns next
+        and timing.build(third, layout, clearances) returns third_times {
+      charts_join(layout, to, new_times, change.chart, next.chart, next.switch, third_times)
     }
   }
+}
+
+// Every chart is at least a cycle long, so no clearance time reaches past the next chart.
+pub proof fn no_clearance_outlasts_a_cycle(layout: Geometry, entered: Plan) {
+  claim if timing.build(entered, layout, clearance.derive(layout)) succeeds {
+    every _, needed in clearance.derive(layout) { needed < entered.cycle }
+  }
+
+  clearances = clearance.derive(layout)
+  if timing.build(entered, layout, clearances) returns times {
+    prove every pair, needed in clearances { needed < times.cycle } by {
+      prove layout.movements.has(pair.0) and layout.movements.has(pair.1)
+      fits_in_cycle(clearances, times, pair, needed)
+    }
+  }
+}
+
+fn draw(layout: Geometry, periods: [Period], start: Int, seconds: Size) -> Chart {
+  claim result.periods == periods and result.start == start and result.seconds == seconds
+  claim has_every_signal(result, layout) and shows_its_periods(result)
 
   var rows = List<Row>()
   for name, movement in layout.movements {
@@ -172,14 +181,28 @@ spec fn is_planned_green(times: Timing, next: Timing, movement: Name, second: In
     or (second >= last.end and last.movements.has(movement) and first.movements.has(movement))
 }
 
+spec fn is_soonest(clearances: Clearances, from: Timing, to: Timing, switch: Int) -> Bool {
+  timeline.can_follow(clearances, from.periods, to.periods, switch)
+    and timeline.has_no_slack(clearances, from.periods, to.periods, switch)
+}
+
 // ## What makes a chart safe
 
+spec fn is_safe_inside(layout: Geometry, drawn: Chart) -> Bool {
+  keeps_clearances(clearance.derive(layout), drawn.rows, drawn.rows, 0)
+}
+
+// It's safe to begin `later` as soon as `earlier` ends.
+spec fn leads_into(layout: Geometry, earlier: Chart, later: Chart) -> Bool {
+  keeps_clearances(clearance.derive(layout), earlier.rows, later.rows, earlier.seconds)
+}
+
 // When a signal is green, none that crosses it is green then, or until the clearance time has
-// passed. The second signal is read from a copy of the chart that begins `delay` seconds later, so
-// 0 compares a chart with itself, and a cycle's length compares it with the next cycle.
-spec fn keeps_clearances(clearances: Clearances, rows: [Row], delay: Int) -> Bool {
-  every a in rows {
-    every b in rows {
+// passed. The second signal is read from `later`, which begins `delay` seconds after `earlier`
+// does.
+spec fn keeps_clearances(clearances: Clearances, earlier: [Row], later: [Row], delay: Int) -> Bool {
+  every a in earlier {
+    every b in later {
       every i in 0..a.lights.size {
         every j in 0..b.lights.size { is_kept(clearances, a, i, b, j, delay) }
       }

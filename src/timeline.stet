@@ -167,3 +167,14 @@ pub proof fn greens_are_apart(
     not (has_green(periods, clearing, second) and has_green(periods, entering, later))
   }
 }
+
+pub proof fn safe_when_joined(
+  clearances: Clearances,
+  previous: [Period],
+  next: [Period],
+  delay: Int,
+) {
+  require is_safe(clearances, previous), is_safe(clearances, next)
+  require can_follow(clearances, previous, next, delay)
+  claim if join(previous, next, delay) returns joined { is_safe(clearances, joined) }
+}

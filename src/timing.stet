@@ -198,7 +198,7 @@ pub spec fn runs_at(periods: [Period], index: Int, cycle: [Period], start: Int) 
   }
 }
 
-pub spec fn is_periodic(periods: [Period], stages: Int, cycle: Int) -> Bool {
+spec fn is_periodic(periods: [Period], stages: Int, cycle: Int) -> Bool {
   stages >= 0 and every i in stages..periods.size {
     timeline.is_moved(periods[i], periods[i - stages], cycle, cycle)
   }
