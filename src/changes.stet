@@ -5,9 +5,10 @@ import ./state { State }
 pub fn apply(edit state: State, change: Change) {
   match change {
     :create(junction) => state.create_junction(junction)
-    :geometry(junction, step) => state.junction_to_edit(junction).edit_geometry(step)
-    :plan(id, step) => state.junction_to_edit(id.junction).edit_plan(id.plan, step)
-    :approve(id, revision) => state.junction_to_edit(id.junction).approve(id.plan, revision)
-    :discard(id) => state.junction_to_edit(id.junction).discard_plan(id.plan)
+    :geometry(junction, step) => state.edit_junction(junction, site => site.edit_geometry(step))
+    :plan(id, step) => state.edit_junction(id.junction, site => site.edit_plan(id.plan, step))
+    :approve(id, revision) =>
+      state.edit_junction(id.junction, site => site.approve(id.plan, revision))
+    :discard(id) => state.edit_junction(id.junction, site => site.discard_plan(id.plan))
   }
 }

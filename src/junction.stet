@@ -33,7 +33,23 @@ pub type Junction {
     every name, revision in @plans { not revision.is_approved or (old self).is_approved(name) }
   }
 
-pub Junction is store.Row
+pub Junction is store.Row, Equal
+
+// Whether `after` may be saved in place of `before`. The claims above only cover a Junction's own
+// methods, so the store asks this of whatever is put in a junction's row.
+pub fn can_follow(before: Junction, after: Junction) -> Bool {
+  same_geometry = after.geometry == before.geometry
+  if after.last_revision < before.last_revision { return false }
+  if after.last_revision == before.last_revision and not same_geometry { return false }
+
+  every name, now in after.plans {
+    (now.number > before.last_revision and not now.is_approved)
+      or (same_geometry
+        and before.plans.get(name) is some(was)
+        and was.number == now.number
+        and was.plan == now.plan)
+  }
+}
 
 spec fn is_unchanged(before: Junction, after: Junction, name: Name) -> Bool {
   identical(before.geometry, after.geometry)

@@ -14,8 +14,30 @@ pub type State {
 pub State is store.Tables
 
 pub State is saved_state.Stored {
-  // No rule spans two junctions, so each is a claim on the type that it's about.
-  fn rules(_before: State, _after: State, edit _tx: saved_state.Tx) {}
+  // These are proved of every command, and checked again before each change is saved.
+  fn rules(before: State, after: State, edit tx: saved_state.Tx) {
+    junctions = after.junctions
+
+    none_removed = junctions.all_changes(before.junctions, (_, _, now) => now is not none)
+    kept_none_removed = tx.keeps_rule("no junction is removed", none_removed)
+    proved require kept_none_removed
+
+    only_one = junctions.all_changes(before.junctions, (name, _, _) => {
+      junctions.all_changes(before.junctions, (other, _, _) => other == name)
+    })
+
+    kept_only_one = tx.keeps_rule("a command changes only one junction", only_one)
+    proved require kept_only_one
+
+    // This also stops a junction from being replaced by an empty one, or by an earlier copy.
+    revised = junctions.all_changes(before.junctions, (_, was, now) => {
+      later = now else return true
+      junction.can_follow(was else Junction(), later)
+    })
+
+    kept_revised = tx.keeps_rule("an edit makes a new revision, which isn't approved", revised)
+    proved require kept_revised
+  }
 }
 
 pub const database = saved_state.Database<State>.new()
@@ -32,7 +54,6 @@ pub fn State.junction(self, name: Name) -> Junction {
   @junctions.get(name) else fail Refusal.missing(:junction, name)
 }
 
-pub fn State.junction_to_edit(edit self, name: Name) -> edit Junction fails Refusal {
-  edit found = @junctions.get_to_edit(name) else fail Refusal.missing(:junction, name)
-  found
+pub fn State.edit_junction(edit self, name: Name, change: fn(edit Junction) fails Refusal) {
+  if not @junctions.update(name, change) { fail Refusal.missing(:junction, name) }
 }
