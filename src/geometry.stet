@@ -49,11 +49,42 @@ pub fn Geometry.movement(self, name: Name) -> Movement {
 }
 
 pub fn Geometry.apply(edit self, change: Edit) {
+  claim if succeeds { is_applied(change, old self, self) }
+
   match change {
     :set_path(name, movement) => @set_path(name, movement)
     :remove_path(name) => @remove_path(name)
     :cross(crossing) => @cross(crossing)
     :uncross(first, second) => @uncross(first, second)
+  }
+}
+
+// The edit was made, and nothing else. A crossing point that got lost would let two movements be
+// green together, and no claim about clearance times would notice.
+pub spec fn is_applied(change: Edit, before: Geometry, after: Geometry) -> Bool {
+  match change {
+    :set_path(name, movement) => after.movements.get(name) == movement
+      and has_other_paths(before, after, name)
+      and after.crossings == before.crossings
+    :remove_path(name) => not after.movements.has(name)
+      and has_other_paths(before, after, name)
+      and after.crossings
+        == before.crossings.filter(it => it.first.movement != name and it.second.movement != name)
+    :cross(crossing) => after.movements == before.movements
+      and (after.crossings == before.crossings or after.crossings == before.crossings + [crossing])
+      and (after.crossings.has(crossing)
+        or after.crossings.has(Crossing { first: crossing.second, second: crossing.first }))
+    :uncross(a, b) => after.movements == before.movements
+      and after.crossings == before.crossings.filter(it => {
+        pair = (it.first.movement, it.second.movement)
+        pair != (a, b) and pair != (b, a)
+      })
+  }
+}
+
+spec fn has_other_paths(before: Geometry, after: Geometry, name: Name) -> Bool {
+  every other: Name {
+    other == name or after.movements.get(other) == before.movements.get(other)
   }
 }
 

@@ -28,6 +28,8 @@ pub type Junction {
     }
   }
 
+  claim every method { can_follow(old self, self) }
+
   // Nothing else approves a plan.
   claim every method except [approve] {
     every name, revision in @plans { not revision.is_approved or (old self).is_approved(name) }
@@ -59,6 +61,12 @@ spec fn is_unchanged(before: Junction, after: Junction, name: Name) -> Bool {
     and identical(was.plan, now.plan)
 }
 
+pub spec fn differs_only_in_plan(before: Junction, after: Junction, name: Name) -> Bool {
+  identical(before.geometry, after.geometry) and every other: Name {
+    other == name or after.plans.get(other) == before.plans.get(other)
+  }
+}
+
 spec fn Junction.is_approved(self, name: Name) -> Bool { @plans.get(name)?.is_approved else false }
 
 pub fn Junction.new() -> Junction { Junction {} }
@@ -71,6 +79,9 @@ pub fn Junction.plan(self, name: Name) -> Plan { @revision(name).plan }
 
 // A plan has to serve every movement, so each one depends on all of the geometry.
 pub fn Junction.edit_geometry(edit self, change: geometry.Edit) {
+  claim if succeeds { geometry.is_applied(change, old @geometry, @geometry) }
+  claim every name: Name { @plans.get(name)?.plan == (old @plans).get(name)?.plan }
+
   var edited = copy @geometry
   edited.apply(change)
   if edited == @geometry { return }
@@ -84,6 +95,8 @@ pub fn Junction.edit_geometry(edit self, change: geometry.Edit) {
 }
 
 pub fn Junction.edit_plan(edit self, name: Name, change: plan.Edit) {
+  claim differs_only_in_plan(old self, self, name)
+
   current = @plans.get(name)?.plan
   var edited = current else @new_plan(name, change)
   edited.apply(change, @geometry)
@@ -101,6 +114,8 @@ fn Junction.new_plan(self, name: Name, change: plan.Edit) -> Plan {
 }
 
 pub fn Junction.discard_plan(edit self, name: Name) {
+  claim differs_only_in_plan(old self, self, name) and not @plans.has(name)
+
   if not @plans.has(name) { fail Refusal.missing(:plan, name) }
   @plans.retain((other, _) => other != name)
 }
@@ -109,6 +124,7 @@ pub fn Junction.discard_plan(edit self, name: Name) {
 pub fn Junction.approve(edit self, name: Name, reviewed: Int) {
   claim if succeeds { @is_approved(name) and @plans[name].number == reviewed }
   claim if succeeds { timing.build returned _ }
+  claim differs_only_in_plan(old self, self, name)
   claim every other, revision in @plans {
     (succeeds and other == name) or revision.is_approved == (old self).is_approved(other)
   }
