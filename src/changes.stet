@@ -1,8 +1,24 @@
 // The commands that write. Each edits a draft of the State, which is discarded if it's refused.
+import ./junction { differs_only_in_plan, Junction }
+import ./names { Name }
 import ./protocol { Change }
 import ./state { State }
+import ./geometry
 
 pub fn apply(edit state: State, change: Change) {
+  claim if fails { identical(state, old state) }
+  claim state.junctions.differs_only_at(old state.junctions, junction_of(change))
+  claim if succeeds {
+    state.junctions.row(junction_of(change)) is some(after)
+      and is_applied(change, (old state).junctions.row(junction_of(change)), after)
+  }
+
+  claim if change is :approve(id, revision) {
+    succeeds
+      == ((old state).junctions.row(id.junction) is some(site)
+        and site.can_approve(id.plan, revision))
+  }
+
   match change {
     :create(junction) => state.create_junction(junction)
     :geometry(junction, step) => state.edit_junction(junction, site => site.edit_geometry(step))
@@ -10,5 +26,33 @@ pub fn apply(edit state: State, change: Change) {
     :approve(id, revision) =>
       state.edit_junction(id.junction, site => site.approve(id.plan, revision))
     :discard(id) => state.edit_junction(id.junction, site => site.discard_plan(id.plan))
+  }
+}
+
+spec fn junction_of(change: Change) -> Name {
+  match change {
+    :create(name) | :geometry(name, _) => name
+    :plan(id, _) | :approve(id, _) | :discard(id) => id.junction
+  }
+}
+
+// What an accepted command has done to its junction.
+spec fn is_applied(change: Change, found: Junction?, after: Junction) -> Bool {
+  before = found
+    else return change is :create(_)
+      and after.geometry.movements.is_empty()
+      and after.plans.is_empty()
+  match change {
+    :create(_) => false  // It never replaces a junction.
+    :geometry(_, step) => geometry.is_applied(step, before.geometry, after.geometry)
+      and if after.geometry == before.geometry {
+        after.plans == before.plans
+      } else {
+        every _, revision in after.plans { not revision.is_approved }
+      }
+    :plan(id, _) => differs_only_in_plan(before, after, id.plan)
+      and (after.plans == before.plans or not after.is_approved(id.plan))
+    :approve(id, _) => differs_only_in_plan(before, after, id.plan) and after.is_approved(id.plan)
+    :discard(id) => differs_only_in_plan(before, after, id.plan) and not after.plans.has(id.plan)
   }
 }

@@ -67,7 +67,16 @@ pub spec fn differs_only_in_plan(before: Junction, after: Junction, name: Name) 
   }
 }
 
-spec fn Junction.is_approved(self, name: Name) -> Bool { @plans.get(name)?.is_approved else false }
+pub spec fn Junction.is_approved(self, name: Name) -> Bool {
+  @plans.get(name)?.is_approved else false
+}
+
+// The plan is still at the revision that was reviewed, and has a timing on this geometry.
+pub spec fn Junction.can_approve(self, name: Name, reviewed: Int) -> Bool {
+  @plans.get(name) is some(current)
+    and current.number == reviewed
+    and timing.build(current.plan, @geometry, clearance.derive(@geometry)) succeeds
+}
 
 pub fn Junction.new() -> Junction { Junction {} }
 
@@ -123,7 +132,7 @@ pub fn Junction.discard_plan(edit self, name: Name) {
 // `reviewed` is the revision that the engineer looked at, which a colleague may have replaced.
 pub fn Junction.approve(edit self, name: Name, reviewed: Int) {
   claim if succeeds { @is_approved(name) and @plans[name].number == reviewed }
-  claim if succeeds { timing.build returned _ }
+  claim succeeds == (old self).can_approve(name, reviewed)
   claim differs_only_in_plan(old self, self, name)
   claim every other, revision in @plans {
     (succeeds and other == name) or revision.is_approved == (old self).is_approved(other)
