@@ -1,19 +1,55 @@
-// Enters generated junctions as an engineer would, and judges the printed charts by following the
-// traffic. On purpose, this shares no code with the program's own calculations.
+// Enters generated junctions as an engineer would, and judges the printed tables and charts by
+// following the traffic. On purpose, this shares no code with the program's own calculations.
 import ./bench { Bench }
 
 const movement_count = 5
 
 type Id = Int where 0 <= it < movement_count
 type Traffic = vehicle | tram | pedestrian
-type Pace = Int where 5 <= it <= 40
-type Distance = Int where 0 <= it <= 30
+type Whole = Int where 0 <= it <= 35
+type Fraction = Int where 0 <= it <= 99
 type Slack = Int where 0 <= it <= 20
 
-data Stream { traffic: Traffic, slow: Pace, faster_by: Distance, length: Distance }
-data Meeting { a: Id, along_a: Distance, b: Id, along_b: Distance }
+// A number with two decimals. Its parts are generated separately, so that it's often a whole one.
+data Measure { whole: Whole, fraction: Fraction }
+
+data Stream { traffic: Traffic, pace: Measure, faster_by: Measure, length: Measure }
+data Meeting { a: Id, along_a: Measure, b: Id, along_b: Measure }
 data Site { streams: [Stream; movement_count], meetings: List<Meeting> }
 data Wish { stages: [[Id; 3]; 4], slack: Slack }
+
+fn Measure.hundredths(self) -> Int { 100 * @whole + @fraction }
+fn Measure.text(self) -> Text { typed(@hundredths()) }
+fn typed(hundredths: Int) -> Text { "{hundredths / 100}.{(hundredths % 100).zero_pad(2)}" }
+
+// Speeds are in hundredths of a km/h, and ways are in centimetres.
+fn Stream.slow(self) -> Int { 500 + @pace.hundredths() }
+fn Stream.fast(self) -> Int { @slow() + @faster_by.hundredths() }
+
+fn Stream.way_out(self, point: Measure) -> Int {
+  @length.hundredths() + if @traffic is :pedestrian { 0 } else { point.hundredths() }
+}
+
+fn Stream.way_in(self, point: Measure) -> Int {
+  way = point.hundredths()
+  if @traffic is :pedestrian { min(way, @length.hundredths() - way) } else { way }
+}
+
+table amber(traffic: Traffic, fast: Int) -> Int {
+  :vehicle    | 0..=5_000     => 3
+  :vehicle    | 5_001..=6_000 => 4
+  :vehicle    | _             => 5
+  :tram       | 0..=3_000     => 3
+  :tram       | 3_001..=5_000 => 5
+  :tram       | _             => 7
+  :pedestrian | _             => 0
+}
+
+// Returns each point twice, since either of its movements may go first.
+fn Site.both_ways(self) -> List<Meeting> {
+  @meetings
+    + @meetings.map(it => Meeting { a: it.b, along_a: it.along_b, b: it.a, along_b: it.along_a })
+}
 
 // Turns generated points into ones that can exist: on two different paths, and between the kerbs.
 fn Site.new(streams: [Stream; movement_count], generated: [Meeting]) -> Site {
@@ -26,18 +62,24 @@ fn Site.new(streams: [Stream; movement_count], generated: [Meeting]) -> Site {
   Site { streams, meetings }
 }
 
-fn Stream.on_path(self, distance: Distance) -> Distance {
-  if @traffic is :pedestrian { min(distance, @length) } else { distance }
+fn Stream.on_path(self, distance: Measure) -> Measure {
+  if @traffic is :pedestrian and distance.hundredths() > @length.hundredths() {
+    @length
+  } else {
+    distance
+  }
 }
 
 fn Site.console(self) -> Bench {
   var console = Bench("create J\ngeometry J")
   for id, it in @streams {
-    console.enter("path m{id} {it.traffic.name} {it.slow} {it.slow + it.faster_by} {it.length}")
+    console.enter(
+      "path m{id} {it.traffic.name} {typed(it.slow())} {typed(it.fast())} {it.length.text()}"
+    )
   }
 
   for it in @meetings {
-    console.enter("cross m{it.a} {it.along_a} m{it.b} {it.along_b}")
+    console.enter("cross m{it.a} {it.along_a.text()} m{it.b} {it.along_b.text()}")
   }
 
   console
@@ -71,6 +113,8 @@ fn Site.enter_plan(self, edit console: Bench, name: Str, wish: Wish) {
   console.enter("cycle {shortest + wish.slack}")
 }
 
+// ## Charts
+
 // Returns each movement's lights, with the lines of a long chart joined up.
 fn read_chart(printed: Str) -> List<Text> {
   List.filled_by(movement_count, id => {
@@ -84,22 +128,18 @@ fn shows_green(light: u8) -> Bool { light is '#' | '*' }
 fn Site.expect_no_collision(self, rows: [Text], at: Meeting) {
   leaving = @streams[at.a]
   coming = @streams[at.b]
-  way_out = leaving.length + if leaving.traffic is :pedestrian { 0 } else { at.along_a }
-  way_in = if coming.traffic is :pedestrian {
-    min(at.along_b, coming.length - at.along_b)
-  } else {
-    at.along_b
-  }
+  way_out = leaving.way_out(at.along_a)
+  way_in = coming.way_in(at.along_b)
 
   var occupied_until = 0.0
   for second, light in rows[at.a].bytes {
     may_leave = shows_green(light) or light == '/'
     if may_leave {
-      occupied_until = F64(second + 1) + 3.6 * F64(way_out) / F64(leaving.slow)
+      occupied_until = F64(second + 1) + 3.6 * F64(way_out) / F64(leaving.slow())
     }
 
     if shows_green(rows[at.b][second]) {
-      arrival = F64(second) + 3.6 * F64(way_in) / F64(coming.slow + coming.faster_by)
+      arrival = F64(second) + 3.6 * F64(way_in) / F64(coming.fast())
       expect not may_leave
       expect arrival + 1e-9 >= occupied_until  // The margin is for the floats' own rounding.
     }
@@ -113,15 +153,7 @@ table allowed_steps(traffic: Traffic) -> Str {
 }
 
 fn Site.expect_safe(self, rows: [Text]) {
-  for it in @meetings {
-    @expect_no_collision(rows, it)
-    @expect_no_collision(rows, Meeting {
-      a: it.b,
-      along_a: it.along_b,
-      b: it.a,
-      along_b: it.along_a,
-    })
-  }
+  for it in @both_ways() { @expect_no_collision(rows, it) }
 
   for id, row in rows {
     expect row.contains("####")
@@ -149,4 +181,71 @@ test "nobody collides and no light is skipped, through a day, an evening and the
 
   charts = [by_day, by_day, dusk, by_night, by_night, dawn, by_day, dusk, dawn]
   site.expect_safe(List.filled_by(movement_count, id => charts.map(rows => rows[id]).join("")))
+}
+
+// ## The table of clearance times
+
+// Returns the words of each line.
+fn read_table(printed: Str) -> List<List<Text>> {
+  printed.lines().map(line => line.words().map(word => copy word))
+}
+
+// Counts up from the amber time, until the last to leave is out before the first of the others is
+// in. Times are multiplied by ten and by both speeds, which keeps them exact.
+fn Site.seconds_needed(self, at: Meeting) -> Int {
+  leaving = @streams[at.a]
+  coming = @streams[at.b]
+  gone = 36 * leaving.way_out(at.along_a) * coming.fast()
+  var arrival = 36 * coming.way_in(at.along_b) * leaving.slow()
+  var seconds = amber(leaving.traffic, leaving.fast())
+  while arrival < gone {
+    arrival += 10 * leaving.slow() * coming.fast()
+    seconds += 1
+  }
+
+  seconds
+}
+
+fn Site.clearance_time(self, ending: Int, starting: Int) -> Int? {
+  @both_ways()
+    .filter(it => it.a == ending and it.b == starting)
+    .map(it => @seconds_needed(it))
+    .max()
+}
+
+test "the clearances table has each pair's worst point, rounded up" (
+  streams: [Stream; movement_count],
+  meetings: [Meeting; 12],
+) {
+  site = Site(streams, meetings)
+  var console = site.console()
+  rows = read_table(console.send("clearances"))
+  expect rows.size == 1 + movement_count
+  expect rows[0][3..] == List.filled_by(movement_count, id => "m{id}")
+  for ending, row in rows[1..] {
+    times = List.filled_by(movement_count, starting => site.clearance_time(ending, starting))
+    expect row == ["m{ending}"] + times.map(time => time.map(seconds => "{seconds}") else "-")
+  }
+}
+
+type AnySpeed = Int where 100 <= it <= 20_000
+type Seconds = Int where 1 <= it <= 15
+
+// Generated points seldom fall within a centimetre of a whole second, so this one is put there.
+test "at any speed, the centimetre that passes a whole second adds one" (
+  speed: AnySpeed,
+  seconds: Seconds,
+  way_in: Measure,
+) {
+  furthest = way_in.hundredths() + seconds * speed * 10 / 36
+  for beyond in [0, 1] {
+    var console = Bench("create J\ngeometry J")
+    for name in ["a", "b"] {
+      console.enter("path {name} tram {typed(speed)} {typed(speed)} 0.25")
+    }
+
+    console.enter("cross a {typed(furthest - 25 + beyond)} b {way_in.text()}")
+    expect read_table(console.send("clearances"))[1][2]
+      == "{amber(:tram, speed) + seconds + beyond}"
+  }
 }
