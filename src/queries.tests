@@ -8,6 +8,7 @@ type Id = Int where 0 <= it < movement_count
 type Traffic = vehicle | tram | pedestrian
 type Whole = Int where 0 <= it <= 35
 type Fraction = Int where 0 <= it <= 99
+type Demand = Int where 0 <= it <= 100_000
 type Slack = Int where 0 <= it <= 20
 
 // A number with two decimals. Its parts are generated separately, so that it's often a whole one.
@@ -16,7 +17,7 @@ data Measure { whole: Whole, fraction: Fraction }
 data Stream { traffic: Traffic, pace: Measure, faster_by: Measure, length: Measure }
 data Meeting { a: Id, along_a: Measure, b: Id, along_b: Measure }
 data Site { streams: [Stream; movement_count], meetings: List<Meeting> }
-data Wish { stages: [[Id; 3]; 4], slack: Slack }
+data Wish { stages: [[Id; 3]; 4], demands: [Demand; movement_count], slack: Slack }
 
 fn Measure.hundredths(self) -> Int { 100 * @whole + @fraction }
 fn Measure.text(self) -> Text { typed(@hundredths()) }
@@ -85,9 +86,9 @@ fn Site.console(self) -> Bench {
   console
 }
 
-// Enters as much of each wished-for stage as can be green together, and a stage for each movement
-// that's left out. The cycle is close to the shortest, where a mistake is likeliest to show.
-fn Site.enter_plan(self, edit console: Bench, name: Str, wish: Wish) {
+// Returns as much of each wished-for stage as can be green together, and a stage for each movement
+// that's left out.
+fn Site.stages(self, wish: Wish) -> List<List<Id>> {
   var stages = List<List<Id>>()
   for wanted in wish.stages {
     var stage = List<Id>()
@@ -104,13 +105,19 @@ fn Site.enter_plan(self, edit console: Bench, name: Str, wish: Wish) {
     if not stages.any(stage => stage.has(id)) { stages.push([id]) }
   }
 
+  stages
+}
+
+// The cycle is close to the shortest, where a mistake is likeliest to show. Returns its length.
+fn Site.enter_plan(self, edit console: Bench, name: Str, wish: Wish) -> Int {
   console.enter("plan J {name}\ncycle 1")
-  for i, stage in stages {
-    console.enter("stage s{i} {stage.map(id => "m{id}={id * 100}").join(" ")}")
+  for i, stage in @stages(wish) {
+    console.enter("stage s{i} {stage.map(id => "m{id}={wish.demands[id]}").join(" ")}")
   }
 
   shortest = console.send("timing").words().filter_map(word => word.to_int())[0]
   console.enter("cycle {shortest + wish.slack}")
+  shortest + wish.slack
 }
 
 // ## Charts
@@ -172,9 +179,9 @@ test "nobody collides and no light is skipped, through a day, an evening and the
 ) {
   site = Site(streams, meetings)
   var console = site.console()
-  site.enter_plan(edit console, "day", day)
+  _ = site.enter_plan(edit console, "day", day)
   by_day = read_chart(console.send("chart"))
-  site.enter_plan(edit console, "evening", evening)
+  _ = site.enter_plan(edit console, "evening", evening)
   by_night = read_chart(console.send("chart"))
   dusk = read_chart(console.send("transition day evening"))
   dawn = read_chart(console.send("transition evening day"))
@@ -248,4 +255,129 @@ test "at any speed, the centimetre that passes a whole second adds one" (
     expect read_table(console.send("clearances"))[1][2]
       == "{amber(:tram, speed) + seconds + beyond}"
   }
+}
+
+// ## The table of timings
+
+// A line of the table, with its stage's movements.
+data Phase { stage: Text, ids: List<Id>, demand: Int, start: Int, green: Int, changeover: Int }
+
+fn Site.read_timing(self, printed: Str, wish: Wish) -> List<Phase> {
+  rows = read_table(printed)
+  stages = @stages(wish)
+  expect rows[1] == ["stage", "demand", "start", "green", "changeover"]
+  expect rows.size == 2 + stages.size
+  List.filled_by(stages.size, i => {
+    row = rows[2 + i]
+    [demand, start, green, changeover] =
+      row[1..].filter_map(word => word.to_int()) else panic("a stage has four numbers")
+    Phase { stage: row[0], ids: stages[i], demand, start, green, changeover }
+  })
+}
+
+// Whether a controller that's given these greens and changeovers keeps every clearance time, all
+// the way round the cycle.
+fn Site.allows(self, phases: [Phase]) -> Bool {
+  for at in @both_ways() {
+    needed = @seconds_needed(at)
+    var now = 0, clear_at = 0
+    for phase in phases + phases {
+      if phase.ids.has(at.b) and now < clear_at { return false }
+      if phase.ids.has(at.a) { clear_at = now + phase.green + needed }
+      now += phase.green + phase.changeover
+    }
+  }
+
+  phases.all(phase => phase.changeover >= 0)
+}
+
+test "the timing table fills the cycle, keeps each clearance time and shares green by demand" (
+  streams: [Stream; movement_count],
+  meetings: [Meeting; 7],
+  wish: Wish,
+  is_long: Bool,
+) {
+  site = Site(streams, meetings)
+  var console = site.console()
+  short_cycle = site.enter_plan(edit console, "day", wish)
+  cycle = if is_long { 600 - wish.slack } else { short_cycle }
+  console.enter("cycle {cycle}")
+  phases = site.read_timing(console.send("timing"), wish)
+  expect site.allows(phases)
+  expect phases.sum(it => it.green + it.changeover) == cycle
+
+  for i, phase in phases {
+    expect phase.stage == "s{i}"
+    expect phase.demand == phase.ids.map(id => wish.demands[id]).max()
+    expect phase.start == phases[..i].sum(it => it.green + it.changeover)
+    expect phase.green >= 8
+
+    // Between the shortest greens, no changeover has a second to spare.
+    var hurried = phases.map(it => Phase { ..it, green: 8 })
+    hurried[i].changeover -= 1
+    expect not site.allows(hurried)
+
+    // No other stage has a better right to this one's last second, unless that's in its minimum.
+    if phase.green == 8 { continue }
+    for other in phases {
+      expect phase.demand * (2 * other.green + 1) >= other.demand * (2 * phase.green - 1)
+      if other.demand == phase.demand { expect phase.green <= other.green + 1 }
+    }
+  }
+}
+
+// Returns a movement's lights as a controller would show them, if it ran these stages in turn.
+fn Site.run_lights(self, phases: [Phase], id: Id) -> Text {
+  var lights = ""
+  for i, phase in phases {
+    is_green = phase.ids.has(id)
+    stays_green = is_green and phases.get(i + 1) is some(next) and next.ids.has(id)
+    lights.add((if is_green { "#" } else { "." }).repeat(phase.green))
+    lights.add((if stays_green { "#" } else { "." }).repeat(phase.changeover))
+  }
+
+  Stream { traffic, .. } = @streams[id]
+  seconds = amber(traffic, @streams[id].fast())
+  if traffic is not :tram { lights = lights.replace("####.", "****.") }
+  for green in ["#", "*"] {
+    lights = lights.replace(green + ".".repeat(seconds), green + "/".repeat(seconds))
+  }
+
+  if traffic is :vehicle { lights.replace("..#", "++#") } else { lights }
+}
+
+// The chart has the stages in `shown`, as they look between the cycles before and after them.
+fn Site.expect_chart(self, printed: Str, before: [Phase], shown: [Phase], after: [Phase]) {
+  from = before.sum(it => it.green + it.changeover)
+  to = from + shown.sum(it => it.green + it.changeover)
+  for id, row in read_chart(printed) {
+    expect row == @run_lights(before + shown + after, id)[from..to]
+  }
+
+  marks = shown.map(it => "[{it.stage}".pad_end(it.green - 1, '-') + "]".pad_end(1 + it.changeover))
+  lines = printed.lines().filter(line => line.starts_with("stage"))
+  expect lines.map(line => copy line.pad_end(68)[8..]).join("").trim_end()
+    == marks.join("").trim_end()
+}
+
+test "the charts show what a controller would, if it were given the timing tables" (
+  streams: [Stream; movement_count],
+  meetings: [Meeting; 7],
+  day: Wish,
+  evening: Wish,
+) {
+  site = Site(streams, meetings)
+  var console = site.console()
+  _ = site.enter_plan(edit console, "day", day)
+  by_day = site.read_timing(console.send("timing"), day)
+  site.expect_chart(console.send("chart"), by_day, by_day, by_day)
+
+  _ = site.enter_plan(edit console, "evening", evening)
+  by_night = site.read_timing(console.send("timing"), evening)
+  printed = console.send("transition day evening")
+  switch = read_table(printed)[2].last()?.to_int() else panic("a transition says when it switches")
+  var dusk = copy by_day
+  edit last = dusk[by_day.size - 1]
+  last.changeover = switch - last.start - last.green
+  site.expect_chart(printed, by_day, dusk + by_night, by_night)
 }
