@@ -1,6 +1,8 @@
 // These tests run the real main on a simulated network, disk and clock.
 import tasks
-import server/scenarios { checkpoint, power_loss, send_sigterm, set_disk_fault, start, write_bytes }
+import server/scenarios {
+  checkpoint, close, power_loss, send_sigterm, set_disk_fault, start, write_bytes,
+}
 import ./bench { day_plan, ring_geometry }
 
 with scenarios
@@ -32,6 +34,7 @@ test "a command with wrong arguments is explained, and the connection stays open
     expect send("ann", "create") == "ERR usage: create JUNCTION"
     expect send("ann", "create a/b")
       == "ERR invalid: expected a name of up to 32 letters, digits, - or _"
+    expect send("ann", "approve latest") == "ERR invalid: expected the number of a revision"
     expect send("ann", "help").contains("create JUNCTION")
   })
 }
@@ -47,6 +50,16 @@ test "nothing is run after quit, a line that isn't a command, or one that's too 
     expect reply.bytes().utf8_lossy() == goodbye
     expect reply.is_closed()
     expect send("bo", "junctions") == "OK"
+  })
+}
+
+test "a line that's cut off isn't run, since its last number may have lost a digit" {
+  with_server(() => {
+    enter("ann", "create Ring\ngeometry Ring")
+    expect write_bytes("ann", "path tram tram 25 30 3", 1s).bytes().is_empty()
+    close("ann")
+    enter("bo", "geometry Ring")
+    expect send("bo", "show") == "OK"
   })
 }
 
@@ -92,6 +105,7 @@ test "each connection has its own mode, and a change of mode that's refused leav
   with_server(() => {
     enter("ann", ring_geometry)
     expect send("bo", "unpath main") == "ERR mode: enter geometry mode first"
+    expect send("bo", "clearances") == "ERR mode: enter geometry or plan mode first"
     expect send("ann", each("geometry Rnig", "geometry", "geometry a/b")).starts_with("ERR")
     expect send("ann", "unpath main") == "ERR mode: enter geometry mode first"
   })
@@ -150,5 +164,123 @@ test "whatever fails, an edit and its withdrawal of approval are saved together 
     expect send("bo", "plans").contains("not approved") == was_saved
     if reply == "OK" { expect was_saved }
     if reply.starts_with("ERR not-saved") { expect not was_saved }
+  })
+}
+
+// ## A model of revisions and approvals
+
+type Site = north | south
+type Shift = day | evening
+type Choice = Int where 0 <= it <= 1  // With only two values, an edit often changes nothing.
+
+type Action =
+  | create
+  | set_length(Choice)
+  | set_cycle(shift: Shift, extra: Choice)
+  | set_stage(Shift)
+  | approve(shift: Shift, revisions_ago: Choice)
+  | discard(Shift)
+  | lose_power
+
+type Actions = List<(Site, Action)> where it.size <= 16
+
+data ModelPlan { cycle: Int, has_stage: Bool = false, revision: Int = 0, is_approved: Bool = false }
+
+data ModelJunction {
+  site: Site,
+  length: Int = 0,
+  edits: Int = 0,
+  plans: Map<Shift, ModelPlan> = Map(),
+}
+
+// Takes an action on both the model and the server, and compares their answers.
+fn ModelJunction.act(edit self, action: Action) {
+  match action {
+    :create => expect @command(none, "create {@site.name}") == "ERR exists"
+    :set_length(extra) => {
+      length = 35 + extra
+      expect @command(none, "path tram tram 25 30 {length}") == "OK"
+      if replace(edit @length, length) != length { @revise(@plans.keys()) }
+    }
+    :set_cycle(shift, extra) => {
+      cycle = 60 + extra
+      expect @command(shift, "cycle {cycle}") == "OK"
+      edit entered = @plans.get_or_insert(shift, ModelPlan { cycle: 0 })
+      if replace(edit entered.cycle, cycle) != cycle { @revise([shift]) }
+    }
+    :set_stage(shift) => {
+      expect @command(shift, "stage T tram") == if @plans.has(shift) { "OK" } else { "ERR missing" }
+      edit entered = @plans.get(shift) else return
+      if not replace(edit entered.has_stage, true) { @revise([shift]) }
+    }
+    :approve(shift, revisions_ago) => {
+      reviewed = (@plans.get(shift)?.revision else @edits) - revisions_ago
+      expected = match @plans.get(shift) {
+        none => "ERR missing"
+        some(_) if revisions_ago > 0 => "ERR stale"
+        some(entered) => if entered.has_stage { "OK" } else { "ERR incomplete" }
+      }
+
+      expect @command(shift, "approve {reviewed}") == expected
+      if expected == "OK" { @plans[shift].is_approved = true }
+    }
+    :discard(shift) => {
+      expect @command(shift, "discard") == if @plans.has(shift) { "OK" } else { "ERR missing" }
+      @plans.retain((other, _) => other != shift)
+    }
+    :lose_power => {
+      power_loss()
+      close("ann")
+      start([])
+    }
+  }
+}
+
+fn ModelJunction.revise(edit self, shifts: [Shift]) {
+  @edits += 1
+  for shift in shifts {
+    @plans[shift] = ModelPlan { ..@plans[shift], revision: @edits, is_approved: false }
+  }
+}
+
+// Sends a line in a plan's mode, or else in geometry mode. Returns OK, or ERR and its code.
+fn ModelJunction.command(self, shift: Shift?, line: Str) -> Text {
+  enter("ann", shift.map(it => "plan {@site.name} {it.name}") else "geometry {@site.name}")
+  send("ann", line).cut(':').0
+}
+
+fn ModelJunction.expect_on_server(self) {
+  expect @command(none, "show") == "  path tram tram 25 30 {@length}\nOK"
+  headings = @plans.map((shift, it) => {
+    status = if it.is_approved { "approved" } else { "not approved" }
+    "  plan {shift.name}: cycle {it.cycle} s, revision {it.revision}, {status}\n"
+  })
+
+  expect send("ann", "plans") == headings.join("") + "OK"
+}
+
+// Creates a junction, with both of its plans approved.
+fn ModelJunction.new(site: Site) -> ModelJunction {
+  enter("ann", "create {site.name}")
+  var model = ModelJunction { site }
+  model.act(:set_length(0))
+  for shift in Shift.all {
+    for action in [Action.set_cycle(shift, 0), :set_stage(shift), :approve(shift, 0)] {
+      model.act(action)
+    }
+  }
+
+  model
+}
+
+test "two junctions' approvals agree with a model, through edits and power failures" (
+  actions: Actions,
+) {
+  with_server(() => {
+    var models = Site.all.map(site => ModelJunction(site))
+    for (site, action) in actions {
+      models[Int(site)].act(action)
+      for model in models { model.expect_on_server() }
+    }
   })
 }
