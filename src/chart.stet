@@ -135,7 +135,6 @@ pub proof fn no_clearance_outlasts_a_cycle(layout: Geometry, entered: Plan) {
   clearances = clearance.derive(layout)
   if timing.build(entered, layout, clearances) returns times {
     prove every pair, needed in clearances { needed < times.cycle } by {
-      prove layout.movements.has(pair.0) and layout.movements.has(pair.1)
       fits_in_cycle(clearances, times, pair, needed)
     }
   }

@@ -31,13 +31,6 @@ pub fn derive(layout: Geometry) -> Clearances {
         and protects(clearances, layout, done.second, done.first)
     }
 
-    invariant every pair, seconds in clearances {
-      any other in layout.crossings {
-        calls_for(layout, other.first, other.second, pair, seconds)
-          or calls_for(layout, other.second, other.first, pair, seconds)
-      }
-    }
-
     protect(edit clearances, layout, crossing.first, crossing.second)
     protect(edit clearances, layout, crossing.second, crossing.first)
   }

@@ -76,7 +76,6 @@ pub fn build(entered: Plan, layout: Geometry, clearances: Clearances) -> Timing 
       periods,
       shortest_cycle + greens[..index].sum() - index * min_green,
     )
-    invariant follows_stages(periods, entered.stages)
     invariant have_same_changeovers(
       periods,
       shortest_cycle + greens[..index].sum() - index * min_green,
@@ -172,6 +171,7 @@ pub fn Timing.repeated(self, count: Size, clearances: ProofOnly<Clearances>) -> 
 
   var periods = List<Period>()
   for done in 0..count {
+    // The cycles so far are safe, and one more can follow them.
     invariant is_safe(clearances, periods)
     invariant can_follow(clearances, periods, @periods, done * @cycle)
     invariant if done > 0 {

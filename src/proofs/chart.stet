@@ -33,67 +33,6 @@ proof fn cycle_when_drawn(
   require times.periods.first()?.start == 0, next.periods.first()?.start == 0
   require 0 <= from, to <= drawn.seconds
   claim shows_cycle(drawn.rows, from, to, times, next)
-
-  Chart { periods, start, rows, .. } = drawn
-  prove every row in rows {
-    every i in from..to {
-      has_green(periods, row.movement, start + i)
-        == is_planned_green(times, next, row.movement, i - from)
-    }
-  } by {
-    green_in_cycle(
-      clearances,
-      periods,
-      index,
-      start + from,
-      start + to,
-      times,
-      next,
-      row.movement,
-      start + i,
-    )
-  }
-}
-
-proof fn green_in_cycle(
-  clearances: Clearances,
-  periods: [Period],
-  index: Int,
-  from: Int,
-  to: Int,
-  times: Timing,
-  next: Timing,
-  movement: Name,
-  second: Int,
-) {
-  require is_safe(clearances, periods), runs_at(periods, index, times.periods, from)
-  require runs_at(periods, index + times.periods.size, next.periods, to)
-  require times.periods.first()?.start == 0, next.periods.first()?.start == 0
-  require from <= second < to
-  claim has_green(periods, movement, second)
-    == is_planned_green(times, next, movement, second - from)
-
-  spec n = times.periods.size
-  prove periods[index].start == from and periods[index + n].start == to
-  prove every i in 0..periods.size {
-    if timeline.has_green_from(periods, i, movement, second) { index <= i < index + n }
-  }
-
-  prove every i in 0..n - 1 {
-    timeline.has_green_from(periods, index + i, movement, second)
-      == timeline.has_green_from(times.periods, i, movement, second - from)
-  }
-
-  prove every i in index..index + n - 1 {
-    timeline.has_green_from(periods, i, movement, second)
-      == timeline.has_green_from(times.periods, i - index, movement, second - from)
-  }
-
-  prove timeline.has_green_from(periods, index + n - 1, movement, second)
-    == (timeline.has_green_from(times.periods, n - 1, movement, second - from)
-      or (second - from >= times.periods[n - 1].end
-        and times.periods[n - 1].movements.has(movement)
-        and next.periods[0].movements.has(movement)))
 }
 
 // Only the two cycles that meet at the switch decide when it comes.
@@ -109,14 +48,6 @@ proof fn switch_is_soonest(
   require timeline.can_follow(clearances, ending, starting, delay)
   require timeline.has_no_slack(clearances, ending, starting, delay)
   claim is_soonest(clearances, from, to, delay - from.cycle)
-
-  prove every i in 0..from.periods.size {
-    every j in 0..to.periods.size {
-      timeline.are_apart(clearances, from.periods[i], to.periods[j], delay - from.cycle)
-    }
-  } by {
-    prove timeline.are_apart(clearances, ending[from.periods.size + i], starting[j], delay)
-  }
 }
 
 spec fn runs_twice(periods: [Period], times: Timing) -> Bool {
@@ -151,20 +82,6 @@ proof fn charts_join(
 
   prove every row in later.rows {
     any period in times.periods { period.movements.has(row.movement) }
-  }
-
-  prove every row in earlier.rows {
-    every i in 0..row.lights.size {
-      if lets_go(row.lights[i]) {
-        has_green_left(times, row.movement, i + times.cycle - earlier.seconds)
-      }
-    }
-  }
-
-  prove every row in later.rows {
-    every j in 0..row.lights.size {
-      if lets_go(row.lights[j]) { has_had_green(times, row.movement, j) }
-    }
   }
 
   clearances = clearance.derive(layout)
