@@ -51,7 +51,14 @@ fn Plan.set_stage(edit self, stage: Stage) {
   @stages.push(stage)
 }
 
-pub fn Stage.movements(self) -> List<Name> { @flows.map(flow => flow.movement) }
+pub fn Stage.movements(self) -> List<Name> {
+  // The claims about timings call this too, so they wouldn't notice a mistake in it.
+  claim every name: Name {
+    result.has(name) == @flows.any(flow => flow.movement == name)
+  }
+
+  @flows.map(flow => flow.movement)
+}
 
 // A stage's movements run side by side, so the busiest one decides how much green it needs.
 pub fn Stage.demand(self) -> Demand {
