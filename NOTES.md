@@ -12,6 +12,7 @@
 4. Editing a junction's geometry withdraws approval from all of its plans, and nobody approves a plan that has changed since they looked at it.
 5. A plan fills its cycle exactly, every movement gets green in it, and a busier stage never gets less green than a quieter one.
 6. An edit that was confirmed is never lost, and one that was refused changes nothing.
+7. A command changes only the junction that it names, and no junction is ever removed or replaced.
 
 ## Other rules
 - Movements conflict only if a crossing point was entered. There's no "give way on green": turning traffic that's meant to yield is entered with no crossing point, and gets no clearance time.

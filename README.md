@@ -88,9 +88,22 @@ A command is one line, and `#` begins a comment. A reply is any indented lines, 
 - **A change of plans** follows the old plan's last stage. The new plan starts as soon as all clearance times allow.
 
 ## What's proved
-- A clearance time is long enough at every crossing point, in both directions. A point's time is the shortest whole number of seconds that's enough and covers the amber.
-- In a chart, conflicting movements are never green together, and every clearance time holds: within a cycle, from one cycle into the next, and through a change of plans.
-- Every movement has a stage, and each stage has at least 8 s of green inside the cycle. A busier stage never gets less than a quieter one.
-- Any change to the geometry withdraws approval from all of the junction's plans, and a change to a plan withdraws its own. Only the current revision can be approved, and a plan's revision number never comes back with other contents.
+- **Geometry.** An accepted edit is made as it was given, and no other path or crossing point is changed or lost.
+- **Clearance times.** Two movements conflict exactly if they have a crossing point. In each direction, their time is the shortest whole number of seconds that covers the amber and is enough at every point.
+- **Timings.** Each stage has its own movements, in the plan's order, and every movement has a stage. A stage has at least the shortest green, and a busier one never gets less than a quieter one. Each changeover is just as long as it takes when every stage has the shortest green and starts as early as it can, so all the rest of the cycle is green. A plan is refused a timing only if it's incomplete, a stage has unknown or conflicting movements, or those shortest greens and changeovers don't fit.
+- **What a chart shows.** It has one row for each signal, and green in exactly the seconds that its plans' timings give. It lasts for one cycle, or in a change of plans, until the new plan's first cycle ends. The new plan starts as soon after the old one's last stage as the clearance times allow. Any plans that have timings can be charted.
+- **That charts are safe.** Conflicting movements are never green together, and every clearance time holds: inside each chart, from one cycle into the next, from the old plan's cycle into a change of plans, and from that into the new plan's cycle or another change. No clearance time outlasts a cycle.
+- **Approval.** Any change to the geometry withdraws approval from all of the junction's plans, and a change to a plan withdraws its own. Only `approve` approves, and it's allowed exactly if the revision is current and the plan has a timing. A plan's revision number never comes back with other contents.
+- **Saved junctions.** A command changes only the junction that it names, and one about a plan changes only that plan. None removes or replaces a junction, and one that's refused changes nothing.
 
-The rest is only tested. That includes reading commands, turning a chart into text, that a transition's chart joins up with each plan's own, the amber times and the order of the lights, the exact shares of green, that a workable plan isn't refused, and that confirmed edits survive a crash. Ranges are checked as each number is read.
+### Where the proofs stop
+They begin with a command that has been read, and end with numbers and lights that are still to be printed, or with a change that's handed to Stet's store. They take the store's word for what it does, and don't rule out a panic. Nothing can tell whether the geometry that was entered matches the street.
+
+These are only tested:
+- Reading commands, the modes, and that a query looks up the junction and plans that were asked for.
+- That `cycle`, `stage` and `unstage` make the edit that was typed, and that a valid edit is accepted.
+- The printed text. For generated junctions with decimal speeds and distances, the `clearances` and `timing` tables are checked by a separate calculation, and each second of the charts is checked against the timing tables.
+- The fixed times (amber, the 8 s of green, flashing, and red and amber), the order of the lights, and the exact shares of green.
+- That confirmed edits survive a crash, and that engineers can edit and approve at the same time.
+
+Ranges and limits are checked as each command runs. The store's rules in src/state.stet are proved, and are also checked before each change is saved.
