@@ -1,11 +1,12 @@
 // The commands that write. Each edits a draft of the State, which is discarded if it's refused.
+import ./geometry
 import ./junction { differs_only_in_plan, Junction }
 import ./names { Name }
 import ./protocol { Change }
 import ./state { State }
-import ./geometry
 
 pub fn apply(edit state: State, change: Change) {
+  // The store's rules can't see the command, so these tie what's saved to what was asked for.
   claim if fails { identical(state, old state) }
   claim state.junctions.differs_only_at(old state.junctions, junction_of(change))
   claim if succeeds {
