@@ -40,6 +40,42 @@ test "a cycle that's one second too short is refused" {
   expect ring.send("timing").ends_with("B      300     18     8      10")
 }
 
+// walk needs 20 s before the tram, and the tram 19 s before the car. Both outlast a stage, and both
+// run through the changeover from walk to car.
+const overlapping_clearances = """
+  create J
+  geometry J
+  path walk pedestrian 4.32 5.4 24
+  path car vehicle 36 50 6
+  path tram tram 18 30 35
+  cross walk 12 tram 4
+  cross tram 45 car 10
+  plan J p
+  """
+
+test "the shortest cycle is the same, whichever stage it begins with" {
+  (stages, changeovers) =
+    each(("walk car tram", "8 4 3"), ("car tram walk", "3 3 9"), ("tram walk car", "3 8 4"))
+  var console = Bench("{overlapping_clearances}\ncycle 38")
+  for name in stages.words() { console.enter("stage {name} {name}") }
+  expect console.send("timing") == "cycle-too-short: these stages need a cycle of at least 39 s"
+
+  console.enter("cycle 39")
+  printed = console.send("timing")
+  expect printed.lines()[2..].filter_map(line => line.words().last()).join(" ") == changeovers
+}
+
+// Timings aren't saved, so other changeovers here would alter plans that are already approved.
+test "in a cycle that has room, no stage is held back" {
+  var console = Bench("{overlapping_clearances}\ncycle 90")
+  console.enter("stage W walk\nstage C car=600\nstage T tram=12")
+  expect console.send("timing").lines()[2..].join("\n") == """
+    W      0       0      8      0
+    C      600     8      51     12
+    T      12      71     8      11
+    """
+}
+
 test "a plan that no longer fits the geometry has no timing" {
   (change, reason) = each(
     ("cross main 9 tram 9", "conflict: main and tram cross, but are both in stage A"),
