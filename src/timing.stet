@@ -15,6 +15,13 @@ pub spec fn can_repeat(clearances: Clearances, periods: [Period], cycle: Int) ->
   is_safe(clearances, periods) and can_follow(clearances, periods, periods, cycle)
 }
 
+// The periods are one of the safe ways to run these stages, in a cycle of this length.
+spec fn can_run(periods: [Period], stages: [Stage], clearances: Clearances, cycle: Int) -> Bool {
+  follows_stages(periods, stages)
+    and can_repeat(clearances, periods, cycle)
+    and every period in periods { period.end - period.start >= min_green }
+}
+
 // The stages are first laid out with their shortest greens. The rest of the cycle then lengthens
 // those greens, which can only move two crossing movements further apart.
 pub fn build(entered: Plan, layout: Geometry, clearances: Clearances) -> Timing {
@@ -41,6 +48,13 @@ pub fn build(entered: Plan, layout: Geometry, clearances: Clearances) -> Timing 
     == (is_complete(entered, layout)
       and tightest(entered.stages, layout, clearances) returns tight
       and can_follow(clearances, tight, tight, entered.cycle))
+
+  // A cycle is too short only if there's no safe way at all to run the stages in it, or in any
+  // other that's shorter than the one that the engineer is told to use.
+  claim if fails :cycle_too_short(shortest) {
+    shortest > entered.cycle
+      and every other: List<Period> { not can_run(other, entered.stages, clearances, shortest - 1) }
+  }
 
   // Every stage has at least the shortest green, inside the cycle, and a busier one never has less
   // than a quieter one.
