@@ -18,7 +18,7 @@
 - Movements conflict only if a crossing point was entered. There's no "give way on green": turning traffic that's meant to yield is entered with no crossing point, and gets no clearance time.
 - Entering `cross` again with other distances adds a point. To correct one, `uncross` the pair first.
 - A stage's movements start and end together, so a changeover lasts for its longest clearance time. A movement that's in two stages in a row stays green between them.
-- Changeovers are sized as if every green were at its minimum, so they don't depend on demand. Where a clearance time outlasts a whole stage, that can leave more time than is needed.
+- Changeovers are sized as if every green were at its minimum, so they don't depend on demand. Where a clearance time outlasts a whole stage, that can leave more time than is needed. A stage is held back for a clearance time from the cycle before only if the plan wouldn't fit otherwise, and then every green is at its minimum.
 - A demand that's left out is 0. If all are 0, the stages share equally.
 - A plan that isn't approved can be charted, and its heading says so.
 - An edit that changes nothing keeps approvals. Undoing an edit doesn't bring them back.

@@ -90,7 +90,7 @@ A command is one line, and `#` begins a comment. A reply is any indented lines, 
 ## What's proved
 - **Geometry.** An accepted edit is made as it was given, and no other path or crossing point is changed or lost.
 - **Clearance times.** Two movements conflict exactly if they have a crossing point. In each direction, their time is the shortest whole number of seconds that covers the amber and is enough at every point.
-- **Timings.** Each stage has its own movements, in the plan's order, and every movement has a stage. A stage has at least the shortest green, and a busier one never gets less than a quieter one. Each changeover is just as long as it takes when every stage has the shortest green and starts as early as it can, so all the rest of the cycle is green. A plan is refused a timing only if it's incomplete, a stage has unknown or conflicting movements, or those shortest greens and changeovers don't fit.
+- **Timings.** Each stage has its own movements, in the plan's order, and every movement has a stage. A stage has at least the shortest green, and a busier one never gets less than a quieter one. Each changeover is just as long as it takes when every stage has the shortest green and starts as early as it can in that cycle, so all the rest of the cycle is green. A plan is refused a timing only if it's incomplete, a stage has unknown or conflicting movements, or there's no safe way at all to fit its stages into its cycle. Then the refusal gives the shortest cycle that has one.
 - **What a chart shows.** It has one row for each signal, and green in exactly the seconds that its plans' timings give. It lasts for one cycle, or in a change of plans, until the new plan's first cycle ends. The new plan starts as soon after the old one's last stage as the clearance times allow. Any plans that have timings can be charted.
 - **That charts are safe.** Conflicting movements are never green together, and every clearance time holds: inside each chart, from one cycle into the next, from the old plan's cycle into a change of plans, and from that into the new plan's cycle or another change. No clearance time outlasts a cycle.
 - **Approval.** Any change to the geometry withdraws approval from all of the junction's plans, and a change to a plan withdraws its own. Only `approve` approves, and it's allowed exactly if the revision is current and the plan has a timing. A plan's revision number never comes back with other contents.

@@ -25,7 +25,7 @@ pub fn least_delay(clearances: Clearances, previous: [Period], next: [Period]) -
   delay
 }
 
-fn longest_clearance(clearances: Clearances, ending: [Name], starting: [Name]) -> Size {
+pub fn longest_clearance(clearances: Clearances, ending: [Name], starting: [Name]) -> Size {
   claim is_enough(clearances, ending, starting, result)
   claim result == 0 or any pair, seconds in clearances {
     ending.has(pair.0) and starting.has(pair.1) and seconds == result

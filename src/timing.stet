@@ -4,6 +4,7 @@ import ./geometry { Geometry }
 import ./lights { min_green }
 import ./plan { Cycle, Plan, Stage }
 import ./refusal { Refusal }
+import ./spacing { Leads }
 import ./split
 import ./timeline { can_follow, is_safe, Period }
 
@@ -22,6 +23,14 @@ spec fn can_run(periods: [Period], stages: [Stage], clearances: Clearances, cycl
     and every period in periods { period.end - period.start >= min_green }
 }
 
+spec fn is_long_enough(cycle: Int, stages: [Stage], clearances: Clearances) -> Bool {
+  any periods: List<Period> { can_run(periods, stages, clearances, cycle) }
+}
+
+spec fn is_shortest(cycle: Int, stages: [Stage], clearances: Clearances) -> Bool {
+  is_long_enough(cycle, stages, clearances) and not is_long_enough(cycle - 1, stages, clearances)
+}
+
 // The stages are first laid out with their shortest greens. The rest of the cycle then lengthens
 // those greens, which can only move two crossing movements further apart.
 pub fn build(entered: Plan, layout: Geometry, clearances: Clearances) -> Timing {
@@ -34,7 +43,7 @@ pub fn build(entered: Plan, layout: Geometry, clearances: Clearances) -> Timing 
   // The plan fills its cycle. Each changeover, including the one that ends the cycle, is as short
   // as it is between the shortest greens, so every spare second has gone to a stage.
   claim if succeeds {
-    tightest(entered.stages, layout, clearances) returns tight
+    tightest(entered.stages, clearances, entered.cycle) returns tight
       and have_same_changeovers(
         result.periods,
         result.cycle,
@@ -43,18 +52,13 @@ pub fn build(entered: Plan, layout: Geometry, clearances: Clearances) -> Timing 
       )
   }
 
-  // A plan is refused only if it's incomplete, a stage can't be green, or the cycle is too short.
+  // A plan is refused only if it's incomplete, a stage can't be green, or there's no safe way at
+  // all to run its stages in its cycle. Then the engineer is told the shortest cycle that has one.
   claim succeeds
     == (is_complete(entered, layout)
-      and tightest(entered.stages, layout, clearances) returns tight
-      and can_follow(clearances, tight, tight, entered.cycle))
-
-  // A cycle is too short only if there's no safe way at all to run the stages in it, or in any
-  // other that's shorter than the one that the engineer is told to use.
-  claim if fails :cycle_too_short(shortest) {
-    shortest > entered.cycle
-      and every other: List<Period> { not can_run(other, entered.stages, clearances, shortest - 1) }
-  }
+      and can_all_be_green(entered.stages, layout, clearances)
+      and is_long_enough(entered.cycle, entered.stages, clearances))
+  claim if fails :cycle_too_short(shortest) { is_shortest(shortest, entered.stages, clearances) }
 
   // Every stage has at least the shortest green, inside the cycle, and a busier one never has less
   // than a quieter one.
@@ -78,23 +82,23 @@ pub fn build(entered: Plan, layout: Geometry, clearances: Clearances) -> Timing 
   }
 
   check_complete(entered, layout)
-  var periods = tightest(entered.stages, layout, clearances)
+  check_stages(entered.stages, layout, clearances)
+  var periods = tightest(entered.stages, clearances, entered.cycle)
   spec at_first = periods
-  shortest_cycle = timeline.least_delay(clearances, periods, periods)
-  if entered.cycle < shortest_cycle { fail Refusal.cycle_too_short(shortest_cycle) }
+  tight_cycle = timeline.least_delay(clearances, periods, periods)
 
-  greens = split.divide(entered.stages.map(stage => stage.demand()), entered.cycle - shortest_cycle)
+  greens = split.divide(entered.stages.map(stage => stage.demand()), entered.cycle - tight_cycle)
   for index, green in greens {
     invariant can_repeat(
       clearances,
       periods,
-      shortest_cycle + greens[..index].sum() - index * min_green,
+      tight_cycle + greens[..index].sum() - index * min_green,
     )
     invariant have_same_changeovers(
       periods,
-      shortest_cycle + greens[..index].sum() - index * min_green,
+      tight_cycle + greens[..index].sum() - index * min_green,
       at_first,
-      shortest_cycle,
+      tight_cycle,
     )
     invariant every i, period in periods {
       period.end - period.start == if i < index { greens[i] } else { min_green }
@@ -122,37 +126,91 @@ spec fn is_complete(entered: Plan, layout: Geometry) -> Bool {
   }
 }
 
-// Gives each stage the shortest green, as early as the stages before it allow.
-fn tightest(stages: [Stage], layout: Geometry, clearances: Clearances) -> List<Period> {
-  claim if succeeds {
-    follows_stages(result, stages) and is_safe(clearances, result)
-  }
+// Each stage was checked when it was entered, but the geometry may have changed since.
+fn check_stages(stages: [Stage], layout: Geometry, clearances: Clearances) {
+  claim succeeds == can_all_be_green(stages, layout, clearances)
+  claim never fails :cycle_too_short(_)
 
+  for stage in stages {
+    plan.check_stage(stage.name, stage.movements(), layout, clearances)
+  }
+}
+
+spec fn can_all_be_green(stages: [Stage], layout: Geometry, clearances: Clearances) -> Bool {
+  every stage in stages { plan.can_be_green(stage.movements(), layout, clearances) }
+}
+
+// Gives each stage the shortest green, as early as it can be in a cycle of this length.
+fn tightest(stages: [Stage], clearances: Clearances, cycle: Cycle) -> List<Period> {
+  require not stages.is_empty()
+  proved require every stage in stages { timeline.is_conflict_free(clearances, stage.movements()) }
+  claim if succeeds { can_run(result, stages, clearances, cycle) }
   claim if succeeds {
     every period in result { period.end - period.start == min_green }
   }
 
-  claim if succeeds { is_packed(clearances, result) }
-  claim succeeds
-    == every stage in stages { plan.can_be_green(stage.movements(), layout, clearances) }
-
-  var periods = List<Period>()
-  for stage in stages {
-    // The stage was checked when it was entered, but the geometry may have changed since.
-    movements = stage.movements()
-    plan.check_stage(stage.name, movements, layout, clearances)
-    next = [Period { stage: stage.name, movements, start: 0, end: min_green }]
-    periods = timeline.join(periods, next, timeline.least_delay(clearances, periods, next))
+  claim every other: List<Period> {
+    if can_run(other, stages, clearances, cycle) {
+      succeeds and every i in 0..stages.size { result[i].start <= other[i].start }
+    }
   }
 
-  periods
+  claim if fails :cycle_too_short(shortest) { is_shortest(shortest, stages, clearances) }
+
+  leads = leads_between(stages, clearances)
+  proof runs_keep_leads(stages, clearances, leads, cycle)
+  starts = spacing.earliest_starts(leads, cycle) else {
+    shortest = spacing.shortest_cycle(leads)
+    proof runs_keep_leads(stages, clearances, leads, shortest - 1)
+    prove every other: List<Int> {
+      if spacing.fits(leads, other, shortest) {
+        can_run(shortest_greens(stages, other), stages, clearances, shortest)
+      }
+    }
+
+    fail Refusal.cycle_too_short(shortest)
+  }
+
+  shortest_greens(stages, starts)
 }
 
-// No period after the first could start a second sooner.
-spec fn is_packed(clearances: Clearances, periods: [Period]) -> Bool {
-  every j in 1..periods.size {
-    any i in 0..j {
-      not timeline.are_apart(clearances, periods[i], periods[j], -1)
+fn shortest_greens(stages: [Stage], starts: [Int]) -> List<Period> {
+  proved require starts.size == stages.size
+  proved require every start in starts { start + min_green <= Int.max_value() }
+  claim never panics
+
+  List.filled_by(stages.size, i => Period {
+    stage: stages[i].name,
+    movements: stages[i].movements(),
+    start: starts[i],
+    end: starts[i] + min_green,
+  })
+}
+
+fn leads_between(stages: [Stage], clearances: Clearances) -> Leads {
+  claim are_leads(result, stages, clearances)
+
+  movements = stages.map(stage => stage.movements())
+  movements.map(ending => {
+    movements.map(starting => min_green + timeline.longest_clearance(clearances, ending, starting))
+  })
+}
+
+spec fn are_leads(leads: Leads, stages: [Stage], clearances: Clearances) -> Bool {
+  leads.size == stages.size and every i in 0..stages.size {
+    leads[i].size == stages.size and every j in 0..stages.size {
+      leads[i][j]
+        == min_green
+          + timeline.longest_clearance(clearances, stages[i].movements(), stages[j].movements())
+    }
+  }
+}
+
+proof fn runs_keep_leads(stages: [Stage], clearances: Clearances, leads: Leads, cycle: Int) {
+  require are_leads(leads, stages, clearances), stages.size > 0
+  claim every periods: List<Period> {
+    if can_run(periods, stages, clearances, cycle) {
+      spacing.fits(leads, periods.map(period => period.start), cycle)
     }
   }
 }
