@@ -63,6 +63,18 @@ test "a line that's cut off isn't run, since its last number may have lost a dig
   })
 }
 
+test "each line of a pasted script is answered before the next one is saved" {
+  with_server(() => {
+    enter("ann", ring_geometry)
+    set_disk_fault(:slow(1s))
+    expect send("ann", "cross main 9 trma 9\nunpath side\nunpath walk")
+      == "ERR missing: there is no movement trma"
+    for _ in 0..2 {
+      expect write_bytes("ann", "", 10s).bytes().utf8_lossy() == "OK\n"
+    }
+  })
+}
+
 test "a shutdown doesn't wait for an idle engineer" {
   with_server(() => {
     enter("ann", "create Ring")
