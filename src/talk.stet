@@ -52,6 +52,7 @@ pub fn handle_connection(edit connection: listener.Connection) {
     }
 
     connection.send(reply)
+    connection.flush()  // Or the reply would wait until the rest of a pasted script is saved.
   }
 }
 
