@@ -32,11 +32,11 @@ test "an edit that makes no sense is refused, and changes nothing" {
   var ring = Bench(ring_geometry)
   shown = ring.send("show")
 
-  for speed in ["0", "-5", "200.01", "36.005", "4,32", "nan", "1e999"] {
+  for speed in ["0", "-5", "200.01", "36.005", "4,32", "nan", "1e999", "3e1"] {
     expect ring.send("path bus vehicle {speed} 50 12") == bad_speed
   }
 
-  for length in ["-0.01", "1000.01", "18.001"] {
+  for length in ["-0.01", "1000.01", "18.001", "1.000", "1e2"] {
     expect ring.send("cross main {length} side 1") == bad_length
   }
 
