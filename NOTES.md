@@ -24,7 +24,7 @@
 - An edit that changes nothing keeps approvals. Undoing an edit doesn't bring them back.
 - An edit to the geometry is accepted even if it breaks a plan. That plan can't be timed, charted or approved until it's mended.
 - A `geometry` or `plan` command that's refused leaves the console in no mode, so that the rest of a pasted script can't edit the wrong thing.
-- Speeds run from 1 to 200 km/h, and the clearing speed can't be above the entering one. Lengths run to 1,000 m. Both have a decimal point and at most two decimals, and more are refused rather than rounded.
+- Speeds run from 1 to 200 km/h, and the clearing speed can't be above the entering one. Lengths run to 1,000 m. Both are plain digits, with at most two after a decimal point. More are refused rather than rounded, even if they're zeros.
 - A name has up to 32 letters (with umlauts and ß), digits, `-` or `_`, and case matters.
 - There's room for 10,000 junctions, which can be emptied but not deleted. Each has up to 64 movements, 2,048 crossing points and 32 plans. A plan has up to 16 stages, a cycle of 600 s and demands of 100,000.
 - A connection is closed after an hour of silence, or a line of over 8,192 bytes. If a client hangs up without reading its replies, the rest of its script may not run.

@@ -127,13 +127,20 @@ fn parse_name(word: Str) -> Name {
 }
 
 // A number with too many decimals is refused, since rounding it could shorten a clearance time.
+// That goes for zeros too, since 1.000 is a thousand in Austria.
+fn read_hundredths(word: Str) -> Hundredths? {
+  decimals = word.cut('.').1 else ""
+  is_plain = word.bytes.all(c => c.is_digit() or c == '.')
+  if is_plain and decimals.size <= 2 { Hundredths.read(word) } else { none }
+}
+
 fn parse_speed(word: Str) -> Speed {
-  if Hundredths.read(word) is some(number) and Speed.of(number) is some(speed) { return speed }
+  if read_hundredths(word) is some(number) and Speed.of(number) is some(speed) { return speed }
   fail Refusal.invalid("a speed from 1 to 200 km/h, with at most two decimals")
 }
 
 fn parse_metres(word: Str) -> Metres {
-  if Hundredths.read(word) is some(number) and Metres.of(number) is some(metres) { return metres }
+  if read_hundredths(word) is some(number) and Metres.of(number) is some(metres) { return metres }
   fail Refusal.invalid("a length from 0 to 1000 m, with at most two decimals")
 }
 
