@@ -89,6 +89,7 @@ A command is one line, and `#` begins a comment. A reply is any indented lines, 
 
 ## What's proved
 - **Geometry.** An accepted edit is made as it was given, and no other path or crossing point is changed or lost.
+- **Plans.** An accepted `cycle`, `stage` or `unstage` is made as it was given, and the plan's other stages stay as they were, in order.
 - **Clearance times.** Two movements conflict exactly if they have a crossing point. In each direction, their time is the shortest whole number of seconds that covers the amber and is enough at every point.
 - **Timings.** Each stage has its own movements, in the plan's order, and every movement has a stage. A stage has at least the shortest green, and a busier one never gets less than a quieter one. Each changeover is just as long as it takes when every stage has the shortest green and starts as early as it can in that cycle, so all the rest of the cycle is green. A plan is refused a timing only if it's incomplete, a stage has unknown or conflicting movements, or there's no safe way at all to fit its stages into its cycle. Then the refusal gives the shortest cycle that has one.
 - **What a chart shows.** It has one row for each signal, and green in exactly the seconds that its plans' timings give. It lasts for one cycle, or in a change of plans, until the new plan's first cycle ends. The new plan starts as soon after the old one's last stage as the clearance times allow. Any plans that have timings can be charted.
@@ -97,11 +98,11 @@ A command is one line, and `#` begins a comment. A reply is any indented lines, 
 - **Saved junctions.** A command changes only the junction that it names, and one about a plan changes only that plan. None removes or replaces a junction, and one that's refused changes nothing.
 
 ### Where the proofs stop
-They begin with a command that has been read, and end with numbers and lights that are still to be printed, or with a change that's handed to Stet's store. They take the store's word for what it does, and don't rule out a panic. Nothing can tell whether the geometry that was entered matches the street.
+They begin with a command that has been read, and end with numbers and lights that are still to be printed, or with a change that's handed to Stet's store. They take the store's word for what it does, and don't rule out a panic or an endless loop. Nothing can tell whether the geometry that was entered matches the street.
 
 These are only tested:
 - Reading commands, the modes, and that a query looks up the junction and plans that were asked for.
-- That `cycle`, `stage` and `unstage` make the edit that was typed, and that a valid edit is accepted.
+- That a valid edit is accepted.
 - The printed text. For generated junctions with decimal speeds and distances, the `clearances` and `timing` tables are checked by a separate calculation, and each second of the charts is checked against the timing tables.
 - The fixed times (amber, the 8 s of green, flashing, and red and amber), the order of the lights, and the exact shares of green.
 - That confirmed edits survive a crash, and that engineers can edit and approve at the same time.

@@ -1,6 +1,6 @@
 // The commands that write. Each edits a draft of the State, which is discarded if it's refused.
 import ./geometry
-import ./junction { differs_only_in_plan, Junction }
+import ./junction { differs_only_in_plan, is_plan_edited, Junction }
 import ./names { Name }
 import ./protocol { Change }
 import ./state { State }
@@ -51,7 +51,8 @@ spec fn is_applied(change: Change, found: Junction?, after: Junction) -> Bool {
       } else {
         every _, revision in after.plans { not revision.is_approved }
       }
-    :plan(id, _) => differs_only_in_plan(before, after, id.plan)
+    :plan(id, step) => differs_only_in_plan(before, after, id.plan)
+      and is_plan_edited(step, before, after, id.plan)
       and (after.plans == before.plans or not after.is_approved(id.plan))
     :approve(id, _) => differs_only_in_plan(before, after, id.plan) and after.is_approved(id.plan)
     :discard(id) => differs_only_in_plan(before, after, id.plan) and not after.plans.has(id.plan)

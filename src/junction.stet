@@ -67,6 +67,16 @@ pub spec fn differs_only_in_plan(before: Junction, after: Junction, name: Name) 
   }
 }
 
+pub spec fn is_plan_edited(
+  change: plan.Edit,
+  before: Junction,
+  after: Junction,
+  name: Name,
+) -> Bool {
+  after.plans.get(name) is some(now)
+    and plan.is_applied(change, before.plans.get(name)?.plan, now.plan)
+}
+
 pub spec fn Junction.is_approved(self, name: Name) -> Bool {
   @plans.get(name)?.is_approved else false
 }
@@ -105,6 +115,7 @@ pub fn Junction.edit_geometry(edit self, change: geometry.Edit) {
 
 pub fn Junction.edit_plan(edit self, name: Name, change: plan.Edit) {
   claim differs_only_in_plan(old self, self, name)
+  claim if succeeds { is_plan_edited(change, old self, self, name) }
 
   current = @plans.get(name)?.plan
   var edited = current else @new_plan(name, change)

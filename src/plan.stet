@@ -26,6 +26,8 @@ pub type Edit = set_cycle(Cycle) | set_stage(Stage) | remove_stage(Name)
 pub fn Plan.new(cycle: Cycle) -> Plan { Plan { cycle } }
 
 pub fn Plan.apply(edit self, change: Edit, layout: Geometry) {
+  claim if succeeds { is_applied(change, old self, self) }
+
   match change {
     :set_cycle(cycle) => @cycle = cycle
     :set_stage(stage) => {
@@ -37,6 +39,25 @@ pub fn Plan.apply(edit self, change: Edit, layout: Geometry) {
         @stages.find_where(stage => stage.name == name) else fail Refusal.missing(:stage, name)
       _ = @stages.remove(index)
     }
+  }
+}
+
+// The edit was made, and the other stages are as they were, in the same order.
+pub spec fn is_applied(change: Edit, found: Plan?, after: Plan) -> Bool {
+  before = found
+    else return change is :set_cycle(cycle) and after.cycle == cycle and after.stages.is_empty()
+  was = before.stages
+  match change {
+    :set_cycle(cycle) => after.cycle == cycle and after.stages == was
+    :set_stage(stage) => after.cycle == before.cycle
+      and if was.find_where(other => other.name == stage.name) is some(i) {
+        after.stages == was[..i] + [stage] + was[i + 1..]
+      } else {
+        after.stages == was + [stage]
+      }
+    :remove_stage(name) => after.cycle == before.cycle
+      and was.find_where(stage => stage.name == name) is some(i)
+      and after.stages == was[..i] + was[i + 1..]
   }
 }
 
