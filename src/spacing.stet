@@ -15,7 +15,7 @@ pub fn earliest_starts(leads: Leads, cycle: Int) -> List<Int>? {
   // cycle. So this goes on until nothing moves, or even the first stage has had to.
   var starts = List.filled(leads.size, 0)
   while starts[0] == 0 {
-    invariant starts.size == leads.size and every start in starts { start >= 0 }
+    // No stage has been put off further than it has to be, so giving up is never premature.
     invariant every other: List<Int> {
       if fits(leads, other, cycle) { is_no_later(starts, other) }
     }

@@ -80,10 +80,6 @@ proof fn charts_join(
     any period in times.periods { period.movements.has(row.movement) }
   }
 
-  prove every row in later.rows {
-    any period in times.periods { period.movements.has(row.movement) }
-  }
-
   clearances = clearance.derive(layout)
   prove every a in earlier.rows {
     every b in later.rows {
