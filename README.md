@@ -76,7 +76,7 @@ OK
 | | `clearances`, `plans` | Prints the clearance times, or each plan's revision and approval |
 | | `transition FROM-PLAN TO-PLAN` | Charts a change of plans |
 
-A command is one line, and `#` begins a comment. A reply is any indented lines, and then `OK` or `ERR code: explanation`. A refused command saves nothing, but after `ERR unconfirmed` or no reply, check whether the edit was saved. A line that doesn't begin with a command closes the connection.
+A command is one line, and `#` begins a comment. A reply is any indented lines, and then `OK` or `ERR code: explanation`. A refused command saves nothing, but after `ERR unconfirmed` or no reply, the edit may have been saved, or may still be a moment later. A line that doesn't begin with a command closes the connection.
 
 ## How the times are worked out
 **These values haven't been checked against the RVS guidelines** (see NOTES.md).

@@ -1,7 +1,7 @@
 // These tests run the real main on a simulated network, disk and clock.
 import tasks
 import server/scenarios {
-  checkpoint, close, power_loss, send_sigterm, set_disk_fault, start, write_bytes,
+  checkpoint, close, power_loss, send_sigterm, set_disk_fault, start, wait, write_bytes,
 }
 import ./bench { day_plan, ring_geometry }
 
@@ -171,11 +171,30 @@ test "whatever fails, an edit and its withdrawal of approval are saved together 
     enter("ann", "{ring_geometry}\n{day_plan}\napprove 11\ngeometry Ring")
     reply = simulate(() => send("ann", longer_tram))
 
+    // An edit that got no reply may still be on its way, and could land between bo's two commands.
+    if reply.is_empty() { wait(1m) }
+
     enter("bo", "geometry Ring")
     was_saved = send("bo", "show").contains(longer_tram)
     expect send("bo", "plans").contains("not approved") == was_saved
     if reply == "OK" { expect was_saved }
     if reply.starts_with("ERR not-saved") { expect not was_saved }
+  })
+}
+
+test "an edit whose engineer has hung up shows once it's on disk, with its withdrawal of approval" {
+  with_server(() => {
+    enter("ann", "{ring_geometry}\n{day_plan}\napprove 11\ngeometry Ring")
+    enter("bo", "geometry Ring")
+    set_disk_fault(:slow(2s))
+    expect write_bytes("ann", "{longer_tram}\n", 100ms).bytes().is_empty()
+    close("ann")
+
+    for is_saved in [false, true] {
+      expect send("bo", "show").contains(longer_tram) == is_saved
+      expect send("bo", "plans").contains("not approved") == is_saved
+      wait(10s)
+    }
   })
 }
 
