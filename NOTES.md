@@ -1,11 +1,7 @@
 # Notes
 
 ## Open questions
-- **Which standard sets the fixed times?** SPEC.md names none. The order of the lights is Austria's, but the amber times, the shortest green and the clearance formula in README.md were chosen here, and haven't been checked against the RVS guidelines. A traffic engineer should do that before a plan goes on the street.
-- **Who may approve?** SPEC.md has no users, so there's no sign-in, and the server only takes connections from its own machine.
-- **May a plan leave a movement out,** such as a tram that doesn't run in the evening? For now it may not, since that signal would stay red forever. So every plan of a junction depends on all of its geometry.
 - **Should a new build withdraw approvals?** Timings aren't saved, so a build with other fixed times gives an approved plan other greens, and still calls it approved. A release that settles the first question has to withdraw them all. Or else an approval could save the timing that was approved.
-- **Should changeovers be as short as the real greens allow?** They're sized for the shortest greens, and from the first stage on (see below). That's safe, but where a clearance time outlasts a stage, it can cost many seconds of green in each cycle. Changing it would alter plans that are already approved.
 - **Should a refused line stop a pasted script?** For now the rest runs. After a mistyped `cross`, the two movements don't conflict, and a plan that has both green can be approved. Only the `ERR` warns of it. The console could leave its mode instead.
 - **Should `#` inside a word begin a comment?** It does, so `plan Ring day#2` opens `day`, and `unpath main#2` removes `main`. Refusing those would also refuse `cross main 18 side 12#north`.
 
@@ -19,6 +15,9 @@
 7. A command changes only the junction that it names, and no junction is ever removed or replaced.
 
 ## Other rules
+- The fixed times and the clearance formula are those in README.md, which has to keep its warning that they haven't been checked against the RVS guidelines.
+- Anyone at the bench may approve. There's no sign-in, so the server listens on loopback only.
+- A plan may not leave a movement out, since that signal would stay red forever. So every plan of a junction depends on all of its geometry.
 - Movements conflict only if a crossing point was entered. There's no "give way on green": turning traffic that's meant to yield is entered with no crossing point, and gets no clearance time.
 - Entering `cross` again with other distances adds a point. To correct one, `uncross` the pair first.
 - A stage's movements start and end together, so a changeover lasts for its longest clearance time. A movement that's in two stages in a row stays green between them.
