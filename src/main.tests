@@ -136,6 +136,45 @@ test "when engineers edit one geometry at once, every edit is kept" {
   })
 }
 
+// ## Halting
+
+// Sends a whole script at once, and returns the lines of its replies.
+fn paste(connection: Str, script: Str) -> List<Text> {
+  send(connection, script).lines().map(line => copy line)
+}
+
+// Returns OK, or ERR and its code.
+fn code(reply: Str) -> Text { reply.cut(':').0 }
+
+const two_paths = "create X\ngeometry X\npath a vehicle 36 50 6\npath b vehicle 36 50 6"
+
+test "a script with a mistyped crossing point doesn't go on to approve conflicting greens" {
+  with_server(() => {
+    rest = "plan X day\ncycle 60\nstage A a=600 b=300\napprove 4\nchart"
+    replies = paste("ann", "{two_paths}\ncross a 18,5 b 12\n{rest}")
+    enter("bo", "geometry X")
+    expect send("bo", "plans") == "OK"
+
+    expect replies.size == 10
+    expect replies[..5].map(reply => code(reply)) == ["OK", "OK", "OK", "OK", "ERR invalid"]
+    halted = "ERR halted: cross a 18,5 b 12 failed with invalid: expected a length from 0 to 1000 m"
+      + ", with at most two decimals; type resume to go on"
+    for reply in replies[5..] { expect reply == halted }
+    expect send("ann", "help").contains("resume\n")
+    expect send("ann", "junctions") == halted
+  })
+}
+
+test "a script whose junction already exists doesn't go on to overwrite it" {
+  with_server(() => {
+    enter("bo", two_paths)
+    shown = send("bo", "show")
+    replies = paste("ann", "create X\ngeometry X\npath a vehicle 30 30 6")
+    expect send("bo", "show") == shown
+    expect replies.map(reply => code(reply)) == ["ERR exists", "ERR halted", "ERR halted"]
+  })
+}
+
 // ## Approval
 
 const longer_tram = "path tram tram 25 30 45"
@@ -277,7 +316,7 @@ fn ModelJunction.revise(edit self, shifts: [Shift]) {
 // Sends a line in a plan's mode, or else in geometry mode. Returns OK, or ERR and its code.
 fn ModelJunction.command(self, shift: Shift?, line: Str) -> Text {
   enter("ann", shift.map(it => "plan {@site.name} {it.name}") else "geometry {@site.name}")
-  send("ann", line).cut(':').0
+  code(send("ann", line))
 }
 
 fn ModelJunction.expect_on_server(self) {
