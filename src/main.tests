@@ -1,7 +1,8 @@
 // These tests run the real main on a simulated network, disk and clock.
 import tasks
 import server/scenarios {
-  checkpoint, close, power_loss, send_sigterm, set_disk_fault, start, wait, write_bytes,
+  checkpoint, close, power_loss, send_sigterm, set_disk_fault, start, stored_rows, wait,
+  write_bytes, DiskFault,
 }
 import ./bench { day_plan, ring_geometry }
 
@@ -172,6 +173,61 @@ test "a script whose junction already exists doesn't go on to overwrite it" {
     replies = paste("ann", "create X\ngeometry X\npath a vehicle 30 30 6")
     expect send("bo", "show") == shown
     expect replies.map(reply => code(reply)) == ["ERR exists", "ERR halted", "ERR halted"]
+  })
+}
+
+// Which of these are refused depends on the mode, and on the lines before them.
+const script_lines: List<Text> = ["create Y", "geometry X", "geometry Y", "plan X day"]
+  + ["path c tram 25 30 35", "unpath c", "cross a 18 c 12", "uncross a c"]
+  + ["cycle 60", "stage A a b", "unstage A", "approve 4", "discard"]
+  + ["help", "junctions", "timing", "chart", "show", "clearances", "plans", "transition day day"]
+  + List.filled(8, "resume")  // Or most scripts would stay halted to their end.
+
+type LineNumber = Int where 0 <= it < script_lines.size
+data ScriptLine { number: LineNumber, is_mistyped: Bool }
+
+// Sends a line. `cause` is the line and the error that should have halted the connection, if any.
+fn check_halting(line: Str, edit cause: (Text, Text)?) {
+  verb = line.cut(' ').0
+  saved = stored_rows("junctions")
+  reply = send("ann", line)
+  if cause is some((refused, error)) and verb is not "help" | "resume" {
+    expect stored_rows("junctions") == saved
+    expect reply == "ERR halted: {refused} failed with {error}; type resume to go on"
+    return
+  }
+
+  expect not reply.is_empty() and code(reply) != "ERR halted"
+  if line == "resume" {
+    expect reply == "OK"
+    cause = none
+  } else if verb is "create" | "path" | "unpath" | "cross" | "uncross" {
+    if reply.strip_prefix("ERR ") is some(error) { cause = (line, error) }
+  }
+}
+
+test "any script is halted exactly from a refused create or geometry edit until resume" (
+  script: [ScriptLine; 40],
+) {
+  with_server(() => {
+    enter("ann", "{two_paths}\nplan X day\ncycle 50\nstage A a b\ngeometry X")
+    var cause: (Text, Text)? = none
+    for it in script {
+      mistake = if it.is_mistyped { " 1,5" } else { "" }
+      check_halting(script_lines[it.number] + mistake, edit cause)
+    }
+  })
+}
+
+test "an edit that the disk couldn't take halts too, even once the disk is well again" {
+  (fault, error) = each((DiskFault.full, "ERR not-saved"), (DiskFault.error, "ERR unconfirmed"))
+  line = each("create Y", "path c tram 25 30 35", "unpath a", "cross a 9 b 9", "uncross a b")
+  with_server(() => {
+    enter("ann", "{two_paths}\ncross a 18 b 12")
+    set_disk_fault(fault)
+    expect code(send("ann", line)) == error
+    set_disk_fault(:ok)
+    expect code(send("ann", "create Z")) == "ERR halted"
   })
 }
 
