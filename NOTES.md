@@ -2,7 +2,6 @@
 
 ## Open questions
 - **Should a new build withdraw approvals?** Timings aren't saved, so a build with other fixed times gives an approved plan other greens, and still calls it approved. A release that settles the first question has to withdraw them all. Or else an approval could save the timing that was approved.
-- **Should a refused line stop a pasted script?** For now the rest runs. After a mistyped `cross`, the two movements don't conflict, and a plan that has both green can be approved. Only the `ERR` warns of it. The console could leave its mode instead.
 - **Should `#` inside a word begin a comment?** It does, so `plan Ring day#2` opens `day`, and `unpath main#2` removes `main`. Refusing those would also refuse `cross main 18 side 12#north`.
 
 ## Rules that must always hold
@@ -13,6 +12,7 @@
 5. A plan fills its cycle exactly, every movement gets green in it, and a busier stage never gets less green than a quieter one.
 6. An edit that was confirmed is never lost, and one that was refused changes nothing.
 7. A command changes only the junction that it names, and no junction is ever removed or replaced.
+8. After a refused `create` or geometry edit, nothing more from that connection is saved or approved until `resume`.
 
 ## Other rules
 - The fixed times and the clearance formula are those in README.md, which has to keep its warning that they haven't been checked against the RVS guidelines.
@@ -27,6 +27,7 @@
 - An edit that changes nothing keeps approvals. Undoing an edit doesn't bring them back.
 - An edit to the geometry is accepted even if it breaks a plan. That plan can't be timed, charted or approved until it's mended.
 - A `geometry` or `plan` command that's refused leaves the console in no mode, so that the rest of a pasted script can't edit the wrong thing.
+- On a halted connection, `help`, `quit` or `resume` with extra words gets `ERR usage`, and the halt stays.
 - Speeds run from 1 to 200 km/h, and the clearing speed can't be above the entering one. Lengths run to 1,000 m. Both are plain digits, with at most two after a decimal point. More are refused rather than rounded, even if they're zeros.
 - A name has up to 32 letters (with umlauts and ß), digits, `-` or `_`, and case matters.
 - There's room for 10,000 junctions, which can be emptied but not deleted. Each has up to 64 movements, 2,048 crossing points and 32 plans. A plan has up to 16 stages, a cycle of 600 s and demands of 100,000.

@@ -63,6 +63,7 @@ OK
 | Mode | Command | What it does |
 |-|-|-|
 | Anywhere | `help`, `quit`, `junctions`, `create JUNCTION` | |
+| | `resume` | Ends a halt |
 | | `geometry JUNCTION`, `plan JUNCTION PLAN` | Enters that mode |
 | Geometry | `path MOVEMENT KIND CLEAR-KM/H ENTER-KM/H LENGTH` | Adds or changes a `vehicle`, `tram` or `pedestrian` movement |
 | | `cross MOVEMENT METRES MOVEMENT METRES` | Adds a crossing point. Two paths may have several |
@@ -77,6 +78,8 @@ OK
 | | `transition FROM-PLAN TO-PLAN` | Charts a change of plans |
 
 A command is one line, and `#` begins a comment. A reply is any indented lines, and then `OK` or `ERR code: explanation`. A refused command saves nothing, but after `ERR unconfirmed` or no reply, the edit may have been saved, or may still be a moment later. A line that doesn't begin with a command closes the connection.
+
+Any `ERR` in reply to `create`, `path`, `unpath`, `cross` or `uncross` halts that connection, so the rest of a pasted script doesn't run. Until you type `resume`, every other command but `help` and `quit` gets `ERR halted`, with the command that was refused and its error. `resume` runs none of the skipped lines. It keeps the mode, but a skipped `geometry` or `plan` leaves none.
 
 ## How the times are worked out
 **These values haven't been checked against the RVS guidelines** (see NOTES.md).
@@ -96,6 +99,7 @@ A command is one line, and `#` begins a comment. A reply is any indented lines, 
 - **That charts are safe.** Conflicting movements are never green together, and every clearance time holds: inside each chart, from one cycle into the next, from the old plan's cycle into a change of plans, and from that into the new plan's cycle or another change. No clearance time outlasts a cycle.
 - **Approval.** Any change to the geometry withdraws approval from all of the junction's plans, and a change to a plan withdraws its own. Only `approve` approves, and it's allowed exactly if the revision is current and the plan has a timing. A plan's revision number never comes back with other contents.
 - **Saved junctions.** A command changes only the junction that it names, and one about a plan changes only that plan. None removes or replaces a junction, and one that's refused changes nothing.
+- **Halting.** After an `ERR` to `create` or a geometry edit, that connection saves nothing until a `resume` has been accepted.
 
 ### Where the proofs stop
 They begin with a command that has been read, and end with numbers and lights that are still to be printed, or with a change that's handed to Stet's store. They take the store's word for what it does, and don't rule out a panic or an endless loop. Nothing can tell whether the geometry that was entered matches the street.
@@ -103,6 +107,7 @@ They begin with a command that has been read, and end with numbers and lights th
 These are only tested:
 - Reading commands, the modes, and that a query looks up the junction and plans that were asked for.
 - That a valid edit is accepted.
+- That other refusals don't halt, what a halted connection replies, and that `resume` ends the halt.
 - The printed text. For generated junctions with decimal speeds and distances, the `clearances` and `timing` tables are checked by a separate calculation, and each second of the charts is checked against the timing tables.
 - The fixed times (amber, the 8 s of green, flashing, and red and amber), the order of the lights, and the exact shares of green.
 - That confirmed edits survive a crash, and that engineers can edit and approve at the same time.

@@ -59,7 +59,7 @@ fn Bench.run(edit self, line: Str) -> Text {
   words = line.words().list()
   verb = Verb.from_name(words[0]) else panic("not a command")
   match protocol.parse(@mode, verb, words[1..]) {
-    :quit => {}
+    :quit | :resume => {}
     :enter(mode) => @mode = mode
     :query(query) => return queries.run(@state, query).join("\n")
     :change(change) => changes.apply(edit @state, change)

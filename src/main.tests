@@ -33,8 +33,10 @@ test "comments and blank lines get no reply, and CR LF ends a line too" {
 test "a command with wrong arguments is explained, and the connection stays open" {
   with_server(() => {
     expect send("ann", "create") == "ERR usage: create JUNCTION"
+    enter("ann", "resume")
     expect send("ann", "create a/b")
       == "ERR invalid: expected a name of up to 32 letters, digits, - or _"
+    enter("ann", "resume")
     expect send("ann", "approve latest") == "ERR invalid: expected the number of a revision"
     expect send("ann", "help").contains("create JUNCTION")
   })
@@ -46,8 +48,10 @@ test "nothing is run after quit, a line that isn't a command, or one that's too 
     ("HELO", "ERR unknown: not a command; reconnect and try help\n"),
     ("x".repeat(8_193), "ERR too-long: the limit is 8192 bytes a line\n"),
   )
+  is_halted = each(false, true)
   with_server(() => {
-    reply = write_bytes("ann", "{line}\ncreate Ring\n", 1s)
+    if is_halted { expect code(send("ann", "create")) == "ERR usage" }
+    reply = write_bytes("ann", "{line}\nresume\ncreate Ring\n", 1s)
     expect reply.bytes().utf8_lossy() == goodbye
     expect reply.is_closed()
     expect send("bo", "junctions") == "OK"
@@ -68,8 +72,8 @@ test "each line of a pasted script is answered before the next one is saved" {
   with_server(() => {
     enter("ann", ring_geometry)
     set_disk_fault(:slow(1s))
-    expect send("ann", "cross main 9 trma 9\nunpath side\nunpath walk")
-      == "ERR missing: there is no movement trma"
+    expect send("ann", "cross main 9 trma 9\nresume\nunpath side\nunpath walk")
+      == "ERR missing: there is no movement trma\nOK"
     for _ in 0..2 {
       expect write_bytes("ann", "", 10s).bytes().utf8_lossy() == "OK\n"
     }
@@ -101,6 +105,7 @@ test "a change that can't be stored is reported, and isn't visible" {
   with_server(() => {
     set_disk_fault(:full)
     expect send("ann", "create Ring") == "ERR not-saved: the change couldn't be stored"
+    enter("ann", "resume")
     expect send("ann", "junctions") == "OK"
   })
 }
@@ -118,6 +123,7 @@ test "each connection has its own mode, and a change of mode that's refused leav
   with_server(() => {
     enter("ann", ring_geometry)
     expect send("bo", "unpath main") == "ERR mode: enter geometry mode first"
+    enter("bo", "resume")
     expect send("bo", "clearances") == "ERR mode: enter geometry or plan mode first"
     expect send("ann", each("geometry Rnig", "geometry", "geometry a/b")).starts_with("ERR")
     expect send("ann", "unpath main") == "ERR mode: enter geometry mode first"
@@ -173,6 +179,34 @@ test "a script whose junction already exists doesn't go on to overwrite it" {
     replies = paste("ann", "create X\ngeometry X\npath a vehicle 30 30 6")
     expect send("bo", "show") == shown
     expect replies.map(reply => code(reply)) == ["ERR exists", "ERR halted", "ERR halted"]
+  })
+}
+
+test "resume keeps the mode, and runs none of the lines that were skipped" {
+  with_server(() => {
+    enter("ann", "{two_paths}\n" + each("geometry X", "plan X day\ncycle 60"))
+    shown = send("ann", "show")
+    replies = paste("ann", "unpath c\nunpath a\ncycle 70\nresume\nresume")
+    expect replies[1..].map(reply => code(reply)) == ["ERR halted", "ERR halted", "OK", "OK"]
+    expect send("ann", "show") == shown
+  })
+}
+
+test "a change of mode that's refused as halted leaves no mode" {
+  line = each("geometry X", "plan X day")
+  with_server(() => {
+    enter("ann", two_paths)
+    expect paste("ann", "unpath c\n{line}\nresume\nshow").map(reply => code(reply))
+      == ["ERR missing", "ERR halted", "OK", "ERR mode"]
+  })
+}
+
+test "a halt ends with its connection, and doesn't echo control characters" {
+  with_server(() => {
+    replies = paste("ann", "create \u{1b}[2J\njunctions")
+    expect code(replies[1]) == "ERR halted" and not replies[1].contains("\u{1b}")
+    close("ann")
+    enter("ann", "create X")
   })
 }
 
@@ -322,7 +356,10 @@ data ModelJunction {
 // Takes an action on both the model and the server, and compares their answers.
 fn ModelJunction.act(edit self, action: Action) {
   match action {
-    :create => expect @command(none, "create {@site.name}") == "ERR exists"
+    :create => {
+      expect @command(none, "create {@site.name}") == "ERR exists"
+      enter("ann", "resume")
+    }
     :set_length(extra) => {
       length = 35 + extra
       expect @command(none, "path tram tram 25 30 {length}") == "OK"

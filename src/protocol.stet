@@ -9,6 +9,7 @@ import ./split { Demand }
 pub table Verb | modes: Str | usage: Str {
   help         | "anywhere" | "help"
   quit         | "anywhere" | "quit"
+  resume       | "anywhere" | "resume"
   junctions    | "anywhere" | "junctions"
   create       | "anywhere" | "create JUNCTION"
   geometry     | "anywhere" | "geometry JUNCTION"
@@ -35,7 +36,7 @@ pub data PlanId { junction: Name, plan: Name }
 // What one connection is working on.
 pub type Mode = top | geometry(junction: Name) | plan(PlanId)
 
-pub type Request = quit | enter(Mode) | query(Query) | change(Change)
+pub type Request = quit | resume | enter(Mode) | query(Query) | change(Change)
 
 pub type Query =
   | help
@@ -57,6 +58,11 @@ pub type Change =
 
 pub fn Verb.changes_mode(self) -> Bool { self is :geometry | :plan }
 
+// If one of these is refused, the junction isn't the one that the rest of a script was written for.
+pub fn Verb.halts_if_refused(self) -> Bool { self is :create | :path | :unpath | :cross | :uncross }
+
+pub fn Verb.runs_while_halted(self) -> Bool { self is :help | :quit | :resume }
+
 pub fn Mode.junction(self) -> Name {
   match self {
     :top => fail Refusal.wrong_mode("geometry or plan")
@@ -74,6 +80,7 @@ pub fn parse(mode: Mode, verb: Verb, arguments: [Str]) -> Request {
   match (verb, arguments) {
     (:help, []) => :query(:help)
     (:quit, []) => :quit
+    (:resume, []) => :resume
     (:junctions, []) => :query(:junctions)
     (:create, [junction]) => :change(:create(parse_name(junction)))
     (:geometry, [junction]) => :enter(:geometry(parse_name(junction)))

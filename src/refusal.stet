@@ -1,4 +1,4 @@
-// Why a command is refused. A refused command changes nothing that's saved.
+// Why a command gets an ERR. It has changed nothing that's saved, unless it's `unconfirmed`.
 import ./names { Name }
 
 pub type Thing = junction | movement | crossing | plan | stage
@@ -19,6 +19,12 @@ pub type Refusal =
   | cycle_too_short(shortest: Int)
   | stale(plan: Name, revision: Int)
   | in_plan(plan: Name, reason: Refusal)
+  | not_saved
+  | unconfirmed
+  | halted(Halt)
+
+// The command that halted a connection, and why it was refused.
+pub data Halt { command: Text, reason: Refusal }
 
 // Returns a code for scripts, a colon, and an explanation for people.
 pub fn Refusal.message(self) -> Text {
@@ -38,5 +44,9 @@ pub fn Refusal.message(self) -> Text {
     :cycle_too_short(least) => "cycle-too-short: these stages need a cycle of at least {least} s"
     :stale(plan, revision) => "stale: plan {plan} isn't at revision {revision}; look at it again"
     :in_plan(plan, reason) => "{reason.message()} (plan {plan})"
+    :not_saved => "not-saved: the change couldn't be stored"
+    :unconfirmed => "unconfirmed: the change may or may not have been stored"
+    :halted(halt) =>
+      "halted: {halt.command} failed with {halt.reason.message()}; type resume to go on"
   }
 }

@@ -3,12 +3,14 @@
 import cores
 import error
 import net
+import printf
 import server/listener
 import server/rules
+import server/saved_state
 import ./changes
-import ./protocol { Change, Mode, Query, Verb }
+import ./protocol { Change, Mode, Query, Request, Verb }
 import ./queries
-import ./refusal { Refusal }
+import ./refusal { Halt, Refusal }
 import ./state { database }
 
 const max_line_size = 8_192
@@ -19,9 +21,17 @@ pub const options: listener.Options = listener.Options {
   shutdown_timeout: 4s,
 }
 
+type Session { mode: Mode = :top, halt: Halt? = none, has_quit: Bool = false }
+
 pub fn handle_connection(edit connection: listener.Connection) {
-  var mode = Mode.top
-  loop {
+  // After a refused create or geometry edit, nothing is saved until a resume has been accepted.
+  claim before save(_) { is_resumed_since_each_refusal() }
+  claim never uses saved_state.Database.change except [save]
+
+  var session = Session {}
+  while not session.has_quit {
+    invariant session.halt is not none or is_resumed_since_each_refusal()
+
     connection.mark_idle()  // A shutdown doesn't wait for a connection that is between commands.
     line = connection.read_line(max_line_size).utf8_lossy()
     (command, _comment) = line.cut('#')
@@ -32,28 +42,50 @@ pub fn handle_connection(edit connection: listener.Connection) {
     verb = Verb.from_name(first_word)
       else return connection.send("ERR unknown: not a command; reconnect and try help\n")
 
-    // If a change of mode is refused, the rest of a pasted script mustn't edit what was open
-    // before.
-    if verb.changes_mode() { mode = :top }
-
-    reply = {
-      match protocol.parse(mode, verb, words[1..]) {
-        :quit => return connection.send("OK\n")
-        :enter(next) => {
-          _ = database.state().junction(next.junction())
-          mode = next
-          "OK\n"
-        }
-        :query(query) => answer(query)
-        :change(change) => save(change)
-      }
-    } catch Refusal(reason) {
-      "ERR {reason.message()}\n"
-    }
-
+    reply = session.run(verb, words[1..]) catch Refusal(reason) { "ERR {reason.message()}\n" }
     connection.send(reply)
     connection.flush()  // Or the reply would wait until the rest of a pasted script is saved.
   }
+}
+
+spec fn is_resumed_since_each_refusal() -> Bool {
+  after Session.run(_, verb, _) failed _ {
+    verb is not :create | :path | :unpath | :cross | :uncross or Session.run(_, :resume) returned _
+  }
+}
+
+// Returns the reply to a command that's accepted.
+fn Session.run(edit self, verb: Verb, arguments: [Str]) -> Text {
+  claim if fails Refusal(_) and verb.halts_if_refused() { @halt is not none }
+  claim if old @halt is not none and (fails or verb is not :resume) { @halt is not none }
+
+  // If a change of mode is refused, the rest of a pasted script mustn't edit what was open before.
+  if verb.changes_mode() { @mode = :top }
+  if @halt is some(halt) and not verb.runs_while_halted() { fail Refusal.halted(halt) }
+
+  @obey(protocol.parse(@mode, verb, arguments)) catch Refusal(reason) {
+    if verb.halts_if_refused() {
+      command = printf.replace_control_chars("{verb.name} {arguments.join(" ")}".trim_end())
+      @halt = Halt { command, reason }
+    }
+
+    fail reason
+  }
+}
+
+fn Session.obey(edit self, request: Request) -> Text {
+  match request {
+    :quit => @has_quit = true
+    :resume => @halt = none
+    :enter(next) => {
+      _ = database.state().junction(next.junction())
+      @mode = next
+    }
+    :query(query) => return answer(query)
+    :change(change) => save(change)
+  }
+
+  "OK\n"
 }
 
 // The lines are indented, so that none can be taken for the OK or ERR that ends a reply.
@@ -63,17 +95,14 @@ fn answer(query: Query) -> Text {
   lines.map(line => "  {line}".trim_end() + "\n").join("") + "OK\n"
 }
 
-fn save(change: Change) -> Text {
+fn save(change: Change) {
   database.change(
     rules.no_caller(),
     (state, _) => changes.apply(edit state, change),
   ) catch error.Error(failure) {
     Log.line("can't save a change: {failure}")
-    if failure.had_no_effect() { return "ERR not-saved: the change couldn't be stored\n" }
-    return "ERR unconfirmed: the change may or may not have been stored\n"
+    fail if failure.had_no_effect() { Refusal.not_saved } else { Refusal.unconfirmed }
   }
-
-  "OK\n"
 }
 
 pub fn send_goodbye(socket: net.Conn, reason: listener.EndReason) {
