@@ -30,6 +30,19 @@ test "comments and blank lines get no reply, and CR LF ends a line too" {
   })
 }
 
+test "a # inside a word doesn't cut it short" {
+  (mode, line) = each(
+    ("geometry Ring", "unpath main#2"),
+    ("geometry Ring", "cross main 9 side 12#north"),
+    ("geometry Ring", "plan Ring day#2"),
+    ("plan Ring day", "cycle 6#0"),
+  )
+  with_server(() => {
+    enter("ann", "{ring_geometry}\n{day_plan}\n{mode}")
+    expect code(send("ann", line)) == "ERR invalid"
+  })
+}
+
 test "a command with wrong arguments is explained, and the connection stays open" {
   with_server(() => {
     expect send("ann", "create") == "ERR usage: create JUNCTION"
