@@ -76,6 +76,8 @@ fn Mode.plan_id(self) -> PlanId {
   id
 }
 
+pub fn command_words(line: Str) -> List<Str> { line.cut('#').0.words().list() }
+
 pub fn parse(mode: Mode, verb: Verb, arguments: [Str]) -> Request {
   match (verb, arguments) {
     (:help, []) => :query(:help)

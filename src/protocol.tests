@@ -26,3 +26,19 @@ test "a length or a speed is plain digits with up to two decimals, and means wha
     expect (word, speed) == (word, if 100 <= value <= 20_000 { value } else { refused })
   }
 }
+
+test "a command's words are read whole, whatever white space and comment come with them" {
+  typed = words_of("aß#", 3).filter(word => not word.is_empty() and not word.starts_with("#"))
+  gap = each(" ", "\t", " \t ")
+  comment = each("", "#", "#a", "# a", "## a#b #c")
+  indent = each("", gap)
+  expect command_words("{indent}{comment}").is_empty()
+  for first in typed {
+    for last in typed {
+      command = "{indent}{first}{gap}{last}"
+      for line in [command, "{command}{gap}{comment}"] {
+        expect (line, command_words(line).join("|")) == (line, "{first}|{last}")
+      }
+    }
+  }
+}

@@ -34,8 +34,7 @@ pub fn handle_connection(edit connection: listener.Connection) {
 
     connection.mark_idle()  // A shutdown doesn't wait for a connection that is between commands.
     line = connection.read_line(max_line_size).utf8_lossy()
-    (command, _comment) = line.cut('#')
-    words = command.words().list()
+    words = protocol.command_words(line)
     first_word = words.first() else continue
 
     // The client may be speaking another protocol, so its later lines mustn't run as commands.
