@@ -2,7 +2,6 @@
 
 ## Open questions
 - **Should a new build withdraw approvals?** Timings aren't saved, so a build with other fixed times gives an approved plan other greens, and still calls it approved. A release that settles the first question has to withdraw them all. Or else an approval could save the timing that was approved.
-- **Should `#` inside a word begin a comment?** It does, so `plan Ring day#2` opens `day`, and `unpath main#2` removes `main`. Refusing those would also refuse `cross main 18 side 12#north`.
 
 ## Rules that must always hold
 1. Two movements whose paths cross are never green together.

@@ -77,7 +77,7 @@ OK
 | | `clearances`, `plans` | Prints the clearance times, or each plan's revision and approval |
 | | `transition FROM-PLAN TO-PLAN` | Charts a change of plans |
 
-A command is one line, and `#` begins a comment. A reply is any indented lines, and then `OK` or `ERR code: explanation`. A refused command saves nothing, but after `ERR unconfirmed` or no reply, the edit may have been saved, or may still be a moment later. A line that doesn't begin with a command closes the connection.
+A command is one line. `#` begins a comment at the start of a line or after white space, and anywhere else it's part of its word. A reply is any indented lines, and then `OK` or `ERR code: explanation`. A refused command saves nothing, but after `ERR unconfirmed` or no reply, the edit may have been saved, or may still be a moment later. A line that doesn't begin with a command closes the connection.
 
 Any `ERR` in reply to `create`, `path`, `unpath`, `cross` or `uncross` halts that connection, so the rest of a pasted script doesn't run. Until you type `resume`, every other command but `help` and `quit` gets `ERR halted`, with the command that was refused and its error. `resume` runs none of the skipped lines. It keeps the mode, but a skipped `geometry` or `plan` leaves none.
 

@@ -195,6 +195,59 @@ test "a script whose junction already exists doesn't go on to overwrite it" {
   })
 }
 
+// Sends each line, and expects the OK or the ERR that's beside it.
+fn expect_codes(connection: Str, exchanges: [(Str, Str)]) {
+  for (line, expected) in exchanges {
+    expect (line, code(send(connection, line))[..]) == (line, expected)
+  }
+}
+
+test "an engineer mends a halted script, and no later slip touches the plan that was approved" {
+  with_server(() => {
+    enter("ann", two_paths)
+    expect_codes("ann", [
+      ("cross a 18,5 b 12", "ERR invalid"),
+      ("plan X day", "ERR halted"),
+      ("resume", "OK"),
+      ("resume", "OK"),
+      ("show", "ERR mode"),
+      ("geometry X", "OK"),
+      ("cross a 18 b 12#north", "ERR invalid"),
+      ("show", "ERR halted"),
+      ("resume", "OK"),
+      ("cross a 18 b 12 #north", "OK"),
+    ])
+    expect send("ann", "clearances").words().list().join(" ").ends_with("a b a - 5 b 4 - OK")
+
+    enter("ann", "plan X day\ncycle 60")
+    expect_codes("ann", [("cycle 6#0", "ERR invalid"), ("stage A a=600 b=300", "ERR conflict")])
+    enter("ann", "stage A a=600\nstage B b=300\napprove 6")
+    approved = "  plan day: cycle 60 s, revision 6, approved"
+    timing = send("ann", "timing")
+    expect timing.starts_with(approved)
+    expect timing.words().list().join(" ").ends_with("A 600 0 34 5 B 300 39 17 4 OK")
+
+    expect_codes("ann", [
+      ("create X", "ERR exists"),
+      ("geometry X", "ERR halted"),
+      ("path a vehicle 30 30 6", "ERR halted"),
+      ("resume", "OK"),
+      ("plan X day#2", "ERR invalid"),
+      ("geometry X", "OK"),
+      ("unpath a#2", "ERR invalid"),
+      ("resume", "OK"),
+    ])
+    expect send("ann", "plans") == "{approved}\nOK"
+    expect send("ann", "show")
+      == "  path a vehicle 36 50 6\n  path b vehicle 36 50 6\n  cross a 18 b 12\nOK"
+
+    send_sigterm()
+    start([])
+    enter("bo", "geometry X")
+    expect send("bo", "plans") == "{approved}\nOK"
+  })
+}
+
 test "resume keeps the mode, and runs none of the lines that were skipped" {
   with_server(() => {
     enter("ann", "{two_paths}\n" + each("geometry X", "plan X day\ncycle 60"))

@@ -76,7 +76,12 @@ fn Mode.plan_id(self) -> PlanId {
   id
 }
 
-pub fn command_words(line: Str) -> List<Str> { line.cut('#').0.words().list() }
+// Returns the words before any comment. A # inside a word is part of that word.
+pub fn command_words(line: Str) -> List<Str> {
+  var words = line.words().list()
+  if words.find_where(word => word.starts_with("#")) is some(comment) { words.truncate(comment) }
+  words
+}
 
 pub fn parse(mode: Mode, verb: Verb, arguments: [Str]) -> Request {
   match (verb, arguments) {
