@@ -1,7 +1,7 @@
 # Notes
 
 ## Open questions
-- **Should a new build withdraw approvals?** Timings aren't saved, so a build with other fixed times gives an approved plan other greens, and still calls it approved. A release that settles the first question has to withdraw them all. Or else an approval could save the timing that was approved.
+- **Should an approval count again if a later build restores its times?** For now it does, since the lights and clearance times are then exactly those that were approved. Only a plan's latest approval is kept, so one that was given again in between replaces it.
 
 ## Rules that must always hold
 1. Two movements whose paths cross are never green together.
@@ -12,6 +12,7 @@
 6. An edit that was confirmed is never lost, and one that was refused changes nothing.
 7. A command changes only the junction that it names, and no junction is ever removed or replaced.
 8. After a refused `create` or geometry edit, nothing more from that connection is saved or approved until `resume`.
+9. A plan that's shown as approved has exactly the lights and clearance times that were approved.
 
 ## Other rules
 - The fixed times and the clearance formula are those in README.md, which has to keep its warning that they haven't been checked against the RVS guidelines.
@@ -24,6 +25,8 @@
 - A demand that's left out is 0. If all are 0, the stages share equally.
 - A plan that isn't approved can be charted, and its heading says so.
 - An edit that changes nothing keeps approvals. Undoing an edit doesn't bring them back.
+- An approval covers the lights of the plan's own chart, and every clearance time of its junction. If a build changes one of those, or gives the plan no timing, the plan is "not approved", and keeps its revision. The chart of a change of plans isn't covered.
+- Approvals that were saved without their times are withdrawn. The rest of that data opens as it was.
 - An edit to the geometry is accepted even if it breaks a plan. That plan can't be timed, charted or approved until it's mended.
 - A `geometry` or `plan` command that's refused leaves the console in no mode, so that the rest of a pasted script can't edit the wrong thing.
 - On a halted connection, `help`, `quit` or `resume` with extra words gets `ERR usage`, and the halt stays.
