@@ -81,6 +81,11 @@ A command is one line. `#` begins a comment at the start of a line or after whit
 
 Any `ERR` in reply to `create`, `path`, `unpath`, `cross` or `uncross` halts that connection, so the rest of a pasted script doesn't run. Until you type `resume`, every other command but `help` and `quit` gets `ERR halted`, with the command that was refused and its error. `resume` runs none of the skipped lines. It keeps the mode, but a skipped `geometry` or `plan` leaves none.
 
+## Approval and new releases
+A plan counts as approved only while every light of its chart, and every clearance time of its junction, is what it was when it was approved. That's checked whenever its approval is printed. So if a new release changes one of those, or leaves the plan with no timing, the plan is "not approved". It keeps its revision, and `approve` works as usual.
+
+Approvals from releases that didn't have this check are withdrawn. Those releases can't open data that this one has used, so keep a copy if you may go back.
+
 ## How the times are worked out
 **These values haven't been checked against the RVS guidelines** (see NOTES.md).
 
@@ -97,7 +102,8 @@ Any `ERR` in reply to `create`, `path`, `unpath`, `cross` or `uncross` halts tha
 - **Timings.** Each stage has its own movements, in the plan's order, and every movement has a stage. A stage has at least the shortest green, and a busier one never gets less than a quieter one. Each changeover is just as long as it takes when every stage has the shortest green and starts as early as it can in that cycle, so all the rest of the cycle is green. A plan is refused a timing only if it's incomplete, a stage has unknown or conflicting movements, or there's no safe way at all to fit its stages into its cycle. Then the refusal gives the shortest cycle that has one.
 - **What a chart shows.** It has one row for each signal, and green in exactly the seconds that its plans' timings give. It lasts for one cycle, or in a change of plans, until the new plan's first cycle ends. The new plan starts as soon after the old one's last stage as the clearance times allow. Any plans that have timings can be charted.
 - **That charts are safe.** Conflicting movements are never green together, and every clearance time holds: inside each chart, from one cycle into the next, from the old plan's cycle into a change of plans, and from that into the new plan's cycle or another change. No clearance time outlasts a cycle.
-- **Approval.** Any change to the geometry withdraws approval from all of the junction's plans, and a change to a plan withdraws its own. Only `approve` approves, and it's allowed exactly if the revision is current and the plan has a timing. A plan's revision number never comes back with other contents.
+- **Approval.** Any change to the geometry withdraws approval from all of the junction's plans, and a change to a plan withdraws its own. Only `approve` saves an approval, and it's allowed exactly if the revision is current and the plan has a timing. A plan's revision number never comes back with other contents.
+- **Approved times.** `approve` saves a fingerprint of the chart's lights and the junction's clearance times. A plan counts as approved exactly if it has a chart, and the same fingerprint now.
 - **Saved junctions.** A command changes only the junction that it names, and one about a plan changes only that plan. None removes or replaces a junction, and one that's refused changes nothing.
 - **Halting.** After an `ERR` to `create` or a geometry edit, that connection saves nothing until a `resume` has been accepted.
 
@@ -109,6 +115,7 @@ These are only tested:
 - That a valid edit is accepted.
 - That other refusals don't halt, what a halted connection replies, and that `resume` ends the halt.
 - The printed text. For generated junctions with decimal speeds and distances, the `clearances` and `timing` tables are checked by a separate calculation, and each second of the charts is checked against the timing tables.
+- That the fingerprint, which is a SHA-256 hash, changes with any light or clearance time, and that other builds' data opens with the right approvals.
 - The fixed times (amber, the 8 s of green, flashing, and red and amber), the order of the lights, and the exact shares of green.
 - That confirmed edits survive a crash, and that engineers can edit and approve at the same time.
 

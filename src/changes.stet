@@ -49,7 +49,7 @@ spec fn is_applied(change: Change, found: Junction?, after: Junction) -> Bool {
       and if after.geometry == before.geometry {
         after.plans == before.plans
       } else {
-        every _, revision in after.plans { not revision.is_approved }
+        every _, revision in after.plans { revision.approval is none }
       }
     :plan(id, step) => differs_only_in_plan(before, after, id.plan)
       and is_plan_edited(step, before, after, id.plan)

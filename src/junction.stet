@@ -1,6 +1,9 @@
 // One junction: its geometry, its plans, and which of those are approved.
+import bytes { Bytes }
 import server/store
+import ./chart
 import ./clearance
+import ./fingerprint { Fingerprint }
 import ./geometry { Geometry }
 import ./names { Name }
 import ./plan { Plan }
@@ -10,7 +13,11 @@ import ./timing
 const max_plans = 32
 
 // A plan gets a new revision, which isn't approved, whenever it or the geometry changes.
-pub data Revision { number: Int, plan: Plan, is_approved: Bool = false }
+// `approval` may have been given under a build with other times, so ask `Junction.is_approved`.
+pub data Revision { number: Int, plan: Plan, approval: Fingerprint? = none }
+
+// An approval that was saved without its times can't be checked, so it's dropped as it's read.
+pub Revision is Bytes { removed = ["is_approved"] }
 
 pub type Junction {
   pub readonly geometry: Geometry = Geometry(),
@@ -24,7 +31,7 @@ pub type Junction {
   claim every method {
     @last_revision >= old @last_revision and every name, revision in @plans {
       is_unchanged(old self, self, name)
-        or (revision.number > old @last_revision and not revision.is_approved)
+        or (revision.number > old @last_revision and revision.approval is none)
     }
   }
 
@@ -32,7 +39,9 @@ pub type Junction {
 
   // Nothing else approves a plan.
   claim every method except [approve] {
-    every name, revision in @plans { not revision.is_approved or (old self).is_approved(name) }
+    every name, revision in @plans {
+      revision.approval is none or revision.approval == (old @plans).get(name)?.approval
+    }
   }
 
 pub Junction is store.Row, Equal
@@ -45,7 +54,7 @@ pub fn can_follow(before: Junction, after: Junction) -> Bool {
   if after.last_revision == before.last_revision and not same_geometry { return false }
 
   every name, now in after.plans {
-    (now.number > before.last_revision and not now.is_approved)
+    (now.number > before.last_revision and now.approval is none)
       or (same_geometry
         and before.plans.get(name) is some(was)
         and was.number == now.number
@@ -77,10 +86,6 @@ pub spec fn is_plan_edited(
     and plan.is_applied(change, before.plans.get(name)?.plan, now.plan)
 }
 
-pub spec fn Junction.is_approved(self, name: Name) -> Bool {
-  @plans.get(name)?.is_approved else false
-}
-
 // The plan is still at the revision that was reviewed, and has a timing on this geometry.
 pub spec fn Junction.can_approve(self, name: Name, reviewed: Int) -> Bool {
   @plans.get(name) is some(current)
@@ -96,6 +101,18 @@ pub fn Junction.revision(self, name: Name) -> Revision {
 
 pub fn Junction.plan(self, name: Name) -> Plan { @revision(name).plan }
 
+pub fn Junction.is_approved(self, name: Name) -> Bool {
+  claim result
+    == (@plans.get(name) is some(current)
+      and chart.of_cycle(@geometry, current.plan) returns drawn
+      and current.approval == fingerprint.of_times(drawn.rows, clearance.derive(@geometry)))
+
+  revision = @plans.get(name) else return false
+  approved = revision.approval else return false
+  now = fingerprint.of_plan(@geometry, revision.plan) catch Refusal(_) { return false }
+  now == approved
+}
+
 // A plan has to serve every movement, so each one depends on all of the geometry.
 pub fn Junction.edit_geometry(edit self, change: geometry.Edit) {
   claim if succeeds { geometry.is_applied(change, old @geometry, @geometry) }
@@ -109,7 +126,7 @@ pub fn Junction.edit_geometry(edit self, change: geometry.Edit) {
   @last_revision += 1
   for _, edit revision in @plans {
     revision.number = @last_revision
-    revision.is_approved = false
+    revision.approval = none
   }
 }
 
@@ -146,11 +163,10 @@ pub fn Junction.approve(edit self, name: Name, reviewed: Int) {
   claim succeeds == (old self).can_approve(name, reviewed)
   claim differs_only_in_plan(old self, self, name)
   claim every other, revision in @plans {
-    (succeeds and other == name) or revision.is_approved == (old self).is_approved(other)
+    (succeeds and other == name) or revision.approval == (old @plans).get(other)?.approval
   }
 
   current = @revision(name)
   if current.number != reviewed { fail Refusal.stale(name, reviewed) }
-  _ = timing.build(current.plan, @geometry, clearance.derive(@geometry))
-  @plans[name].is_approved = true
+  @plans[name].approval = fingerprint.of_plan(@geometry, current.plan)
 }

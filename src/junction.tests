@@ -61,3 +61,24 @@ test "a plan that has no timing can't be approved" {
   expect ring.send("approve 16") == "conflict: main and tram cross, but are both in stage A"
   expect ring.send("plans").count("not approved") == 2
 }
+
+// A test can't change the fixed times, so this changes the geometry behind the approval's back.
+test "an approval counts exactly while its lights and its clearance times are both the same" {
+  (step, has_same_lights, has_same_clearances) = each(
+    ("path main vehicle 36 50 6.01", true, true),
+    ("cross main 30 side 12", true, false),  // The tram's longer time hides this one.
+    ("path side tram 30 30 6", false, false),
+    ("path tram vehicle 25 30 35", false, true),  // Its greens are the same, but now they flash.
+  )
+  var before = approved_ring(), after = approved_ring()
+  after.enter("geometry Ring\n{step}\nplan Ring day")
+  expect (after.send("chart").lines()[1..] == before.send("chart").lines()[1..]) == has_same_lights
+  expect (after.send("clearances") == before.send("clearances")) == has_same_clearances
+
+  site = Junction {
+    ..before.state.junction("Ring"),
+    geometry: after.state.junction("Ring").geometry,
+  }
+
+  expect site.is_approved("day") == (has_same_lights and has_same_clearances)
+}

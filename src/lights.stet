@@ -1,5 +1,5 @@
-// The order of a signal's lights, and their fixed times in seconds. Changing a time here changes
-// plans that are already approved, so see NOTES.md first.
+// The order of a signal's lights, and their fixed times in seconds. Changing a time here takes
+// approval from each plan whose lights or clearance times it alters.
 import ./geometry { Movement }
 import ./names { Name }
 import ./timeline { is_green, Period }

@@ -393,6 +393,75 @@ test "an edit whose engineer has hung up shows once it's on disk, with its withd
   })
 }
 
+// ## Data from other builds
+
+// Each journal in test/data is the state.1 of a real server, without the padding at its end.
+fn with_server_on(journal: [u8], scenario: fn()) {
+  scenarios.run(main, settings: ["--port", "8090"], files: [("data/state.1", journal)], scenario)
+}
+
+// README.md's example with both plans approved, from when an approval was only a flag.
+const approvals_without_times: [u8] = embed "../test/data/approvals_without_times.journal"
+
+test "approvals that were saved without their times are withdrawn, and the rest opens as it was" {
+  with_server_on(approvals_without_times, () => {
+    evening = "plan Ring evening\ncycle 50\nstage T tram=6\nstage M main=250\nstage W side=100 walk"
+    for script in [ring_geometry.trim_prefix("create Ring\n"), day_plan, evening] {
+      lines = script.lines()
+      enter("ann", lines[0])
+      expect send("ann", "show") == "  {lines[1..].join("\n  ")}\nOK"
+    }
+
+    expect paste("ann", "plans") == [
+      "  plan day: cycle 60 s, revision 11, not approved",
+      "  plan evening: cycle 50 s, revision 15, not approved",
+      "OK",
+    ]
+
+    enter("ann", "approve 15")
+    power_loss()
+    start([])
+    enter("bo", "plan Ring day\ncycle 61")
+    expect paste("bo", "plans") == [
+      "  plan day: cycle 61 s, revision 16, not approved",
+      "  plan evening: cycle 50 s, revision 15, approved",
+      "OK",
+    ]
+  })
+}
+
+// From a build whose slow tram had 2 s of amber. It approved the day plans of X and the Ring, and
+// the Ring's plan "tight", which only just fitted its cycle.
+const shorter_tram_amber: [u8] = embed "../test/data/shorter_tram_amber.journal"
+
+test "a plan whose times this build has changed isn't approved until it's approved again" {
+  with_server_on(shorter_tram_amber, () => {
+    enter("ann", "plan Ring day")
+    for status in ["not approved", "approved"] {
+      for query in ["plans", "timing", "chart", "transition day day"] {
+        expect paste("ann", query)[0] == "  plan day: cycle 60 s, revision 11, {status}"
+      }
+
+      enter("ann", "approve 11")
+    }
+  })
+}
+
+test "a plan that has no timing in this build isn't approved, and can't be" {
+  with_server_on(shorter_tram_amber, () => {
+    enter("ann", "plan Ring tight")
+    expect paste("ann", "plans")[1] == "  plan tight: cycle 35 s, revision 15, not approved"
+    expect code(send("ann", "approve 15")) == "ERR cycle-too-short"
+  })
+}
+
+test "a plan that has the same times in this build stays approved" {
+  with_server_on(shorter_tram_amber, () => {
+    enter("ann", "geometry X")
+    expect send("ann", "plans") == "  plan day: cycle 60 s, revision 6, approved\nOK"
+  })
+}
+
 // ## A model of revisions and approvals
 
 type Site = north | south

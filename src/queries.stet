@@ -4,7 +4,7 @@ import ./chart
 import ./chart_text
 import ./clearance
 import ./geometry { Geometry, Hundredths }
-import ./junction { Junction, Revision }
+import ./junction { Junction }
 import ./names { Name }
 import ./plan { Plan }
 import ./protocol { Query, Verb }
@@ -18,7 +18,7 @@ pub fn run(state: State, query: Query) -> List<Text> {
     :junctions => state.junctions.all().keys().map(name => "{name}")
     :geometry(junction) => geometry_commands(state.junction(junction).geometry)
     :clearances(junction) => clearance_table(state.junction(junction).geometry)
-    :plans(junction) => state.junction(junction).plans.map(heading)
+    :plans(junction) => plan_headings(state.junction(junction))
     :plan(id) => plan_commands(state.junction(id.junction).plan(id.plan))
     :timing(id) => timing_table(state.junction(id.junction), id.plan)
     :chart(id) => cycle_chart(state.junction(id.junction), id.plan)
@@ -78,12 +78,11 @@ fn timing_table(site: Junction, name: Name) -> List<Text> {
     rows.push(["{period.stage}"] + numbers.map(n => "{n}"))
   }
 
-  [heading(name, site.revision(name))] + columns(rows)
+  [heading(site, name)] + columns(rows)
 }
 
 fn cycle_chart(site: Junction, name: Name) -> List<Text> {
-  [heading(name, site.revision(name))]
-    + chart_text.lines(chart.of_cycle(site.geometry, site.plan(name)))
+  [heading(site, name)] + chart_text.lines(chart.of_cycle(site.geometry, site.plan(name)))
 }
 
 fn transition_chart(site: Junction, from: Name, to: Name) -> List<Text> {
@@ -98,12 +97,17 @@ fn transition_chart(site: Junction, from: Name, to: Name) -> List<Text> {
 
   transition = chart.of_transition(site.geometry, site.plan(from), site.plan(to))
   switch = "{from} runs its last cycle from second 0, and {to} starts at second {transition.switch}"
-  headings = [from, to].map(name => heading(name, site.revision(name)))
+  headings = [from, to].map(name => heading(site, name))
   headings + [switch] + chart_text.lines(transition.chart)
 }
 
-fn heading(name: Name, revision: Revision) -> Text {
-  status = if revision.is_approved { "approved" } else { "not approved" }
+fn plan_headings(site: Junction) -> List<Text> {
+  site.plans.keys().map(name => heading(site, name))
+}
+
+fn heading(site: Junction, name: Name) -> Text {
+  revision = site.revision(name)
+  status = if site.is_approved(name) { "approved" } else { "not approved" }
   "plan {name}: cycle {revision.plan.cycle} s, revision {revision.number}, {status}"
 }
 
