@@ -32,8 +32,10 @@ pub fn longest_clearance(clearances: Clearances, ending: [Name], starting: [Name
   }
 
   var longest: Size = 0
-  for pair, seconds in clearances {
-    if seconds > longest and ending.has(pair.0) and starting.has(pair.1) { longest = seconds }
+  for from in ending {
+    for to in starting {
+      if clearances.get((from, to)) is some(seconds) { longest = max(longest, seconds) }
+    }
   }
 
   longest

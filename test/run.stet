@@ -41,12 +41,15 @@ fn enter_largest_junction(client: net.Conn) {
       flows = List.filled_by(32, i => "{longest_name(stage % 2 * 32 + i)}=100000")
       _ = ask(client, "stage {longest_name(stage)} {flows.join(" ")}")
     }
+
+    _ = ask(client, "approve {64 + 2_048 + (plan + 1) * 17}")
   }
 }
 
 fn check_largest_junction(client: net.Conn) {
   enter_largest_junction(client)
-  _ = ask(client, "approve {64 + 2_048 + 32 * 17}")
+  approved = ask(client, "plans").count(line => line.ends_with(", approved"))
+  if approved != 32 { panic("{approved} plans are approved, and not 32") }
 
   // A minute of a chart has a ruler, the stages, each movement and a blank line.
   line_counts = [
