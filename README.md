@@ -82,9 +82,9 @@ A command is one line. `#` begins a comment at the start of a line or after whit
 Any `ERR` in reply to `create`, `path`, `unpath`, `cross` or `uncross` halts that connection, so the rest of a pasted script doesn't run. Until you type `resume`, every other command but `help` and `quit` gets `ERR halted`, with the command that was refused and its error. `resume` runs none of the skipped lines. It keeps the mode, but a skipped `geometry` or `plan` leaves none.
 
 ## Approval and new releases
-A plan counts as approved only while every light of its chart, and every clearance time of its junction, is what it was when it was approved. That's checked whenever its approval is printed. So if a new release changes one of those, or leaves the plan with no timing, the plan is "not approved". It keeps its revision, and `approve` works as usual.
+A plan counts as approved only while every light of its chart, and every clearance time of its junction, is what it was when it was approved. That's checked whenever its approval is printed, so `plans` can take a few seconds on a junction that's filled to every limit. If a new release changes one of those, or leaves the plan with no timing, the plan is "not approved". It keeps its revision, and `approve` works as usual.
 
-Approvals from releases that didn't have this check are withdrawn. Those releases can't open data that this one has used, so keep a copy if you may go back.
+Approvals from releases that didn't have this check are withdrawn. Those releases can't open data once this one has saved an approval in it, so keep a copy if you may go back.
 
 ## How the times are worked out
 **These values haven't been checked against the RVS guidelines** (see NOTES.md).
@@ -115,7 +115,7 @@ These are only tested:
 - That a valid edit is accepted.
 - That other refusals don't halt, what a halted connection replies, and that `resume` ends the halt.
 - The printed text. For generated junctions with decimal speeds and distances, the `clearances` and `timing` tables are checked by a separate calculation, and each second of the charts is checked against the timing tables.
-- That the fingerprint, which is a SHA-256 hash, changes with any light or clearance time, and that other builds' data opens with the right approvals.
+- That the fingerprint, which is a SHA-256 hash, changes with any light or clearance time, and that other builds' data opens with the right approvals. `slow/other_builds.sh` tries that with real rebuilds.
 - The fixed times (amber, the 8 s of green, flashing, and red and amber), the order of the lights, and the exact shares of green.
 - That confirmed edits survive a crash, and that engineers can edit and approve at the same time.
 
