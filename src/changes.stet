@@ -53,7 +53,7 @@ spec fn is_applied(change: Change, found: Junction?, after: Junction) -> Bool {
       }
     :plan(id, step) => differs_only_in_plan(before, after, id.plan)
       and is_plan_edited(step, before, after, id.plan)
-      and (after.plans == before.plans or not after.is_approved(id.plan))
+      and (after.plans == before.plans or after.plans.get(id.plan)?.approval is none)
     :approve(id, _) => differs_only_in_plan(before, after, id.plan) and after.is_approved(id.plan)
     :discard(id) => differs_only_in_plan(before, after, id.plan) and not after.plans.has(id.plan)
   }
