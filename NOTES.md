@@ -1,7 +1,7 @@
 # Notes
 
 ## Open questions
-- **Should an approval count again if a later build restores its times?** For now it does, since the lights and clearance times are then exactly those that were approved. Only a plan's latest approval is kept, so one that was given again in between replaces it.
+- **What should `suggest` say of stages that need a cycle of over 600 s?** For now it's `ERR overloaded`, since no cycle will do, even if there's no demand at all. `timing` says how long a cycle they need.
 
 ## Rules that must always hold
 1. Two movements whose paths cross are never green together.
@@ -13,6 +13,8 @@
 7. A command changes only the junction that it names, and no junction is ever removed or replaced.
 8. After a refused `create` or geometry edit, nothing more from that connection is saved or approved until `resume`.
 9. A plan that's shown as approved has exactly the lights and clearance times that were approved.
+10. Rules 1 and 2 hold for stretched greens too, and stretching takes no green from any signal.
+11. `signals` gives exactly the chart's greens, and never understates a load.
 
 ## Other rules
 - The fixed times and the clearance formula are those in README.md, which has to keep its warning that they haven't been checked against the RVS guidelines.
@@ -20,12 +22,16 @@
 - A plan may not leave a movement out, since that signal would stay red forever. So every plan of a junction depends on all of its geometry.
 - Movements conflict only if a crossing point was entered. There's no "give way on green": turning traffic that's meant to yield is entered with no crossing point, and gets no clearance time.
 - Entering `cross` again with other distances adds a point. To correct one, `uncross` the pair first.
-- A stage's movements start and end together, so a changeover lasts for its longest clearance time. A movement that's in two stages in a row stays green between them.
+- A changeover lasts for its longest clearance time, whether or not any signal is stretched into it. A movement that's in two stages in a row stays green between them.
 - Changeovers are sized as if every green were at its minimum, so they don't depend on demand. Where a clearance time outlasts a whole stage, that can leave more time than is needed. A stage is held back for a clearance time from the cycle before only if the plan wouldn't fit otherwise, and then every green is at its minimum.
+- A `stretch` list may name any movement of the junction, even before it has a stage. The same names in another order are a change to the plan, since `show` prints them as entered.
+- If a movement on the `stretch` list is removed, it stays on the list, and the plan has no timing until that's mended.
 - A demand that's left out is 0. If all are 0, the stages share equally.
 - A plan that isn't approved can be charted, and its heading says so.
 - An edit that changes nothing keeps approvals. Undoing an edit doesn't bring them back.
 - An approval covers the lights of the plan's own chart, and every clearance time of its junction. If a build changes one of those, or gives the plan no timing, the plan is "not approved", and keeps its revision. The chart of a change of plans isn't covered.
+- An approval counts again if a later build restores its times. Only a plan's latest approval is kept.
+- An overloaded plan can be approved.
 - Approvals that were saved without their times are withdrawn. The rest of that data opens as it was.
 - An edit to the geometry is accepted even if it breaks a plan. That plan can't be timed, charted or approved until it's mended.
 - A `geometry` or `plan` command that's refused leaves the console in no mode, so that the rest of a pasted script can't edit the wrong thing.
