@@ -462,6 +462,25 @@ test "a plan that has the same times in this build stays approved" {
   })
 }
 
+// README.md's example with both plans approved, from before a plan had a stretch list.
+const before_stretch_lists: [u8] = embed "../test/data/before_stretch_lists.journal"
+
+test "plans that were saved before there was stretching stay approved, and have no list" {
+  with_server_on(before_stretch_lists, () => {
+    for name in ["day", "evening"] {
+      enter("ann", "plan Ring {name}")
+      expect paste("ann", "show").last() == "OK"
+      expect not send("ann", "show").contains("stretch")
+    }
+
+    expect paste("ann", "plans") == [
+      "  plan day: cycle 60 s, revision 11, approved",
+      "  plan evening: cycle 50 s, revision 15, approved",
+      "OK",
+    ]
+  })
+}
+
 // ## A model of revisions and approvals
 
 type Site = north | south
