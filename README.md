@@ -71,6 +71,7 @@ OK
 | Plan | `cycle SECONDS` | Sets the cycle, and creates the plan if it's new |
 | | `stage STAGE MOVEMENT[=DEMAND] ...` | Adds a stage at the end, or replaces it where it is |
 | | `unstage STAGE`, `discard` | Removes a stage, or the plan |
+| | `stretch MOVEMENT ...`, `unstretch` | Names the signals that may use the changeovers, in place of any earlier list, or empties the list |
 | | `timing`, `chart` | Prints each stage's times, or each signal's lights |
 | | `approve REVISION` | Approves the plan, if it's still at the revision that you looked at |
 | Both | `show` | Prints the geometry or the plan, as commands |

@@ -40,7 +40,9 @@ test "undoing an edit doesn't bring an approval back" {
 
 test "editing a plan withdraws only its own approval" {
   var ring = approved_ring()
-  ring.enter(each("cycle 61", "stage A main=901 tram=12", "unstage B", "discard\ncycle 60"))
+  ring.enter(
+    each("cycle 61", "stage A main=901 tram=12", "unstage B", "stretch main", "discard\ncycle 60")
+  )
   expect ring.send("plans").contains("revision 16, not approved")
   expect ring.send("plans").contains("plan evening: cycle 50 s, revision 15, approved")
 }
@@ -48,7 +50,7 @@ test "editing a plan withdraws only its own approval" {
 test "approvals outlive an edit that's refused, changes nothing or is to another junction" {
   var ring = approved_ring()
   expect ring.send("stage A main side").starts_with("conflict")
-  ring.enter(bench.day_plan)
+  ring.enter("{bench.day_plan}\nunstretch")
   ring.enter("create Other\ngeometry Other\npath main tram 20 30 35\ngeometry Ring")
   ring.enter(ring.send("show"))
   expect ring.send("unpath bus").starts_with("missing")

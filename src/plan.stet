@@ -1,5 +1,6 @@
-// A signal plan as the engineer enters it: the length of its cycle, and its stages in order. Its
-// times are never stored, but are worked out from the current geometry whenever they're needed.
+// A signal plan as the engineer enters it: the length of its cycle, its stages in order, and the
+// signals to stretch. Its times are never stored, but are worked out from the current geometry
+// whenever they're needed.
 import bytes { Bytes }
 import ./clearance { Clearances }
 import ./geometry { Geometry }
@@ -17,11 +18,15 @@ pub data Flow { movement: Name, demand: Demand }
 
 pub data Stage { name: Name, flows: List<Flow> } where not flows.is_empty()
 
-pub type Plan { pub readonly cycle: Cycle, pub readonly stages: List<Stage> = [] }
+pub type Plan {
+  pub readonly cycle: Cycle,
+  pub readonly stages: List<Stage> = [],
+  pub readonly stretched: List<Name> = [],  // The signals that may use the changeovers.
+}
 
 pub Plan is Bytes, Equal
 
-pub type Edit = set_cycle(Cycle) | set_stage(Stage) | remove_stage(Name)
+pub type Edit = set_cycle(Cycle) | set_stage(Stage) | remove_stage(Name) | set_stretched(List<Name>)
 
 pub fn Plan.new(cycle: Cycle) -> Plan { Plan { cycle } }
 
@@ -39,11 +44,18 @@ pub fn Plan.apply(edit self, change: Edit, layout: Geometry) {
         @stages.find_where(stage => stage.name == name) else fail Refusal.missing(:stage, name)
       _ = @stages.remove(index)
     }
+    :set_stretched(movements) => {
+      check_exist(movements, layout)
+      @stretched = movements
+    }
   }
 }
 
-// The edit was made, and the other stages are as they were, in the same order.
+// The edit was made, and the rest of the plan is as it was, in the same order.
 pub spec fn is_applied(change: Edit, found: Plan?, after: Plan) -> Bool {
+  stretched = if change is :set_stretched(named) { named } else { found?.stretched else [] }
+  if after.stretched != stretched { return false }
+
   before = found
     else return change is :set_cycle(cycle) and after.cycle == cycle and after.stages.is_empty()
   was = before.stages
@@ -58,6 +70,7 @@ pub spec fn is_applied(change: Edit, found: Plan?, after: Plan) -> Bool {
     :remove_stage(name) => after.cycle == before.cycle
       and was.find_where(stage => stage.name == name) is some(i)
       and after.stages == was[..i] + was[i + 1..]
+    :set_stretched(_) => after.cycle == before.cycle and after.stages == was
   }
 }
 
@@ -92,7 +105,7 @@ pub fn Stage.demand(self) -> Demand {
 pub fn check_stage(stage: Name, movements: [Name], layout: Geometry, clearances: Clearances) {
   claim succeeds == can_be_green(movements, layout, clearances)
 
-  for name in movements { _ = layout.movement(name) }
+  check_exist(movements, layout)
   for pair, _ in clearances {
     if movements.has(pair.0) and movements.has(pair.1) {
       fail Refusal.conflict(stage, pair.0, pair.1)
@@ -101,6 +114,15 @@ pub fn check_stage(stage: Name, movements: [Name], layout: Geometry, clearances:
 }
 
 pub spec fn can_be_green(movements: [Name], layout: Geometry, clearances: Clearances) -> Bool {
-  timeline.is_conflict_free(clearances, movements)
-    and every name in movements { layout.movements.has(name) }
+  timeline.is_conflict_free(clearances, movements) and all_exist(movements, layout)
+}
+
+pub fn check_exist(movements: [Name], layout: Geometry) {
+  claim succeeds == all_exist(movements, layout)
+
+  for name in movements { _ = layout.movement(name) }
+}
+
+pub spec fn all_exist(movements: [Name], layout: Geometry) -> Bool {
+  every name in movements { layout.movements.has(name) }
 }

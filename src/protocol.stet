@@ -21,6 +21,8 @@ pub table Verb | modes: Str | usage: Str {
   cycle        | "plan"     | "cycle SECONDS"
   stage        | "plan"     | "stage STAGE MOVEMENT[=DEMAND] ..."
   unstage      | "plan"     | "unstage STAGE"
+  stretch      | "plan"     | "stretch MOVEMENT ..."
+  unstretch    | "plan"     | "unstretch"
   timing       | "plan"     | "timing"
   chart        | "plan"     | "chart"
   approve      | "plan"     | "approve REVISION"
@@ -112,6 +114,12 @@ pub fn parse(mode: Mode, verb: Verb, arguments: [Str]) -> Request {
     (:cycle, [seconds]) => mode.edit_plan(:set_cycle(parse_cycle(seconds)))
     (:stage, [name, _, ..]) => mode.edit_plan(:set_stage(parse_stage(name, arguments[1..])))
     (:unstage, [name]) => mode.edit_plan(:remove_stage(parse_name(name)))
+    (:stretch, [_, ..]) => {
+      movements = arguments.map(word => parse_name(word))
+      check_no_repeats(movements)
+      mode.edit_plan(:set_stretched(movements))
+    }
+    (:unstretch, []) => mode.edit_plan(:set_stretched([]))
     (:timing, []) => :query(:timing(mode.plan_id()))
     (:chart, []) => :query(:chart(mode.plan_id()))
     (:approve, [word]) => {
@@ -179,6 +187,10 @@ fn parse_stage(name: Str, words: [Str]) -> Stage {
   })
 
   stage = Stage { name: parse_name(name), flows }
-  if Set.of(stage.movements()).size < flows.size { fail Refusal.invalid("each movement only once") }
+  check_no_repeats(stage.movements())
   stage
+}
+
+fn check_no_repeats(movements: [Name]) {
+  if Set.of(movements).size < movements.size { fail Refusal.invalid("each movement only once") }
 }

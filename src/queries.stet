@@ -53,7 +53,9 @@ fn plan_commands(entered: Plan) -> List<Text> {
     "stage {stage.name} {flows.join(" ")}"
   })
 
-  ["cycle {entered.cycle}"] + stages
+  var commands = ["cycle {entered.cycle}"] + stages
+  if not entered.stretched.is_empty() { commands.push("stretch {entered.stretched.join(" ")}") }
+  commands
 }
 
 fn clearance_table(layout: Geometry) -> List<Text> {

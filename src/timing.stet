@@ -52,11 +52,13 @@ pub fn build(entered: Plan, layout: Geometry, clearances: Clearances) -> Timing 
       )
   }
 
-  // A plan is refused only if it's incomplete, a stage can't be green, or there's no safe way at
-  // all to run its stages in its cycle. Then the engineer is told the shortest cycle that has one.
+  // A plan is refused only if it's incomplete, a stage can't be green, it stretches a movement
+  // that's gone, or there's no safe way at all to run its stages in its cycle. Then the engineer is
+  // told the shortest cycle that has one.
   claim succeeds
     == (is_complete(entered, layout)
       and can_all_be_green(entered.stages, layout, clearances)
+      and plan.all_exist(entered.stretched, layout)
       and is_long_enough(entered.cycle, entered.stages, clearances))
   claim if fails :cycle_too_short(shortest) { is_shortest(shortest, entered.stages, clearances) }
 
@@ -83,6 +85,7 @@ pub fn build(entered: Plan, layout: Geometry, clearances: Clearances) -> Timing 
 
   check_complete(entered, layout)
   check_stages(entered.stages, layout, clearances)
+  plan.check_exist(entered.stretched, layout)
   var periods = tightest(entered.stages, clearances, entered.cycle)
   spec at_first = periods
   tight_cycle = timeline.least_delay(clearances, periods, periods)

@@ -91,6 +91,17 @@ test "a plan that no longer fits the geometry has no timing" {
   expect ring.send("timing") == reason
 }
 
+test "a plan that stretches a movement that's gone has no timing until it's mended" {
+  var ring = bench.ring()
+  ring.enter("stretch main walk\ngeometry Ring\nunpath walk\nplan Ring day\nstage B side=300")
+  expect ring.send("show").ends_with("stretch main walk")
+  for query in ["timing", "chart", "transition day day", "approve 18"] {
+    expect ring.send(query).starts_with("missing: there is no movement walk")
+  }
+
+  ring.enter(each("stretch main", "unstretch") + "\napprove 19")
+}
+
 test "a plan with no stages has no timing" {
   var empty = Bench("create J\nplan J p\ncycle 60")
   expect empty.send("timing") == "incomplete: the plan has no stages"
