@@ -85,7 +85,7 @@ Any `ERR` in reply to `create`, `path`, `unpath`, `cross` or `uncross` halts tha
 ## Approval and new releases
 A plan counts as approved only while every light of its chart, and every clearance time of its junction, is what it was when it was approved. That's checked whenever its approval is printed, so `plans` can take a few seconds on a junction that's filled to every limit. If a new release changes one of those, or leaves the plan with no timing, the plan is "not approved". It keeps its revision, and `approve` works as usual.
 
-Approvals from releases that didn't have this check are withdrawn. Those releases can't open data once this one has saved an approval in it, so keep a copy if you may go back.
+Approvals from releases that didn't have this check are withdrawn. Those releases can't open data once this one has saved an approval in it, so keep a copy if you may go back. The same goes for releases without `stretch`, once this one has saved a plan.
 
 ## How the times are worked out
 **These values haven't been checked against the RVS guidelines** (see NOTES.md).
@@ -95,6 +95,15 @@ Approvals from releases that didn't have this check are withdrawn. Those release
 - **Green** lasts at least 8 s. The last 4 s flash, except for trams, and vehicles get 2 s of red and amber before it.
 - **The cycle,** less its changeovers, is divided in proportion to the demand of each stage's busiest movement.
 - **A change of plans** follows the old plan's last stage. The new plan starts as soon as all clearance times allow.
+
+### Stretching
+The greens of the signals that `stretch` names grow into the changeovers, while the stages keep their times in `timing`:
+1. Each ends as late as its clearance times allow, given when the other greens start without stretching, and no later than the next stage starts.
+2. Then each starts as early as the clearance times allow, given those later ends, and no earlier than the stage before ends.
+
+This goes on across the end of the cycle, and the other lights move with the green. In a change of plans, the new plan starts at the same second as without stretching, and greens stretch against what really comes before and after them. A green's start goes by the list of the plan whose stage opens it, and its end by that of the plan whose stage closes it.
+
+**Stretching knows nothing of turning traffic that yields on green.** That traffic has no crossing point, so a stretched green may take the seconds in which it clears the junction, or let it start before the pedestrians that it yields to. Check those movements by hand.
 
 ## What's proved
 - **Geometry.** An accepted edit is made as it was given, and no other path or crossing point is changed or lost.

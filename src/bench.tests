@@ -32,6 +32,44 @@ pub const evening_plan = """
   stage M main=250
   """
 
+// README.md has the evening's stages in another order.
+pub const readme_example = """
+  {ring_geometry}
+  {day_plan}
+  plan Ring evening
+  cycle 50
+  stage T tram=6
+  stage M main=250
+  stage W side=100 walk
+  """
+
+// Its changeovers are sized by c and w, which leaves a and b seconds to spare.
+pub const junction_y = """
+  create Y
+  geometry Y
+  path a vehicle 36 50 6
+  path b vehicle 36 50 6
+  path c vehicle 36 50 6
+  path w pedestrian 4.32 5.4 18
+  path v pedestrian 4.32 5.4 6
+  cross a 18 b 12
+  cross c 4 w 3
+  plan Y day
+  cycle 60
+  stage A a=400 c=600
+  stage B b=300 w v
+  """
+
+pub const twice_plan = """
+  plan Y twice
+  cycle 90
+  stage A a=400 c=600 v
+  stage B b=300 w v
+  stage C a=200 v
+  stage D b=100 c v
+  stretch a c w
+  """
+
 pub type Bench { pub state: State = State(), mode: Mode = :top }
 
 pub fn Bench.new(script: Str) -> Bench {

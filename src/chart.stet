@@ -1,6 +1,7 @@
 // Works out what every signal shows in each second.
 import ./clearance { Clearances }
 import ./geometry { Geometry }
+import ./greens
 import ./lights { lets_go, Light }
 import ./names { Name }
 import ./plan { Plan }
@@ -36,7 +37,7 @@ pub fn of_cycle(layout: Geometry, entered: Plan) -> Chart {
   // The chart is the second of three cycles, since its lights depend on those before and after it.
   times = timing.build(entered, layout, clearances)
   periods = times.repeated(3, proof_only(clearances))
-  drawn = draw(layout, periods, cycle, cycle)
+  drawn = draw(layout, clearances, periods, cycle, cycle)
   proof safe_when_drawn(clearances, drawn)
   proof cycle_when_drawn(clearances, drawn, times.periods.size, 0, cycle, times, times)
   proof charts_join(layout, entered, times, drawn, drawn, cycle, times)
@@ -80,7 +81,7 @@ pub fn of_transition(layout: Geometry, from: Plan, to: Plan) -> Transition {
   periods = timeline.join(ending, starting, delay)
 
   switch = delay - from.cycle
-  drawn = draw(layout, periods, from.cycle, switch + to.cycle)
+  drawn = draw(layout, clearances, periods, from.cycle, switch + to.cycle)
   proof timeline.safe_when_joined(clearances, ending, starting, delay)
   proof safe_when_drawn(clearances, drawn)
   proof switch_is_soonest(clearances, old_times, new_times, ending, starting, delay)
@@ -140,15 +141,21 @@ pub proof fn no_clearance_outlasts_a_cycle(layout: Geometry, entered: Plan) {
   }
 }
 
-fn draw(layout: Geometry, periods: [Period], start: Int, seconds: Size) -> Chart {
+fn draw(
+  layout: Geometry,
+  clearances: Clearances,
+  periods: [Period],
+  start: Int,
+  seconds: Size,
+) -> Chart {
   claim result.periods == periods and result.start == start and result.seconds == seconds
   claim has_every_signal(result, layout) and shows_its_periods(result)
 
-  var rows = List<Row>()
-  for name, movement in layout.movements {
-    shown = List.filled_by(seconds, i => lights.light_at(periods, name, movement, start + i))
-    rows.push(Row { movement: name, lights: shown })
-  }
+  rows = greens.of_timeline(layout.movements.keys(), clearances, periods).map(track => {
+    movement = layout.movements[track.movement]
+    shown = List.filled_by(seconds, i => lights.light_at(track, movement, start + i))
+    Row { movement: track.movement, lights: shown }
+  })
 
   Chart { periods, start, seconds, rows }
 }

@@ -1,8 +1,7 @@
 // The order of a signal's lights, and their fixed times in seconds. Changing a time here takes
 // approval from each plan whose lights or clearance times it alters.
 import ./geometry { Movement }
-import ./names { Name }
-import ./timeline { is_green, Period }
+import ./greens { Track }
 
 pub table Light  | symbol: Str | meaning: Str {
   red            | "."         | "red"
@@ -32,17 +31,17 @@ pub fn amber_time(movement: Movement) -> Int {
 pub spec fn lets_go(light: Light) -> Bool { light is :green | :flashing_green }
 
 // Returns what a movement's signal shows in one second of a timeline.
-pub fn light_at(periods: [Period], name: Name, movement: Movement, second: Int) -> Light {
-  claim lets_go(result) == timeline.has_green(periods, name, second)
+pub fn light_at(track: Track, movement: Movement, second: Int) -> Light {
+  claim lets_go(result) == track.is_green(second)
 
-  if is_green(periods, name, second) {
-    ends_soon = any ahead in 1..=flashing_time { not is_green(periods, name, second + ahead) }
+  if track.is_green(second) {
+    ends_soon = any ahead in 1..=flashing_time { not track.is_green(second + ahead) }
     return if ends_soon and movement.kind is not :tram { :flashing_green } else { :green }
   }
 
-  just_ended = any ago in 1..=amber_time(movement) { is_green(periods, name, second - ago) }
+  just_ended = any ago in 1..=amber_time(movement) { track.is_green(second - ago) }
   if just_ended { return :amber }
 
-  starts_soon = any ahead in 1..=red_amber_time { is_green(periods, name, second + ahead) }
+  starts_soon = any ahead in 1..=red_amber_time { track.is_green(second + ahead) }
   if starts_soon and movement.kind is :vehicle { :red_amber } else { :red }
 }

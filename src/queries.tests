@@ -17,6 +17,7 @@ data Measure { whole: Whole, fraction: Fraction }
 data Stream { traffic: Traffic, pace: Measure, faster_by: Measure, length: Measure }
 data Meeting { a: Id, along_a: Measure, b: Id, along_b: Measure }
 data Site { streams: [Stream; movement_count], meetings: List<Meeting> }
+type Choice = [Bool; movement_count]  // Which of the signals a plan stretches.
 data Wish { stages: [[Id; 3]; 4], demands: [Demand; movement_count], slack: Slack }
 
 fn Measure.hundredths(self) -> Int { 100 * @whole + @fraction }
@@ -120,6 +121,13 @@ fn Site.enter_plan(self, edit console: Bench, name: Str, wish: Wish) -> Int {
   shortest + wish.slack
 }
 
+const no_stretching: Choice = [false; movement_count]
+
+fn enter_choice(edit console: Bench, choice: Choice) {
+  named = List.filled_by(movement_count, id => if choice[id] { " m{id}" } else { "" }).join("")
+  console.enter(if named.is_empty() { "unstretch" } else { "stretch{named}" })
+}
+
 // ## Charts
 
 // Returns each movement's lights, with the lines of a long chart joined up.
@@ -176,18 +184,23 @@ test "nobody collides and no light is skipped, through a day, an evening and the
   meetings: [Meeting; 7],
   day: Wish,
   evening: Wish,
+  choices: (Choice, Choice),
 ) {
   site = Site(streams, meetings)
   var console = site.console()
-  _ = site.enter_plan(edit console, "day", day)
-  by_day = read_chart(console.send("chart"))
-  _ = site.enter_plan(edit console, "evening", evening)
-  by_night = read_chart(console.send("chart"))
-  dusk = read_chart(console.send("transition day evening"))
-  dawn = read_chart(console.send("transition evening day"))
+  for (day_choice, evening_choice) in [(no_stretching, no_stretching), choices] {
+    _ = site.enter_plan(edit console, "day", day)
+    enter_choice(edit console, day_choice)
+    by_day = read_chart(console.send("chart"))
+    _ = site.enter_plan(edit console, "evening", evening)
+    enter_choice(edit console, evening_choice)
+    by_night = read_chart(console.send("chart"))
+    dusk = read_chart(console.send("transition day evening"))
+    dawn = read_chart(console.send("transition evening day"))
 
-  charts = [by_day, by_day, dusk, by_night, by_night, dawn, by_day, dusk, dawn]
-  site.expect_safe(List.filled_by(movement_count, id => charts.map(rows => rows[id]).join("")))
+    charts = [by_day, by_day, dusk, by_night, by_night, dawn, by_day, dusk, dawn]
+    site.expect_safe(List.filled_by(movement_count, id => charts.map(rows => rows[id]).join("")))
+  }
 }
 
 // ## The table of clearance times
@@ -259,10 +272,18 @@ test "at any speed, the centimetre that passes a whole second adds one" (
 
 // ## The table of timings
 
-// A line of the table, with its stage's movements.
-data Phase { stage: Text, ids: List<Id>, demand: Int, start: Int, green: Int, changeover: Int }
+// A line of the table, with its stage's movements and the signals that its plan stretches.
+data Phase {
+  stage: Text,
+  ids: List<Id>,
+  choice: Choice,
+  demand: Int,
+  start: Int,
+  green: Int,
+  changeover: Int,
+}
 
-fn Site.read_timing(self, printed: Str, wish: Wish) -> List<Phase> {
+fn Site.read_timing(self, printed: Str, wish: Wish, choice: Choice = no_stretching) -> List<Phase> {
   rows = read_table(printed)
   stages = @stages(wish)
   expect rows[1] == ["stage", "demand", "start", "green", "changeover"]
@@ -271,7 +292,7 @@ fn Site.read_timing(self, printed: Str, wish: Wish) -> List<Phase> {
     row = rows[2 + i]
     [demand, start, green, changeover] =
       row[1..].filter_map(word => word.to_int()) else panic("a stage has four numbers")
-    Phase { stage: row[0], ids: stages[i], demand, start, green, changeover }
+    Phase { stage: row[0], ids: stages[i], choice, demand, start, green, changeover }
   })
 }
 
@@ -326,16 +347,65 @@ test "the timing table fills the cycle, keeps each clearance time and shares gre
   }
 }
 
-// Returns a movement's lights as a controller would show them, if it ran these stages in turn.
-fn Site.run_lights(self, phases: [Phase], id: Id) -> Text {
-  var lights = ""
+// A signal's unbroken green, and how far its plans would let it grow if nothing crossed it.
+data Go { id: Id, start: Int, end: Int, earliest: Int, latest: Int }
+
+// Returns the greens of a controller that runs these stages in turn.
+fn run_greens(phases: [Phase]) -> List<Go> {
+  var found = List<Go>(), now = 0
   for i, phase in phases {
-    is_green = phase.ids.has(id)
-    stays_green = is_green and phases.get(i + 1) is some(next) and next.ids.has(id)
-    lights.add((if is_green { "#" } else { "." }).repeat(phase.green))
-    lights.add((if stays_green { "#" } else { "." }).repeat(phase.changeover))
+    end = now + phase.green
+    for id in phase.ids {
+      latest = if phase.choice[id] { end + phase.changeover } else { end }
+      if i > 0 and phases[i - 1].ids.has(id) {
+        edit held = found.last_where(it => it.id == id) else panic("it has just had green")
+        held.end = end
+        held.latest = latest
+      } else {
+        earliest = if i > 0 and phase.choice[id] { now - phases[i - 1].changeover } else { now }
+        found.push(Go { id, start: now, end, earliest, latest })
+      }
+    }
+
+    now = end + phase.changeover
   }
 
+  found
+}
+
+// Grows each green a second at a time until it's in another's way: first the ends, then the starts.
+fn Site.stretch(self, planned: [Go]) -> List<Go> {
+  var ended = copy planned
+  for edit go in ended {
+    while go.end < go.latest and @has_room(Go { ..go, end: go.end + 1 }, planned) { go.end += 1 }
+  }
+
+  var started = copy ended
+  for edit go in started {
+    while go.start > go.earliest and @has_room(Go { ..go, start: go.start - 1 }, ended) {
+      go.start -= 1
+    }
+  }
+
+  started
+}
+
+fn Site.has_room(self, go: Go, others: [Go]) -> Bool {
+  List.filled_by(movement_count, id => id).all(id => {
+    after = @clearance_time(go.id, id) else return true
+    before = @clearance_time(id, go.id) else panic("paths cross each other")
+    others.all(it => it.id != id or go.end + after <= it.start or it.end + before <= go.start)
+  })
+}
+
+// Returns a movement's lights as a controller would show them.
+fn Site.run_lights(self, greens: [Go], length: Int, id: Id) -> Text {
+  var lights = ""
+  for go in greens.filter(it => it.id == id) {
+    lights = lights.pad_end(go.start, '.').pad_end(go.end, '#')
+  }
+
+  lights = lights.pad_end(length, '.')
   Stream { traffic, .. } = @streams[id]
   seconds = amber(traffic, @streams[id].fast())
   if traffic is not :tram { lights = lights.replace("####.", "****.") }
@@ -350,8 +420,10 @@ fn Site.run_lights(self, phases: [Phase], id: Id) -> Text {
 fn Site.expect_chart(self, printed: Str, before: [Phase], shown: [Phase], after: [Phase]) {
   from = before.sum(it => it.green + it.changeover)
   to = from + shown.sum(it => it.green + it.changeover)
+  phases = before + shown + after
+  greens = @stretch(run_greens(phases))
   for id, row in read_chart(printed) {
-    expect row == @run_lights(before + shown + after, id)[from..to]
+    expect row == @run_lights(greens, phases.sum(it => it.green + it.changeover), id)[from..to]
   }
 
   marks = shown.map(it => "[{it.stage}".pad_end(it.green - 1, '-') + "]".pad_end(1 + it.changeover))
@@ -360,24 +432,35 @@ fn Site.expect_chart(self, printed: Str, before: [Phase], shown: [Phase], after:
     == marks.join("").trim_end()
 }
 
-test "the charts show what a controller would, if it were given the timing tables" (
+test "the charts show what a controller would, if it were given the timing tables and the lists" (
   streams: [Stream; movement_count],
   meetings: [Meeting; 7],
   day: Wish,
   evening: Wish,
+  choices: (Choice, Choice),
 ) {
   site = Site(streams, meetings)
   var console = site.console()
-  _ = site.enter_plan(edit console, "day", day)
-  by_day = site.read_timing(console.send("timing"), day)
-  site.expect_chart(console.send("chart"), by_day, by_day, by_day)
+  var unstretched = List<Text>()
+  for (day_choice, evening_choice) in [(no_stretching, no_stretching), choices] {
+    _ = site.enter_plan(edit console, "day", day)
+    enter_choice(edit console, day_choice)
+    by_day = site.read_timing(console.send("timing"), day, day_choice)
+    site.expect_chart(console.send("chart"), by_day, by_day, by_day)
 
-  _ = site.enter_plan(edit console, "evening", evening)
-  by_night = site.read_timing(console.send("timing"), evening)
-  printed = console.send("transition day evening")
-  switch = read_table(printed)[2].last()?.to_int() else panic("a transition says when it switches")
-  var dusk = copy by_day
-  edit last = dusk[by_day.size - 1]
-  last.changeover = switch - last.start - last.green
-  site.expect_chart(printed, by_day, dusk + by_night, by_night)
+    _ = site.enter_plan(edit console, "evening", evening)
+    enter_choice(edit console, evening_choice)
+    by_night = site.read_timing(console.send("timing"), evening, evening_choice)
+    printed = console.send("transition day evening")
+    switch =
+      read_table(printed)[2].last()?.to_int() else panic("a transition says when it switches")
+    var dusk = copy by_day
+    edit last = dusk[by_day.size - 1]
+    last.changeover = switch - last.start - last.green
+    site.expect_chart(printed, by_day, dusk + by_night, by_night)
+
+    // The lists move no stage, nor the switch.
+    stages = printed.lines().filter(line => line.starts_with("stage")).map(line => copy line)
+    if unstretched.is_empty() { unstretched = stages } else { expect stages == unstretched }
+  }
 }

@@ -3,8 +3,9 @@
 import ./clearance { Clearances }
 import ./names { Name }
 
-// A stage's green, from second `start` up to but not including second `end`.
-pub data Period { stage: Name, movements: List<Name>, start: Int, end: Int }
+// A stage's green, from second `start` up to but not including second `end`. `stretched` is its
+// plan's list of the signals that may use the changeovers.
+pub data Period { stage: Name, movements: List<Name>, stretched: List<Name>, start: Int, end: Int }
 
 pub fn Period.green(self) -> Int { @end - @start }
 
@@ -74,21 +75,6 @@ fn Period.moved(self, start_by: Int, end_by: Int) -> Period {
   Period { ..self, start: @start + start_by, end: @end + end_by }
 }
 
-// A movement that's in two stages in a row stays green between them.
-pub fn is_green(periods: [Period], movement: Name, second: Int) -> Bool {
-  claim result == has_green(periods, movement, second)
-
-  any i in 0..periods.size { gives_green(periods, i, movement, second) }
-}
-
-fn gives_green(periods: [Period], index: Size, movement: Name, second: Int) -> Bool {
-  period = periods[index]
-  if second < period.start { return false }
-  if second < period.end { return period.movements.has(movement) }
-  next = periods.get(index + 1) else return false
-  second < next.start and period.movements.has(movement) and next.movements.has(movement)
-}
-
 // ## What makes a timeline safe
 
 pub spec fn is_safe(clearances: Clearances, periods: [Period]) -> Bool {
@@ -138,6 +124,7 @@ spec fn is_enough(clearances: Clearances, ending: [Name], starting: [Name], gap:
 pub spec fn is_moved(moved: Period, period: Period, start_by: Int, end_by: Int) -> Bool {
   moved.stage == period.stage
     and moved.movements == period.movements
+    and moved.stretched == period.stretched
     and moved.start == period.start + start_by
     and moved.end == period.end + end_by
 }

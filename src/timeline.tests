@@ -1,7 +1,7 @@
 const clearances: Clearances = Map.of_pairs([(("tram", "car"), 25), (("car", "tram"), 4)])
 
 fn period(take movements: List<Name>, start: Int, end: Int) -> Period {
-  Period { stage: "stage", movements, start, end }
+  Period { stage: "stage", movements, stretched: [], start, end }
 }
 
 test "a stage waits for a clearance time that outlasts the stage in between" {
@@ -19,18 +19,4 @@ test "a timeline waits for what its second stage needs, too" {
 test "lengthening a period keeps the gaps around it" {
   periods = join([period(["car"], 0, 8)], [period(["tram"], 0, 8), period(["car"], 33, 41)], 12)
   expect lengthen(periods, 1, 5).map(it => (it.start, it.end)) == [(0, 8), (12, 25), (50, 58)]
-}
-
-test "only a movement that's in both stages stays green between them" {
-  periods = [period(["car", "walk"], 0, 2), period(["tram", "walk"], 6, 8)]
-  (movement, expected): (Name, Str) = each(
-    ("car", ".##......."),
-    ("tram", ".......##."),
-    ("walk", ".########."),
-    ("bus", ".........."),
-  )
-  expect List
-      .filled_by(10, i => if is_green(periods, movement, i - 1) { "#" } else { "." })
-      .join("")
-    == expected
 }

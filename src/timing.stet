@@ -7,6 +7,7 @@ import ./refusal { Refusal }
 import ./spacing { Leads }
 import ./split
 import ./timeline { can_follow, is_safe, Period }
+import ./names { Name }
 
 // One cycle, which begins with its first stage's green.
 pub data Timing { cycle: Cycle, periods: List<Period> }
@@ -43,7 +44,7 @@ pub fn build(entered: Plan, layout: Geometry, clearances: Clearances) -> Timing 
   // The plan fills its cycle. Each changeover, including the one that ends the cycle, is as short
   // as it is between the shortest greens, so every spare second has gone to a stage.
   claim if succeeds {
-    tightest(entered.stages, clearances, entered.cycle) returns tight
+    tightest(entered.stages, entered.stretched, clearances, entered.cycle) returns tight
       and have_same_changeovers(
         result.periods,
         result.cycle,
@@ -86,7 +87,7 @@ pub fn build(entered: Plan, layout: Geometry, clearances: Clearances) -> Timing 
   check_complete(entered, layout)
   check_stages(entered.stages, layout, clearances)
   plan.check_exist(entered.stretched, layout)
-  var periods = tightest(entered.stages, clearances, entered.cycle)
+  var periods = tightest(entered.stages, entered.stretched, clearances, entered.cycle)
   spec at_first = periods
   tight_cycle = timeline.least_delay(clearances, periods, periods)
 
@@ -144,7 +145,12 @@ spec fn can_all_be_green(stages: [Stage], layout: Geometry, clearances: Clearanc
 }
 
 // Gives each stage the shortest green, as early as it can be in a cycle of this length.
-fn tightest(stages: [Stage], clearances: Clearances, cycle: Cycle) -> List<Period> {
+fn tightest(
+  stages: [Stage],
+  stretched: [Name],
+  clearances: Clearances,
+  cycle: Cycle,
+) -> List<Period> {
   require not stages.is_empty()
   proved require every stage in stages { timeline.is_conflict_free(clearances, stage.movements()) }
   claim if succeeds { can_run(result, stages, clearances, cycle) }
@@ -167,17 +173,17 @@ fn tightest(stages: [Stage], clearances: Clearances, cycle: Cycle) -> List<Perio
     proof runs_keep_leads(stages, clearances, leads, shortest - 1)
     prove every other: List<Int> {
       if spacing.fits(leads, other, shortest) {
-        can_run(shortest_greens(stages, other), stages, clearances, shortest)
+        can_run(shortest_greens(stages, stretched, other), stages, clearances, shortest)
       }
     }
 
     fail Refusal.cycle_too_short(shortest)
   }
 
-  shortest_greens(stages, starts)
+  shortest_greens(stages, stretched, starts)
 }
 
-fn shortest_greens(stages: [Stage], starts: [Int]) -> List<Period> {
+fn shortest_greens(stages: [Stage], stretched: [Name], starts: [Int]) -> List<Period> {
   proved require starts.size == stages.size
   proved require every start in starts { start + min_green <= Int.max_value() }
   claim never panics
@@ -185,6 +191,7 @@ fn shortest_greens(stages: [Stage], starts: [Int]) -> List<Period> {
   List.filled_by(stages.size, i => Period {
     stage: stages[i].name,
     movements: stages[i].movements(),
+    stretched,
     start: starts[i],
     end: starts[i] + min_green,
   })
