@@ -73,6 +73,7 @@ OK
 | | `unstage STAGE`, `discard` | Removes a stage, or the plan |
 | | `stretch MOVEMENT ...`, `unstretch` | Names the signals that may use the changeovers, in place of any earlier list, or empties the list |
 | | `timing`, `chart` | Prints each stage's times, or each signal's lights |
+| | `signals` | Prints each signal's demand, greens and load |
 | | `approve REVISION` | Approves the plan, if it's still at the revision that you looked at |
 | Both | `show` | Prints the geometry or the plan, as commands |
 | | `clearances`, `plans` | Prints the clearance times, or each plan's revision and approval |
@@ -104,6 +105,14 @@ The greens of the signals that `stretch` names grow into the changeovers, while 
 This goes on across the end of the cycle, and the other lights move with the green. In a change of plans, the new plan starts at the same second as without stretching, and greens stretch against what really comes before and after them. A green's start goes by the list of the plan whose stage opens it, and its end by that of the plan whose stage closes it.
 
 **Stretching knows nothing of turning traffic that yields on green.** That traffic has no crossing point, so a stretched green may take the seconds in which it clears the junction, or let it start before the pedestrians that it yields to. Check those movements by hand.
+
+### Loads
+A demand is that of the movement's busiest lane, in vehicles an hour. If the movement is in several stages, enter it once or split it between them, since `signals` adds them up. Its columns are:
+- `green`: the signal's seconds of green in a cycle, flashing included.
+- `load`: demand × cycle ÷ (1,800 × green), as a percentage, rounded up. Trams and pedestrians have `-`.
+- `seconds`: each green as `START-END`, where END is the second after its last. One across the cycle's end looks like `49-27`, and one that never ends is `0-60` in a 60 s cycle.
+
+A last line, such as `overloaded: main side`, names any signals whose load is over 100%. The plan can still be approved.
 
 ## What's proved
 - **Geometry.** An accepted edit is made as it was given, and no other path or crossing point is changed or lost.

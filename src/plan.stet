@@ -85,6 +85,15 @@ fn Plan.set_stage(edit self, stage: Stage) {
   @stages.push(stage)
 }
 
+// A movement's traffic may be split between its stages.
+pub fn Plan.demand_of(self, movement: Name) -> Int {
+  @stages.sum(stage => stage.flows.sum(flow => if flow.movement == movement {
+    Int(flow.demand)
+  } else {
+    0
+  }))
+}
+
 pub fn Stage.movements(self) -> List<Name> {
   // The claims about timings call this too, so they wouldn't notice a mistake in it.
   claim every name: Name {

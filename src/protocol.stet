@@ -25,6 +25,7 @@ pub table Verb | modes: Str | usage: Str {
   unstretch    | "plan"     | "unstretch"
   timing       | "plan"     | "timing"
   chart        | "plan"     | "chart"
+  signals      | "plan"     | "signals"
   approve      | "plan"     | "approve REVISION"
   discard      | "plan"     | "discard"
   show         | "both"     | "show"
@@ -49,6 +50,7 @@ pub type Query =
   | plan(PlanId)
   | timing(PlanId)
   | chart(PlanId)
+  | signals(PlanId)
   | transition(junction: Name, from: Name, to: Name)
 
 pub type Change =
@@ -122,6 +124,7 @@ pub fn parse(mode: Mode, verb: Verb, arguments: [Str]) -> Request {
     (:unstretch, []) => mode.edit_plan(:set_stretched([]))
     (:timing, []) => :query(:timing(mode.plan_id()))
     (:chart, []) => :query(:chart(mode.plan_id()))
+    (:signals, []) => :query(:signals(mode.plan_id()))
     (:approve, [word]) => {
       revision = word.parse_digits(10) else fail Refusal.invalid("the number of a revision")
       :change(:approve(mode.plan_id(), revision))

@@ -9,6 +9,7 @@ import ./names { Name }
 import ./plan { Plan }
 import ./protocol { Query, Verb }
 import ./refusal { Refusal }
+import ./signals
 import ./state { State }
 import ./timing
 
@@ -22,6 +23,7 @@ pub fn run(state: State, query: Query) -> List<Text> {
     :plan(id) => plan_commands(state.junction(id.junction).plan(id.plan))
     :timing(id) => timing_table(state.junction(id.junction), id.plan)
     :chart(id) => cycle_chart(state.junction(id.junction), id.plan)
+    :signals(id) => signal_table(state.junction(id.junction), id.plan)
     :transition(junction, from, to) => transition_chart(state.junction(junction), from, to)
   }
 }
@@ -85,6 +87,21 @@ fn timing_table(site: Junction, name: Name) -> List<Text> {
 
 fn cycle_chart(site: Junction, name: Name) -> List<Text> {
   [heading(site, name)] + chart_text.lines(chart.of_cycle(site.geometry, site.plan(name)))
+}
+
+fn signal_table(site: Junction, name: Name) -> List<Text> {
+  all = signals.of_plan(site.geometry, site.plan(name))
+  var rows: List<List<Text>> = [["signal", "demand", "green", "load", "seconds"]]
+  for signal in all {
+    load = signal.load.map(percent => "{percent}%") else "-"
+    seconds = signal.spans.map(span => "{span.start}-{span.end}").join(",")
+    rows.push(["{signal.movement}", "{signal.demand}", "{signal.green}", load, seconds])
+  }
+
+  var lines = [heading(site, name)] + columns(rows)
+  overloaded = all.filter(signal => signal.is_loaded_above(100)).map(signal => signal.movement)
+  if not overloaded.is_empty() { lines.push("overloaded: {overloaded.join(" ")}") }
+  lines
 }
 
 fn transition_chart(site: Junction, from: Name, to: Name) -> List<Text> {

@@ -1,5 +1,6 @@
 // Enters generated junctions as an engineer would, and judges the printed tables and charts by
 // following the traffic. On purpose, this shares no code with the program's own calculations.
+import arrays
 import ./bench { Bench }
 
 const movement_count = 5
@@ -463,4 +464,54 @@ test "the charts show what a controller would, if it were given the timing table
     stages = printed.lines().filter(line => line.starts_with("stage")).map(line => copy line)
     if unstretched.is_empty() { unstretched = stages } else { expect stages == unstretched }
   }
+}
+
+// ## The table of signals
+
+// Demands that a junction can nearly carry, so that the loads fall on both sides of 100%.
+fn Wish.with_light_traffic(self) -> Wish {
+  Wish { ..self, demands: arrays.map(@demands, demand => demand % 400) }
+}
+
+// Returns each of a row's greens as START-END, by walking round the cycle from its start.
+fn read_greens(row: Str) -> Text {
+  cycle = row.size
+  if row.bytes.all(light => shows_green(light)) { return "0-{cycle}" }
+  var found = List<Text>()
+  for start in 0..cycle {
+    if not shows_green(row[start]) or shows_green(row[(start + cycle - 1) % cycle]) { continue }
+    var last = start
+    while shows_green(row[(last + 1) % cycle]) { last = (last + 1) % cycle }
+    found.push("{start}-{last + 1}")
+  }
+
+  found.join(",")
+}
+
+test "the signals table has the chart's greens, and the least load that carries each demand" (
+  streams: [Stream; movement_count],
+  meetings: [Meeting; 7],
+  any_wish: Wish,
+  choice: Choice,
+) {
+  site = Site(streams, meetings)
+  wish = any_wish.with_light_traffic()
+  var console = site.console()
+  cycle = site.enter_plan(edit console, "day", wish)
+  enter_choice(edit console, choice)
+
+  var expected = List<List<Text>>(), overloaded = List<Text>()
+  for id, row in read_chart(console.send("chart")) {
+    demand = wish.demands[id] * site.stages(wish).count(stage => stage.has(id))
+    green = row.bytes.count(light => shows_green(light))
+    var percent = 0
+    while percent * 18 * green < demand * cycle { percent += 1 }
+    is_vehicle = streams[id].traffic is :vehicle
+    if is_vehicle and percent > 100 { overloaded.push("m{id}") }
+    load = if is_vehicle { "{percent}%" } else { "-" }
+    expected.push(["m{id}", "{demand}", "{green}", load, read_greens(row)])
+  }
+
+  if not overloaded.is_empty() { expected.push(["overloaded:"] + overloaded) }
+  expect read_table(console.send("signals"))[2..] == expected
 }
