@@ -45,6 +45,18 @@ fn delay(leads: Leads, starts: [Int], cycle: Int, stage: Size) -> Int {
   start
 }
 
+// Returns the shortest cycle after which the stages can start again, at these same seconds.
+pub fn cycle_for(leads: Leads, starts: [Int]) -> Int {
+  proved require is_square(leads), starts.size == leads.size
+
+  var cycle = 0
+  for i in 0..starts.size {
+    for j in 0..starts.size { cycle = max(cycle, starts[i] + leads[i][j] - starts[j]) }
+  }
+
+  cycle
+}
+
 pub fn shortest_cycle(leads: Leads) -> Int {
   proved require is_square(leads)
   claim any starts: List<Int> { fits(leads, starts, result) }

@@ -2,12 +2,12 @@
 import ./clearance { Clearances }
 import ./geometry { Geometry }
 import ./lights { min_green }
+import ./names { Name }
 import ./plan { Cycle, Plan, Stage }
 import ./refusal { Refusal }
 import ./spacing { Leads }
 import ./split
 import ./timeline { can_follow, is_safe, Period }
-import ./names { Name }
 
 // One cycle, which begins with its first stage's green.
 pub data Timing { cycle: Cycle, periods: List<Period> }
@@ -32,8 +32,6 @@ spec fn is_shortest(cycle: Int, stages: [Stage], clearances: Clearances) -> Bool
   is_long_enough(cycle, stages, clearances) and not is_long_enough(cycle - 1, stages, clearances)
 }
 
-// The stages are first laid out with their shortest greens. The rest of the cycle then lengthens
-// those greens, which can only move two crossing movements further apart.
 pub fn build(entered: Plan, layout: Geometry, clearances: Clearances) -> Timing {
   claim if succeeds {
     result.cycle == entered.cycle and can_repeat(clearances, result.periods, result.cycle)
@@ -44,7 +42,13 @@ pub fn build(entered: Plan, layout: Geometry, clearances: Clearances) -> Timing 
   // The plan fills its cycle. Each changeover, including the one that ends the cycle, is as short
   // as it is between the shortest greens, so every spare second has gone to a stage.
   claim if succeeds {
-    tightest(entered.stages, entered.stretched, clearances, entered.cycle) returns tight
+    tightest(
+      entered.stages,
+      entered.stretched,
+      entered.cycle,
+      leads_between(entered.stages, clearances),
+      proof_only(clearances),
+    ) returns tight
       and have_same_changeovers(
         result.periods,
         result.cycle,
@@ -84,12 +88,25 @@ pub fn build(entered: Plan, layout: Geometry, clearances: Clearances) -> Timing 
     }
   }
 
+  fill_cycle(entered, checked_leads(entered, layout, clearances), proof_only(clearances))
+}
+
+// This is the slow part of a timing, and is the same for any cycle.
+pub fn checked_leads(entered: Plan, layout: Geometry, clearances: Clearances) -> Leads {
   check_complete(entered, layout)
   check_stages(entered.stages, layout, clearances)
   plan.check_exist(entered.stretched, layout)
-  var periods = tightest(entered.stages, entered.stretched, clearances, entered.cycle)
+  leads_between(entered.stages, clearances)
+}
+
+// The stages are first laid out with their shortest greens. The rest of the cycle then lengthens
+// those greens, which can only move two crossing movements further apart.
+pub fn fill_cycle(entered: Plan, leads: Leads, clearances: ProofOnly<Clearances>) -> Timing {
+  proved require are_checked_leads(leads, entered.stages, clearances)
+
+  var periods = tightest(entered.stages, entered.stretched, entered.cycle, leads, clearances)
   spec at_first = periods
-  tight_cycle = timeline.least_delay(clearances, periods, periods)
+  tight_cycle = spacing.cycle_for(leads, periods.map(period => period.start))
 
   greens = split.divide(entered.stages.map(stage => stage.demand()), entered.cycle - tight_cycle)
   for index, green in greens {
@@ -148,11 +165,11 @@ spec fn can_all_be_green(stages: [Stage], layout: Geometry, clearances: Clearanc
 fn tightest(
   stages: [Stage],
   stretched: [Name],
-  clearances: Clearances,
   cycle: Cycle,
+  leads: Leads,
+  clearances: ProofOnly<Clearances>,
 ) -> List<Period> {
-  require not stages.is_empty()
-  proved require every stage in stages { timeline.is_conflict_free(clearances, stage.movements()) }
+  proved require are_checked_leads(leads, stages, clearances)
   claim if succeeds { can_run(result, stages, clearances, cycle) }
   claim if succeeds {
     every period in result { period.end - period.start == min_green }
@@ -166,7 +183,6 @@ fn tightest(
 
   claim if fails :cycle_too_short(shortest) { is_shortest(shortest, stages, clearances) }
 
-  leads = leads_between(stages, clearances)
   proof runs_keep_leads(stages, clearances, leads, cycle)
   starts = spacing.earliest_starts(leads, cycle) else {
     shortest = spacing.shortest_cycle(leads)
@@ -204,6 +220,12 @@ fn leads_between(stages: [Stage], clearances: Clearances) -> Leads {
   movements.map(ending => {
     movements.map(starting => min_green + timeline.longest_clearance(clearances, ending, starting))
   })
+}
+
+pub spec fn are_checked_leads(leads: Leads, stages: [Stage], clearances: Clearances) -> Bool {
+  stages.size > 0
+    and are_leads(leads, stages, clearances)
+    and every stage in stages { timeline.is_conflict_free(clearances, stage.movements()) }
 }
 
 spec fn are_leads(leads: Leads, stages: [Stage], clearances: Clearances) -> Bool {
