@@ -74,6 +74,7 @@ OK
 | | `stretch MOVEMENT ...`, `unstretch` | Names the signals that may use the changeovers, in place of any earlier list, or empties the list |
 | | `timing`, `chart` | Prints each stage's times, or each signal's lights |
 | | `signals` | Prints each signal's demand, greens and load |
+| | `suggest PERCENT` | Prints the shortest cycle at which no load is above PERCENT, from 1 to 100 |
 | | `approve REVISION` | Approves the plan, if it's still at the revision that you looked at |
 | Both | `show` | Prints the geometry or the plan, as commands |
 | | `clearances`, `plans` | Prints the clearance times, or each plan's revision and approval |
@@ -113,6 +114,8 @@ A demand is that of the movement's busiest lane, in vehicles an hour. If the mov
 - `seconds`: each green as `START-END`, where END is the second after its last. One across the cycle's end looks like `49-27`, and one that never ends is `0-60` in a 60 s cycle.
 
 A last line, such as `overloaded: main side`, names any signals whose load is over 100%. The plan can still be approved.
+
+`suggest` tries the plan, with its stretching, at every cycle up to 600 s, and saves nothing. If none will do, the reply is `ERR overloaded`.
 
 ## What's proved
 - **Geometry.** An accepted edit is made as it was given, and no other path or crossing point is changed or lost.

@@ -30,6 +30,8 @@ pub type Edit = set_cycle(Cycle) | set_stage(Stage) | remove_stage(Name) | set_s
 
 pub fn Plan.new(cycle: Cycle) -> Plan { Plan { cycle } }
 
+pub fn Plan.with_cycle(self, cycle: Cycle) -> Plan { Plan { ..self, cycle } }
+
 pub fn Plan.apply(edit self, change: Edit, layout: Geometry) {
   claim if succeeds { is_applied(change, old self, self) }
 

@@ -3,6 +3,7 @@ import ./geometry { Crossing, Hundredths, Kind, Metres, Movement, Point, Speed }
 import ./names { Name }
 import ./plan { Cycle, Flow, Stage }
 import ./refusal { Refusal }
+import ./signals { Percent }
 import ./split { Demand }
 
 // A command's first word. `help` prints this table.
@@ -26,6 +27,7 @@ pub table Verb | modes: Str | usage: Str {
   timing       | "plan"     | "timing"
   chart        | "plan"     | "chart"
   signals      | "plan"     | "signals"
+  suggest      | "plan"     | "suggest PERCENT"
   approve      | "plan"     | "approve REVISION"
   discard      | "plan"     | "discard"
   show         | "both"     | "show"
@@ -51,6 +53,7 @@ pub type Query =
   | timing(PlanId)
   | chart(PlanId)
   | signals(PlanId)
+  | suggest(id: PlanId, percent: Percent)
   | transition(junction: Name, from: Name, to: Name)
 
 pub type Change =
@@ -125,6 +128,10 @@ pub fn parse(mode: Mode, verb: Verb, arguments: [Str]) -> Request {
     (:timing, []) => :query(:timing(mode.plan_id()))
     (:chart, []) => :query(:chart(mode.plan_id()))
     (:signals, []) => :query(:signals(mode.plan_id()))
+    (:suggest, [word]) => {
+      percent = parse_percent(word)
+      :query(:suggest(mode.plan_id(), percent))
+    }
     (:approve, [word]) => {
       revision = word.parse_digits(10) else fail Refusal.invalid("the number of a revision")
       :change(:approve(mode.plan_id(), revision))
@@ -181,6 +188,11 @@ fn parse_cycle(word: Str) -> Cycle {
 fn parse_demand(word: Str) -> Demand {
   if word.parse_digits(10) is some(number) and Demand.of(number) is some(demand) { return demand }
   fail Refusal.invalid("a demand from 0 to 100000 an hour")
+}
+
+fn parse_percent(word: Str) -> Percent {
+  if word.parse_digits(10) is some(number) and Percent.of(number) is some(it) { return it }
+  fail Refusal.invalid("a whole percentage from 1 to 100")
 }
 
 fn parse_stage(name: Str, words: [Str]) -> Stage {

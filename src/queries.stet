@@ -24,6 +24,10 @@ pub fn run(state: State, query: Query) -> List<Text> {
     :timing(id) => timing_table(state.junction(id.junction), id.plan)
     :chart(id) => cycle_chart(state.junction(id.junction), id.plan)
     :signals(id) => signal_table(state.junction(id.junction), id.plan)
+    :suggest(id, percent) => {
+      site = state.junction(id.junction)
+      ["cycle {signals.shortest_cycle(site.geometry, site.plan(id.plan), percent)}"]
+    }
     :transition(junction, from, to) => transition_chart(state.junction(junction), from, to)
   }
 }

@@ -515,3 +515,36 @@ test "the signals table has the chart's greens, and the least load that carries 
   if not overloaded.is_empty() { expected.push(["overloaded:"] + overloaded) }
   expect read_table(console.send("signals"))[2..] == expected
 }
+
+type Limit = Int where 1 <= it <= 100
+
+// Whether `signals` has a table at this cycle, with no load above the limit.
+fn carries(edit console: Bench, cycle: Int, limit: Limit) -> Bool {
+  console.enter("cycle {cycle}")
+  printed = console.send("signals")
+  loads = printed.words().filter_map(word => word.strip_suffix("%")?.to_int())
+  not printed.starts_with("cycle-too-short") and loads.all(load => load <= limit)
+}
+
+test "suggest finds what an engineer would, by trying each cycle in turn" (
+  streams: [Stream; movement_count],
+  meetings: [Meeting; 7],
+  wish: Wish,
+  choice: Choice,
+  limit: Limit,
+) {
+  set_time_limit(120s)
+  site = Site(streams, meetings)
+  var console = site.console()
+  _ = site.enter_plan(edit console, "day", wish.with_light_traffic())
+  enter_choice(edit console, choice)
+  suggested = console.send("suggest {limit}")
+  for cycle in 1..=600 {
+    if carries(edit console, cycle, limit) {
+      expect suggested == "cycle {cycle}"
+      return
+    }
+  }
+
+  expect suggested.starts_with("overloaded: ")
+}

@@ -4,9 +4,14 @@ import ./geometry { Geometry }
 import ./greens { Track }
 import ./names { Name }
 import ./plan { Cycle, Plan }
+import ./refusal { Refusal }
+import ./spacing
 import ./timing { Timing }
 
 const vehicles_per_green_hour = 1_800
+const longest_cycle: Cycle = 600
+
+pub type Percent = Int where 1 <= it <= 100
 
 // One green, from second `start` up to but not including second `end`. If it runs across the end of
 // the cycle, `end` is in the next one.
@@ -21,6 +26,20 @@ pub fn Signal.is_loaded_above(self, percent: Int) -> Bool { @load is some(load) 
 pub fn of_plan(layout: Geometry, entered: Plan) -> List<Signal> {
   clearances = clearance.derive(layout)
   of_timing(layout, clearances, entered, timing.build(entered, layout, clearances))
+}
+
+// Each cycle is tried, since a longer one can raise a load, as where a stage stays at its minimum.
+pub fn shortest_cycle(layout: Geometry, entered: Plan, percent: Percent) -> Cycle {
+  clearances = clearance.derive(layout)
+  leads = timing.checked_leads(entered, layout, clearances)
+  for cycle in spacing.shortest_cycle(leads)..=longest_cycle {
+    tried = entered.with_cycle(cycle)
+    times = timing.fill_cycle(tried, leads, proof_only(clearances))
+    all = of_timing(layout, clearances, tried, times)
+    if not all.any(signal => signal.is_loaded_above(percent)) { return cycle }
+  }
+
+  fail Refusal.overloaded(percent)
 }
 
 // Like a chart, this takes the second of three cycles.

@@ -66,11 +66,10 @@ test "a green may end with the cycle, and one across its end is listed by its st
   expect rows(edit lone)[0] == "a 0 30 0% 20-30,40-10"
 }
 
-test "signals is refused as timing is" {
+test "signals and suggest are refused as timing is" {
   var ring = bench.ring()
   ring.enter(
     each(
-      "cycle 10",
       "unstage B",
       "discard",
       "geometry Ring",
@@ -79,5 +78,40 @@ test "signals is refused as timing is" {
     )
   )
   expect not ring.send("timing").starts_with("plan day")
-  expect ring.send("signals") == ring.send("timing")
+  expect ring.send(each("signals", "suggest 90")) == ring.send("timing")
+}
+
+// ## Suggesting a cycle
+
+test "the suggested cycle is the shortest that keeps the loads down, with any stretching" {
+  var ring = bench.ring()
+  expect ring.send("suggest 100") == "cycle 60"
+  expect ring.send("suggest 90") == "cycle 79"
+  expect ring.send("suggest 60")
+    == "overloaded: no cycle of up to 600 s has a timing with every load at 60% or less"
+  ring.enter("stretch main side walk")
+  expect ring.send("suggest 90") == "cycle 52"
+}
+
+test "a cycle that's too short stops signals, but not suggest" {
+  var ring = bench.ring()
+  ring.enter("cycle 10")
+  expect ring.send("signals") == "cycle-too-short: these stages need a cycle of at least 36 s"
+  expect ring.send("suggest 100") == "cycle 60"
+}
+
+test "a percentage is whole, and from 1 to 100" {
+  var ring = bench.ring()
+  expect ring.send("suggest " + each("0", "101", "-5", "90.5", "90%", "99999999999999999999"))
+    == "invalid: expected a whole percentage from 1 to 100"
+  expect ring.send(each("suggest", "suggest 90 80")) == "usage: suggest PERCENT"
+}
+
+test "a cycle of 600 s can be suggested, but no longer one" {
+  // The walk takes 1 s a metre, and the rest of the cycle is 8 + 3 + 8 s.
+  (metres, reply) = each((581, "cycle 600"), (582, "overloaded: "))
+  var wide = Bench("create J\ngeometry J\npath a vehicle 36 50 0")
+  wide.enter("path w pedestrian 3.6 3.6 {metres}\ncross a 0 w 0")
+  wide.enter("plan J p\ncycle 60\nstage A a\nstage W w")
+  expect wide.send("suggest 1").starts_with(reply)
 }

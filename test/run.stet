@@ -58,6 +58,7 @@ fn check_largest_junction(client: net.Conn) {
     ("clearances", 65),
     ("timing", 18),
     ("chart", 10 * 67 + 2),
+    ("signals", 66),
     ("transition p0 p31", 20 * 67 + 4),
     ("geometry Big", 0),
     ("show", 64 + 2_048),
@@ -68,6 +69,36 @@ fn check_largest_junction(client: net.Conn) {
       panic("{command} printed {printed} lines, and not {expected}")
     }
   }
+}
+
+// No cycle carries this traffic, so `suggest` has to try them all, with every signal stretched.
+// Its stages are either two halves that cross each other, or have every movement.
+fn check_longest_search(client: net.Conn, has_halves: Bool) {
+  name = "Busy-{has_halves}"
+  for command in ["create {name}", "geometry {name}"] { _ = ask(client, command) }
+  for id in 0..64 { _ = ask(client, "path {longest_name(id)} vehicle 36 50 0") }
+  if has_halves {
+    for i in 0..1_024 {
+      _ = ask(client, "cross {longest_name(i % 32)} 0 {longest_name(32 + i / 32)} 0")
+    }
+  }
+
+  all = List.filled_by(64, id => longest_name(id))
+  for command in ["plan {name} p", "cycle 600", "stretch {all.join(" ")}"] {
+    _ = ask(client, command)
+  }
+
+  for stage in 0..16 {
+    movements = if has_halves { all[stage % 2 * 32..][..32] } else { all[..] }
+    _ = ask(client, "stage s{stage} {movements.join("=100000 ")}")
+  }
+
+  for command in ["signals", "chart", "transition p p"] { _ = ask(client, command) }
+  asked_at = Clock.monotonic()
+  client.add("suggest 100\n".bytes)
+  reply = receive(client)
+  took = Clock.monotonic() - asked_at
+  if not reply.starts_with("ERR overloaded") or took > 10s { panic("after {took}: {reply}") }
 }
 
 fn check_many_engineers(port: net.Port) {
@@ -87,6 +118,9 @@ fn main() {
 
   check_many_engineers(port)
   check_largest_junction(net.connect("127.0.0.1", port))
+  for has_halves in [true, false] {
+    check_longest_search(net.connect("127.0.0.1", port), has_halves)
+  }
 
   if exec.stop(server, :term, 10s) is not :exited(0) { panic("the server didn't stop cleanly") }
 }
