@@ -47,3 +47,11 @@ test "it counts whose lights they are, but not in what order they're listed" {
   swapped = [Row { ..rows[0], lights: rows[1].lights }, Row { ..rows[1], lights: rows[0].lights }]
   expect of_times(swapped + rows[2..], clearances) != approved
 }
+
+test "a plan's stretched greens count" {
+  var ring = bench.ring()
+  plain = ring.state.junction("Ring")
+  ring.enter("stretch walk")
+  stretched = ring.state.junction("Ring").plan("day")
+  expect of_plan(plain.geometry, stretched) != of_plan(plain.geometry, plain.plan("day"))
+}

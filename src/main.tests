@@ -281,7 +281,8 @@ const script_lines: List<Text> = ["create Y", "geometry X", "geometry Y", "plan 
   + ["path c tram 25 30 35", "unpath c", "cross a 18 c 12", "uncross a c"]
   + ["cycle 60", "stage A a b", "unstage A", "approve 4", "discard"]
   + ["help", "junctions", "timing", "chart", "show", "clearances", "plans", "transition day day"]
-  + List.filled(8, "resume")  // Or most scripts would stay halted to their end.
+  + ["stretch a", "stretch c", "unstretch", "signals", "suggest 90"]
+  + List.filled(10, "resume")  // Or most scripts would stay halted to their end.
 
 type LineNumber = Int where 0 <= it < script_lines.size
 data ScriptLine { number: LineNumber, is_mistyped: Bool }
@@ -390,6 +391,77 @@ test "an edit whose engineer has hung up shows once it's on disk, with its withd
       expect send("bo", "plans").contains("not approved") == is_saved
       wait(10s)
     }
+  })
+}
+
+// ## Stretching and loads
+
+test "an engineer stretches a plan, and its list and approval outlive a restart" {
+  with_server(() => {
+    enter("ann", "{bench.readme_example}\napprove 15\nplan Ring day\napprove 11")
+    for usage in ["stretch MOVEMENT ...", "unstretch", "signals", "suggest PERCENT"] {
+      expect paste("ann", "help").any(line => line.words().list().join(" ") == "plan: {usage}")
+    }
+
+    saved = stored_rows("junctions")
+    expect send("ann", "suggest 90") == "  cycle 79\nOK"
+    expect_codes("ann", [
+      ("suggest 60", "ERR overloaded"),
+      ("suggest 0", "ERR invalid"),
+      ("suggest 101", "ERR invalid"),
+      ("stretch bus", "ERR missing"),
+      ("stretch main main", "ERR invalid"),
+      ("stretch", "ERR usage"),
+      ("unstretch", "OK"),
+    ])
+    expect stored_rows("junctions") == saved
+
+    enter("ann", "stretch main side walk")
+    expect paste("ann", "plans")[..2] == [
+      "  plan day: cycle 60 s, revision 16, not approved",
+      "  plan evening: cycle 50 s, revision 15, approved",
+    ]
+
+    enter("ann", "approve 16\nstretch main side walk")
+    printed = send("ann", "signals")
+    expect printed.starts_with("  plan day: cycle 60 s, revision 16, approved\n")
+
+    power_loss()
+    start([])
+    enter("bo", "plan Ring day")
+    expect send("bo", "show").ends_with("\n  stretch main side walk\nOK")
+    expect send("bo", "signals") == printed
+
+    enter("bo", "plan Ring evening\nstretch side\nplan Ring day\nunstretch\ncycle 50\napprove 19")
+    expect not send("bo", "show").contains("stretch")
+    expect send("bo", "signals").ends_with("\n  overloaded: main side\nOK")
+  })
+}
+
+test "a list that names a removed movement stops every query until it's mended" {
+  with_server(() => {
+    enter("ann", "{bench.junction_y}\n{bench.twice_plan}")
+    enter("ann", "geometry Y\nunpath w\nplan Y twice\nstage B b=300 v")
+    for expected in ["ERR missing", "OK"] {
+      for query in ["timing", "chart", "signals", "suggest 90"] {
+        expect paste("ann", query).last().map(line => code(line)) == expected
+      }
+
+      enter("ann", "stretch a c")
+    }
+  })
+}
+
+test "when one engineer approves while another stretches, the plan isn't left approved" {
+  with_server(() => {
+    enter("ann", "{ring_geometry}\n{day_plan}")
+    enter("bo", "plan Ring day")
+    (approval, _) = simulate(only: [], () => {
+      tasks.all(() => send("ann", "approve 11"), () => enter("bo", "stretch side"))
+    })
+
+    expect code(approval) is "OK" | "ERR stale"
+    expect send("ann", "plans") == "  plan day: cycle 60 s, revision 12, not approved\nOK"
   })
 }
 
