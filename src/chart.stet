@@ -1,7 +1,7 @@
 // Works out what every signal shows in each second.
 import ./clearance { Clearances }
 import ./geometry { Geometry }
-import ./greens
+import ./greens { has_started, is_given_green, lasts_until }
 import ./lights { lets_go, Light }
 import ./names { Name }
 import ./plan { Plan }
@@ -20,7 +20,8 @@ pub fn of_cycle(layout: Geometry, entered: Plan) -> Chart {
     is_safe_inside(layout, result) and leads_into(layout, result, result)
   }
 
-  // It has every signal for one whole cycle, with exactly the greens of the plan's timing.
+  // It has every signal for one whole cycle, with the greens of the plan's timing. It has more only
+  // where a signal is stretched, and then exactly as much as the cycles around it allow.
   claim succeeds == (timing.build(entered, layout, clearance.derive(layout)) succeeds)
   claim if succeeds {
     result.seconds == entered.cycle and has_every_signal(result, layout)
@@ -29,6 +30,10 @@ pub fn of_cycle(layout: Geometry, entered: Plan) -> Chart {
   claim if succeeds {
     timing.build(entered, layout, clearance.derive(layout)) returns times
       and shows_cycle(result.rows, 0, result.seconds, times, times)
+      and shows_its_periods(clearance.derive(layout), result)
+      and begins_with(result, times)
+      and ends_with(result, times)
+      and result.periods.size == 3 * times.periods.size
   }
 
   clearances = clearance.derive(layout)
@@ -40,7 +45,7 @@ pub fn of_cycle(layout: Geometry, entered: Plan) -> Chart {
   drawn = draw(layout, clearances, periods, cycle, cycle)
   proof safe_when_drawn(clearances, drawn)
   proof cycle_when_drawn(clearances, drawn, times.periods.size, 0, cycle, times, times)
-  proof charts_join(layout, entered, times, drawn, drawn, cycle, times)
+  proof charts_join(layout, entered, times, drawn, drawn)
   drawn
 }
 
@@ -52,8 +57,8 @@ pub data Transition { chart: Chart, switch: Int }
 pub fn of_transition(layout: Geometry, from: Plan, to: Plan) -> Transition {
   claim if succeeds { is_safe_inside(layout, result.chart) }
 
-  // It has every signal, with exactly the greens of one cycle of each plan's timing. The new plan
-  // starts as soon as it can.
+  // It has every signal, with the greens of one cycle of each plan's timing, stretched against the
+  // cycles that come before and after. The new plan starts as soon as it could without stretching.
   claim succeeds
     == (timing.build(from, layout, clearance.derive(layout)) succeeds
       and timing.build(to, layout, clearance.derive(layout)) succeeds)
@@ -69,6 +74,10 @@ pub fn of_transition(layout: Geometry, from: Plan, to: Plan) -> Transition {
       and is_soonest(clearance.derive(layout), old_times, new_times, result.switch)
       and shows_cycle(result.chart.rows, 0, result.switch, old_times, new_times)
       and shows_cycle(result.chart.rows, result.switch, result.chart.seconds, new_times, new_times)
+      and shows_its_periods(clearance.derive(layout), result.chart)
+      and begins_with(result.chart, old_times)
+      and ends_with(result.chart, new_times)
+      and result.chart.periods.size == 2 * (old_times.periods.size + new_times.periods.size)
   }
 
   // Each plan runs for a cycle beyond the chart, which decides the lights at its edges.
@@ -81,8 +90,8 @@ pub fn of_transition(layout: Geometry, from: Plan, to: Plan) -> Transition {
   periods = timeline.join(ending, starting, delay)
 
   switch = delay - from.cycle
-  drawn = draw(layout, clearances, periods, from.cycle, switch + to.cycle)
   proof timeline.safe_when_joined(clearances, ending, starting, delay)
+  drawn = draw(layout, clearances, periods, from.cycle, switch + to.cycle)
   proof safe_when_drawn(clearances, drawn)
   proof switch_is_soonest(clearances, old_times, new_times, ending, starting, delay)
   proof cycle_when_drawn(clearances, drawn, old_times.periods.size, 0, switch, old_times, new_times)
@@ -113,16 +122,15 @@ pub proof fn transition_joins_up(layout: Geometry, from: Plan, to: Plan, third: 
       and timing.build(from, layout, clearances) returns old_times
       and timing.build(to, layout, clearances) returns new_times {
     if of_cycle(layout, from) returns cycle {
-      charts_join(layout, from, old_times, cycle, change.chart, change.switch, new_times)
+      charts_join(layout, from, old_times, cycle, change.chart)
     }
 
     if of_cycle(layout, to) returns cycle {
-      charts_join(layout, to, new_times, change.chart, cycle, to.cycle, new_times)
+      charts_join(layout, to, new_times, change.chart, cycle)
     }
 
-    if of_transition(layout, to, third) returns next
-        and timing.build(third, layout, clearances) returns third_times {
-      charts_join(layout, to, new_times, change.chart, next.chart, next.switch, third_times)
+    if of_transition(layout, to, third) returns next {
+      charts_join(layout, to, new_times, change.chart, next.chart)
     }
   }
 }
@@ -148,8 +156,9 @@ fn draw(
   start: Int,
   seconds: Size,
 ) -> Chart {
+  proved require is_safe(clearances, periods), timeline.has_only(periods, layout.movements.keys())
   claim result.periods == periods and result.start == start and result.seconds == seconds
-  claim has_every_signal(result, layout) and shows_its_periods(result)
+  claim has_every_signal(result, layout) and shows_its_periods(clearances, result)
 
   rows = greens.of_timeline(layout.movements.keys(), clearances, periods).map(track => {
     movement = layout.movements[track.movement]
@@ -168,14 +177,49 @@ spec fn has_every_signal(drawn: Chart, layout: Geometry) -> Bool {
     and every row in drawn.rows { row.lights.size == drawn.seconds }
 }
 
-// From second `from`, the rows have the greens of one cycle of `times`, and no others. A cycle of
-// `next` begins at second `to`.
+// The rows have exactly the greens that the chart's timeline gives, once they're stretched.
+pub spec fn shows_its_periods(clearances: Clearances, drawn: Chart) -> Bool {
+  is_safe(clearances, drawn.periods) and every row in drawn.rows {
+    row.lights.size == drawn.seconds and every i in 0..row.lights.size {
+      lets_go(row.lights[i])
+        == is_given_green(clearances, drawn.periods, row.movement, drawn.start + i)
+    }
+  }
+}
+
+// The timeline begins with two cycles of `times`, and the chart with the second of them.
+spec fn begins_with(drawn: Chart, times: Timing) -> Bool {
+  drawn.start == times.cycle
+    and runs_at(drawn.periods, 0, times.periods, 0)
+    and runs_at(drawn.periods, times.periods.size, times.periods, times.cycle)
+}
+
+// The timeline ends with two cycles of `times`, and the chart with the first of them.
+spec fn ends_with(drawn: Chart, times: Timing) -> Bool {
+  end = drawn.start + drawn.seconds
+  last = drawn.periods.size - times.periods.size
+  runs_at(drawn.periods, last - times.periods.size, times.periods, end - times.cycle)
+    and runs_at(drawn.periods, last, times.periods, end)
+}
+
+// From second `from`, the rows have the greens of one cycle of `times`, and a signal that isn't
+// stretched has no others. A cycle of `next` begins at second `to`.
 spec fn shows_cycle(rows: [Row], from: Int, to: Int, times: Timing, next: Timing) -> Bool {
   every row in rows {
     0 <= from and to <= row.lights.size and every i in from..to {
-      lets_go(row.lights[i]) == is_planned_green(times, next, row.movement, i - from)
+      if is_planned_green(times, next, row.movement, i - from) {
+        lets_go(row.lights[i])
+      } else {
+        not lets_go(row.lights[i])
+          or stretches(times, row.movement)
+          or stretches(next, row.movement)
+      }
     }
   }
+}
+
+spec fn stretches(times: Timing, movement: Name) -> Bool {
+  any period in times.periods { period.stretched.has(movement) }
 }
 
 // A movement that's in a cycle's last stage, and in the next cycle's first, stays green between

@@ -24,6 +24,8 @@ pub fn derive(layout: Geometry) -> Clearances {
     }
   }
 
+  claim is_mutual(result)
+
   var clearances: Clearances = Map()
   for at, crossing in layout.crossings {
     invariant every done in layout.crossings[..at] {
@@ -96,6 +98,10 @@ fn centimetres_to_reach(movement: Movement, point: Metres) -> Int {
 }
 
 // ## The terms of the claims
+
+pub spec fn is_mutual(clearances: Clearances) -> Bool {
+  every pair, _ in clearances { clearances.has((pair.1, pair.0)) }
+}
 
 // Whether the last to leave has gone before the first can arrive, if the greens are this far apart.
 spec fn is_clear_after(

@@ -130,6 +130,7 @@ pub spec fn can_be_green(movements: [Name], layout: Geometry, clearances: Cleara
 
 pub fn check_exist(movements: [Name], layout: Geometry) {
   claim succeeds == all_exist(movements, layout)
+  claim never fails :cycle_too_short(_)
 
   for name in movements { _ = layout.movement(name) }
 }

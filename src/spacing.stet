@@ -48,6 +48,13 @@ fn delay(leads: Leads, starts: [Int], cycle: Int, stage: Size) -> Int {
 // Returns the shortest cycle after which the stages can start again, at these same seconds.
 pub fn cycle_for(leads: Leads, starts: [Int]) -> Int {
   proved require is_square(leads), starts.size == leads.size
+  claim result >= 0 and every i in 0..starts.size {
+    every j in 0..starts.size { starts[j] + result >= starts[i] + leads[i][j] }
+  }
+
+  claim result == 0 or any i in 0..starts.size {
+    any j in 0..starts.size { starts[j] + result == starts[i] + leads[i][j] }
+  }
 
   var cycle = 0
   for i in 0..starts.size {

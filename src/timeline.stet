@@ -129,6 +129,16 @@ pub spec fn is_moved(moved: Period, period: Period, start_by: Int, end_by: Int) 
     and moved.end == period.end + end_by
 }
 
+pub spec fn has_stage(periods: [Period], movement: Name) -> Bool {
+  any i in 0..periods.size { periods[i].movements.has(movement) }
+}
+
+pub spec fn has_only(periods: [Period], movements: [Name]) -> Bool {
+  every name: Name {
+    if has_stage(periods, name) { movements.has(name) }
+  }
+}
+
 pub spec fn has_green(periods: [Period], movement: Name, second: Int) -> Bool {
   any i in 0..periods.size { has_green_from(periods, i, movement, second) }
 }
@@ -138,23 +148,6 @@ pub spec fn has_green_from(periods: [Period], index: Int, movement: Name, second
   is_held =
     periods.get(index + 1) is some(next) and next.movements.has(movement) and second < next.start
   period.movements.has(movement) and period.start <= second and (second < period.end or is_held)
-}
-
-// What `is_safe` means on the street: if a movement is green in one second, then one that crosses
-// it isn't green in that second, nor in any later one until the clearance time has passed.
-pub proof fn greens_are_apart(
-  clearances: Clearances,
-  periods: [Period],
-  clearing: Name,
-  entering: Name,
-  second: Int,
-  later: Int,
-) {
-  require is_safe(clearances, periods)
-  claim if clearances.get((clearing, entering)) is some(needed)
-      and second <= later <= second + needed {
-    not (has_green(periods, clearing, second) and has_green(periods, entering, later))
-  }
 }
 
 pub proof fn safe_when_joined(

@@ -38,6 +38,11 @@ pub fn build(entered: Plan, layout: Geometry, clearances: Clearances) -> Timing 
   }
 
   claim if succeeds { follows_stages(result.periods, entered.stages) }
+  claim if succeeds {
+    every period in result.periods { period.stretched == entered.stretched }
+  }
+
+  claim if succeeds { timeline.has_only(result.periods, layout.movements.keys()) }
 
   // The plan fills its cycle. Each changeover, including the one that ends the cycle, is as short
   // as it is between the shortest greens, so every spare second has gone to a stage.
@@ -93,6 +98,16 @@ pub fn build(entered: Plan, layout: Geometry, clearances: Clearances) -> Timing 
 
 // This is the slow part of a timing, and is the same for any cycle.
 pub fn checked_leads(entered: Plan, layout: Geometry, clearances: Clearances) -> Leads {
+  claim succeeds
+    == (is_complete(entered, layout)
+      and can_all_be_green(entered.stages, layout, clearances)
+      and plan.all_exist(entered.stretched, layout))
+  claim never fails :cycle_too_short(_)
+  claim if succeeds {
+    result == leads_between(entered.stages, clearances)
+      and are_checked_leads(result, entered.stages, clearances)
+  }
+
   check_complete(entered, layout)
   check_stages(entered.stages, layout, clearances)
   plan.check_exist(entered.stretched, layout)
@@ -103,10 +118,40 @@ pub fn checked_leads(entered: Plan, layout: Geometry, clearances: Clearances) ->
 // those greens, which can only move two crossing movements further apart.
 pub fn fill_cycle(entered: Plan, leads: Leads, clearances: ProofOnly<Clearances>) -> Timing {
   proved require are_checked_leads(leads, entered.stages, clearances)
+  claim succeeds == is_long_enough(entered.cycle, entered.stages, clearances)
+  claim succeeds == (spacing.earliest_starts(leads, entered.cycle) is not none)
+  claim if fails :cycle_too_short(shortest) { is_shortest(shortest, entered.stages, clearances) }
+  claim if succeeds {
+    result.cycle == entered.cycle
+      and can_repeat(clearances, result.periods, result.cycle)
+      and follows_stages(result.periods, entered.stages)
+  }
+
+  claim if succeeds {
+    tightest(entered.stages, entered.stretched, entered.cycle, leads, clearances) returns tight
+      and have_same_changeovers(
+        result.periods,
+        result.cycle,
+        tight,
+        timeline.least_delay(clearances, tight, tight),
+      )
+  }
+
+  claim if succeeds {
+    every i, period in result.periods {
+      period.stretched == entered.stretched
+        and period.green() >= min_green
+        and every j, other in result.periods {
+          entered.stages[i].demand() <= entered.stages[j].demand()
+            or period.green() >= other.green()
+        }
+    }
+  }
 
   var periods = tightest(entered.stages, entered.stretched, entered.cycle, leads, clearances)
   spec at_first = periods
   tight_cycle = spacing.cycle_for(leads, periods.map(period => period.start))
+  prove tight_cycle == timeline.least_delay(clearances, periods, periods)
 
   greens = split.divide(entered.stages.map(stage => stage.demand()), entered.cycle - tight_cycle)
   for index, green in greens {
@@ -129,6 +174,26 @@ pub fn fill_cycle(entered: Plan, leads: Leads, clearances: ProofOnly<Clearances>
   }
 
   Timing { cycle: entered.cycle, periods }
+}
+
+pub proof fn needs_shortest_cycle(
+  entered: Plan,
+  layout: Geometry,
+  clearances: Clearances,
+  leads: Leads,
+) {
+  require are_checked_leads(leads, entered.stages, clearances)
+  claim if build(entered, layout, clearances) succeeds {
+    entered.cycle >= spacing.shortest_cycle(leads)
+  }
+
+  runs_keep_leads(entered.stages, clearances, leads, entered.cycle)
+  prove every starts: List<Int> {
+    if spacing.fits(leads, starts, entered.cycle)
+        and entered.cycle < spacing.shortest_cycle(leads) {
+      spacing.fits(leads, starts, spacing.shortest_cycle(leads) - 1)
+    }
+  }
 }
 
 // A movement that's in no stage would have red forever.
@@ -172,7 +237,9 @@ fn tightest(
   proved require are_checked_leads(leads, stages, clearances)
   claim if succeeds { can_run(result, stages, clearances, cycle) }
   claim if succeeds {
-    every period in result { period.end - period.start == min_green }
+    every period in result {
+      period.end - period.start == min_green and period.stretched == stretched
+    }
   }
 
   claim every other: List<Period> {
@@ -273,10 +340,18 @@ pub fn Timing.repeated(self, count: Size, clearances: ProofOnly<Clearances>) -> 
     every period in result { period.start >= 0 }
   }
 
+  claim every name: Name {
+    if timeline.has_stage(result, name) { timeline.has_stage(@periods, name) }
+  }
+
   var periods = List<Period>()
   for done in 0..count {
     // The cycles so far are safe, and one more can follow them.
     invariant is_safe(clearances, periods)
+    invariant every name: Name {
+      if timeline.has_stage(periods, name) { timeline.has_stage(@periods, name) }
+    }
+
     invariant can_follow(clearances, periods, @periods, done * @cycle)
     invariant if done > 0 {
       every i in 0..@periods.size {

@@ -3,17 +3,27 @@ part of chart
 
 // ## From a timeline to its chart
 
-spec fn shows_its_periods(drawn: Chart) -> Bool {
-  every row in drawn.rows {
-    row.lights.size == drawn.seconds and every i in 0..row.lights.size {
-      lets_go(row.lights[i]) == has_green(drawn.periods, row.movement, drawn.start + i)
-    }
-  }
-}
-
 proof fn safe_when_drawn(clearances: Clearances, drawn: Chart) {
-  require is_safe(clearances, drawn.periods), shows_its_periods(drawn)
+  require shows_its_periods(clearances, drawn)
+  require clearance.is_mutual(clearances)
   claim keeps_clearances(clearances, drawn.rows, drawn.rows, 0)
+
+  prove every a in drawn.rows {
+    every b in drawn.rows {
+      every i in 0..a.lights.size {
+        every j in 0..b.lights.size { is_kept(clearances, a, i, b, j, 0) }
+      }
+    }
+  } by {
+    greens.greens_are_apart(
+      clearances,
+      drawn.periods,
+      a.movement,
+      b.movement,
+      drawn.start + i,
+      drawn.start + j,
+    )
+  }
 }
 
 // Where a timeline runs through a cycle of `times` and then one of `next`, its chart shows the
@@ -27,12 +37,80 @@ proof fn cycle_when_drawn(
   times: Timing,
   next: Timing,
 ) {
-  require is_safe(clearances, drawn.periods), shows_its_periods(drawn)
+  require shows_its_periods(clearances, drawn)
   require runs_at(drawn.periods, index, times.periods, drawn.start + from)
   require runs_at(drawn.periods, index + times.periods.size, next.periods, drawn.start + to)
   require times.periods.first()?.start == 0, next.periods.first()?.start == 0
   require 0 <= from, to <= drawn.seconds
   claim shows_cycle(drawn.rows, from, to, times, next)
+
+  prove every row in drawn.rows {
+    every i in from..to {
+      if is_planned_green(times, next, row.movement, i - from) {
+        lets_go(row.lights[i])
+      } else {
+        not lets_go(row.lights[i])
+          or stretches(times, row.movement)
+          or stretches(next, row.movement)
+      }
+    }
+  } by {
+    second_of_cycle(
+      clearances,
+      drawn.periods,
+      index,
+      drawn.start + from,
+      drawn.start + to,
+      times,
+      next,
+      row.movement,
+      drawn.start + i,
+    )
+  }
+}
+
+proof fn second_of_cycle(
+  clearances: Clearances,
+  periods: [Period],
+  index: Int,
+  from: Int,
+  to: Int,
+  times: Timing,
+  next: Timing,
+  movement: Name,
+  second: Int,
+) {
+  require is_safe(clearances, periods)
+  require runs_at(periods, index, times.periods, from)
+  require runs_at(periods, index + times.periods.size, next.periods, to)
+  require times.periods.first()?.start == 0, next.periods.first()?.start == 0
+  require from <= second < to
+  claim if is_planned_green(times, next, movement, second - from) {
+    is_given_green(clearances, periods, movement, second)
+  }
+
+  claim if is_given_green(clearances, periods, movement, second) {
+    is_planned_green(times, next, movement, second - from)
+      or stretches(times, movement)
+      or stretches(next, movement)
+  }
+
+  prove is_planned_green(times, next, movement, second - from)
+    == has_green(periods, movement, second)
+
+  greens.only_adds_green(clearances, periods, movement, second)
+  prove every i in 0..periods.size {
+    if has_started(clearances, periods, i, movement, second)
+        and lasts_until(clearances, periods, i, movement, second) {
+      index <= i <= index + times.periods.size
+    }
+  }
+
+  prove every i in index..index + times.periods.size + 1 {
+    if periods[i].stretched.has(movement) {
+      stretches(times, movement) or stretches(next, movement)
+    }
+  }
 }
 
 // Only the two cycles that meet at the switch decide when it comes.
@@ -60,27 +138,18 @@ spec fn runs_twice(periods: [Period], times: Timing) -> Bool {
 
 // If one chart ends with a plan's cycle and the next begins with it, they join up as two of those
 // cycles do. Every movement is green in that cycle, so the rest of each chart doesn't matter.
-proof fn charts_join(
-  layout: Geometry,
-  entered: Plan,
-  times: Timing,
-  earlier: Chart,
-  later: Chart,
-  switch: Int,
-  next: Timing,
-) {
+proof fn charts_join(layout: Geometry, entered: Plan, times: Timing, earlier: Chart, later: Chart) {
   require timing.build(entered, layout, clearance.derive(layout)) returns built and built == times
-  require has_every_signal(earlier, layout), has_every_signal(later, layout)
-  require shows_cycle(earlier.rows, earlier.seconds - times.cycle, earlier.seconds, times, times)
-  require shows_cycle(later.rows, 0, switch, times, next)
-  require every period in times.periods { period.start <= switch }
+  require shows_its_periods(clearance.derive(layout), earlier), ends_with(earlier, times)
+  require shows_its_periods(clearance.derive(layout), later), begins_with(later, times)
   claim leads_into(layout, earlier, later)
 
-  prove every row in earlier.rows {
-    any period in times.periods { period.movements.has(row.movement) }
+  clearances = clearance.derive(layout)
+  prove every pair, _ in clearances {
+    layout.movements.has(pair.0) and layout.movements.has(pair.1)
   }
 
-  clearances = clearance.derive(layout)
+  prove is_whole_cycle(clearances, times)
   prove every a in earlier.rows {
     every b in later.rows {
       every i in 0..a.lights.size {
@@ -88,43 +157,211 @@ proof fn charts_join(
       }
     }
   } by {
-    cycles_are_apart(
+    seconds_join(
       clearances,
       times,
+      earlier,
+      later,
       a.movement,
-      i + times.cycle - earlier.seconds,
+      earlier.start + i,
       b.movement,
-      j,
+      later.start + j,
     )
   }
 }
 
-// A movement in the first stage may stay green until the cycle ends.
-spec fn has_green_left(times: Timing, movement: Name, second: Int) -> Bool {
-  any i, period in times.periods {
-    period.movements.has(movement) and (i == 0 or second < period.end)
+spec fn is_whole_cycle(clearances: Clearances, times: Timing) -> Bool {
+  times.periods.first()?.start == 0 and every pair, _ in clearances {
+    timeline.has_stage(times.periods, pair.0) and timeline.has_stage(times.periods, pair.1)
   }
 }
 
-spec fn has_had_green(times: Timing, movement: Name, second: Int) -> Bool {
-  any period in times.periods { period.movements.has(movement) and period.start <= second }
-}
+// How far the later chart's timeline is behind the earlier one's.
+spec fn lag(earlier: Chart, times: Timing) -> Int { earlier.start + earlier.seconds - times.cycle }
 
-// `second` is in one cycle, and `later` is counted from the start of the next.
-proof fn cycles_are_apart(
+// `second` and `then` are each counted in their own chart's timeline.
+proof fn seconds_join(
   clearances: Clearances,
   times: Timing,
+  earlier: Chart,
+  later: Chart,
   clearing: Name,
   second: Int,
   entering: Name,
-  later: Int,
+  then: Int,
 ) {
-  require timing.can_repeat(clearances, times.periods, times.cycle)
-  require times.periods.first()?.start == 0, second < times.cycle
-  claim if has_green_left(times, clearing, second)
-      and has_had_green(times, entering, later)
+  require is_safe(clearances, earlier.periods), ends_with(earlier, times)
+  require is_safe(clearances, later.periods), begins_with(later, times)
+  require is_whole_cycle(clearances, times)
+  require second < earlier.start + earlier.seconds, then >= later.start
+  claim if is_given_green(clearances, earlier.periods, clearing, second)
+      and is_given_green(clearances, later.periods, entering, then)
       and clearances.get((clearing, entering)) is some(needed) {
-    times.cycle + later > second + needed
+    then + lag(earlier, times) > second + needed
+  }
+
+  if clearances.get((clearing, entering)) is some(needed)
+      and is_given_green(clearances, earlier.periods, clearing, second) {
+    prove timeline.has_stage(times.periods, clearing)
+    prove has_green_left(clearances, times, later, clearing, second - lag(earlier, times)) by {
+      green_carries_over(clearances, times, earlier, later, clearing, second)
+    }
+
+    prove every j in 0..later.periods.size {
+      if lasts_until(clearances, later.periods, j, entering, then) { j >= times.periods.size }
+    }
+
+    prove every i in 0..times.periods.size + 1 {
+      every j in times.periods.size..later.periods.size {
+        if later.periods[i].movements.has(clearing)
+            and later.periods[j].movements.has(entering)
+            and lasts_until(clearances, later.periods, i, clearing, second - lag(earlier, times))
+            and has_started(clearances, later.periods, j, entering, then) {
+          then + lag(earlier, times) > second + needed
+        }
+      }
+    } by {
+      greens.periods_are_apart(
+        clearances,
+        later.periods,
+        i,
+        clearing,
+        second - lag(earlier, times),
+        j,
+        entering,
+        then,
+      )
+    }
+  }
+}
+
+// The green is from the cycle before the chart, or from the chart's first stage.
+spec fn has_green_left(
+  clearances: Clearances,
+  times: Timing,
+  drawn: Chart,
+  movement: Name,
+  second: Int,
+) -> Bool {
+  any i in 0..drawn.periods.size {
+    i <= times.periods.size
+      and drawn.periods[i].movements.has(movement)
+      and lasts_until(clearances, drawn.periods, i, movement, second)
+  }
+}
+
+// The later chart allows for every green of the earlier one.
+proof fn green_carries_over(
+  clearances: Clearances,
+  times: Timing,
+  earlier: Chart,
+  later: Chart,
+  movement: Name,
+  second: Int,
+) {
+  require is_safe(clearances, earlier.periods), ends_with(earlier, times)
+  require is_safe(clearances, later.periods), begins_with(later, times)
+  require is_whole_cycle(clearances, times), timeline.has_stage(times.periods, movement)
+  require second < earlier.start + earlier.seconds
+  require is_given_green(clearances, earlier.periods, movement, second)
+  claim has_green_left(clearances, times, later, movement, second - lag(earlier, times))
+
+  stages = times.periods.size
+  skipped = earlier.periods.size - 2 * stages
+  moved = second - lag(earlier, times)
+  prove every i in 0..2 * stages {
+    timeline.is_moved(
+      earlier.periods[skipped + i],
+      later.periods[i],
+      lag(earlier, times),
+      lag(earlier, times),
+    )
+  } by {
+    cases i < stages
+    prove if i >= stages {
+      timeline.is_moved(
+        later.periods[stages + (i - stages)],
+        times.periods[i - stages],
+        times.cycle,
+        times.cycle,
+      )
+    }
+  }
+
+  prove every pair, _ in clearances {
+    any k in stages..2 * stages { later.periods[k].movements.has(pair.1) }
+  }
+
+  prove every i in 0..earlier.periods.size {
+    if earlier.periods[i].movements.has(movement)
+        and has_started(clearances, earlier.periods, i, movement, second)
+        and lasts_until(clearances, earlier.periods, i, movement, second) {
+      has_green_left(clearances, times, later, movement, moved)
+    }
+  } by {
+    prove i <= skipped + stages
+    if i < skipped {
+      prove moved < 0
+      prove every k in 0..stages { lasts_until(clearances, later.periods, k, movement, moved) }
+    } else if i == skipped + stages {
+      prove lasts_until(clearances, later.periods, stages, movement, moved)
+    } else {
+      end_carries_over(
+        clearances,
+        earlier.periods,
+        later.periods,
+        skipped,
+        stages,
+        lag(earlier, times),
+        i - skipped,
+        movement,
+        second,
+      )
+    }
+  }
+}
+
+// Only the cycle after a green decides how late it ends, since every movement starts in that one.
+proof fn end_carries_over(
+  clearances: Clearances,
+  earlier: [Period],
+  later: [Period],
+  skipped: Int,
+  stages: Int,
+  delay: Int,
+  index: Int,
+  movement: Name,
+  second: Int,
+) {
+  require is_safe(clearances, later)
+  require 0 <= index < stages,
+    skipped >= 0,
+    earlier.size == skipped + 2 * stages,
+    later.size >= 2 * stages
+  require every i in 0..2 * stages {
+    timeline.is_moved(earlier[skipped + i], later[i], delay, delay)
+  }
+
+  require every pair, _ in clearances {
+    any k in stages..2 * stages { later[k].movements.has(pair.1) }
+  }
+
+  require lasts_until(clearances, earlier, skipped + index, movement, second)
+  claim lasts_until(clearances, later, index, movement, second - delay)
+
+  prove timeline.is_moved(earlier[skipped + index], later[index], delay, delay)
+  prove timeline.is_moved(earlier[skipped + index + 1], later[index + 1], delay, delay)
+
+  if second - delay >= later[index].end and not later[index + 1].movements.has(movement) {
+    prove every k in index + 1..2 * stages {
+      greens.clears_before(clearances, movement, second - delay, later[k])
+    } by {
+      prove greens.clears_before(clearances, movement, second, earlier[skipped + k])
+    }
+
+    prove every k in 2 * stages..later.size {
+      greens.clears_before(clearances, movement, second - delay, later[k])
+    }
   }
 }
 
