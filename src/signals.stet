@@ -65,6 +65,7 @@ pub fn shortest_cycle(layout: Geometry, entered: Plan, percent: Percent) -> Cycl
   }
 
   for cycle in shortest..longest_cycle + 1 {
+    // Each cycle that was passed over has no timing, or too high a load.
     invariant every shorter: Cycle {
       if shorter < cycle and of_plan(layout, entered.with_cycle(shorter)) returns all {
         not are_within(all, percent)
@@ -73,11 +74,7 @@ pub fn shortest_cycle(layout: Geometry, entered: Plan, percent: Percent) -> Cycl
 
     tried = entered.with_cycle(cycle)
     prove timing.checked_leads(tried, layout, clearances) returns same and same == leads
-    prove any starts: List<Int> { spacing.fits(leads, starts, cycle) } by {
-      prove every starts: List<Int> {
-        if spacing.fits(leads, starts, shortest) { spacing.fits(leads, starts, cycle) }
-      }
-    }
+    prove any starts: List<Int> { spacing.fits(leads, starts, cycle) }
 
     times = timing.fill_cycle(tried, leads, proof_only(clearances))
     prove timing.build(tried, layout, clearances) returns same and same == times
@@ -138,14 +135,6 @@ fn spans_of(is_green: [Bool]) -> List<Span> {
 
   var spans = List<Span>()
   for second, has_green in is_green {
-    invariant every i, span in spans {
-      0 <= span.start < span.end <= second and every j in 0..i { spans[j].end < span.start }
-    }
-
-    invariant every done in 0..second {
-      is_green[done] == any i in 0..spans.size { spans[i].start <= done < spans[i].end }
-    }
-
     if not has_green { continue }
     if edit spans.last() is some(last) and last.end == second {
       last.end += 1

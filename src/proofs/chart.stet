@@ -43,74 +43,6 @@ proof fn cycle_when_drawn(
   require times.periods.first()?.start == 0, next.periods.first()?.start == 0
   require 0 <= from, to <= drawn.seconds
   claim shows_cycle(drawn.rows, from, to, times, next)
-
-  prove every row in drawn.rows {
-    every i in from..to {
-      if is_planned_green(times, next, row.movement, i - from) {
-        lets_go(row.lights[i])
-      } else {
-        not lets_go(row.lights[i])
-          or stretches(times, row.movement)
-          or stretches(next, row.movement)
-      }
-    }
-  } by {
-    second_of_cycle(
-      clearances,
-      drawn.periods,
-      index,
-      drawn.start + from,
-      drawn.start + to,
-      times,
-      next,
-      row.movement,
-      drawn.start + i,
-    )
-  }
-}
-
-proof fn second_of_cycle(
-  clearances: Clearances,
-  periods: [Period],
-  index: Int,
-  from: Int,
-  to: Int,
-  times: Timing,
-  next: Timing,
-  movement: Name,
-  second: Int,
-) {
-  require is_safe(clearances, periods)
-  require runs_at(periods, index, times.periods, from)
-  require runs_at(periods, index + times.periods.size, next.periods, to)
-  require times.periods.first()?.start == 0, next.periods.first()?.start == 0
-  require from <= second < to
-  claim if is_planned_green(times, next, movement, second - from) {
-    is_given_green(clearances, periods, movement, second)
-  }
-
-  claim if is_given_green(clearances, periods, movement, second) {
-    is_planned_green(times, next, movement, second - from)
-      or stretches(times, movement)
-      or stretches(next, movement)
-  }
-
-  prove is_planned_green(times, next, movement, second - from)
-    == has_green(periods, movement, second)
-
-  greens.only_adds_green(clearances, periods, movement, second)
-  prove every i in 0..periods.size {
-    if has_started(clearances, periods, i, movement, second)
-        and lasts_until(clearances, periods, i, movement, second) {
-      index <= i <= index + times.periods.size
-    }
-  }
-
-  prove every i in index..index + times.periods.size + 1 {
-    if periods[i].stretched.has(movement) {
-      stretches(times, movement) or stretches(next, movement)
-    }
-  }
 }
 
 // Only the two cycles that meet at the switch decide when it comes.
@@ -145,11 +77,6 @@ proof fn charts_join(layout: Geometry, entered: Plan, times: Timing, earlier: Ch
   claim leads_into(layout, earlier, later)
 
   clearances = clearance.derive(layout)
-  prove every pair, _ in clearances {
-    layout.movements.has(pair.0) and layout.movements.has(pair.1)
-  }
-
-  prove is_whole_cycle(clearances, times)
   prove every a in earlier.rows {
     every b in later.rows {
       every i in 0..a.lights.size {
@@ -202,7 +129,6 @@ proof fn seconds_join(
 
   if clearances.get((clearing, entering)) is some(needed)
       and is_given_green(clearances, earlier.periods, clearing, second) {
-    prove timeline.has_stage(times.periods, clearing)
     prove has_green_left(clearances, times, later, clearing, second - lag(earlier, times)) by {
       green_carries_over(clearances, times, earlier, later, clearing, second)
     }
@@ -269,28 +195,6 @@ proof fn green_carries_over(
   stages = times.periods.size
   skipped = earlier.periods.size - 2 * stages
   moved = second - lag(earlier, times)
-  prove every i in 0..2 * stages {
-    timeline.is_moved(
-      earlier.periods[skipped + i],
-      later.periods[i],
-      lag(earlier, times),
-      lag(earlier, times),
-    )
-  } by {
-    cases i < stages
-    prove if i >= stages {
-      timeline.is_moved(
-        later.periods[stages + (i - stages)],
-        times.periods[i - stages],
-        times.cycle,
-        times.cycle,
-      )
-    }
-  }
-
-  prove every pair, _ in clearances {
-    any k in stages..2 * stages { later.periods[k].movements.has(pair.1) }
-  }
 
   prove every i in 0..earlier.periods.size {
     if earlier.periods[i].movements.has(movement)
@@ -302,10 +206,7 @@ proof fn green_carries_over(
     prove i <= skipped + stages
     if i < skipped {
       prove moved < 0
-      prove every k in 0..stages { lasts_until(clearances, later.periods, k, movement, moved) }
-    } else if i == skipped + stages {
-      prove lasts_until(clearances, later.periods, stages, movement, moved)
-    } else {
+    } else if i < skipped + stages {
       end_carries_over(
         clearances,
         earlier.periods,
@@ -348,21 +249,6 @@ proof fn end_carries_over(
 
   require lasts_until(clearances, earlier, skipped + index, movement, second)
   claim lasts_until(clearances, later, index, movement, second - delay)
-
-  prove timeline.is_moved(earlier[skipped + index], later[index], delay, delay)
-  prove timeline.is_moved(earlier[skipped + index + 1], later[index + 1], delay, delay)
-
-  if second - delay >= later[index].end and not later[index + 1].movements.has(movement) {
-    prove every k in index + 1..2 * stages {
-      greens.clears_before(clearances, movement, second - delay, later[k])
-    } by {
-      prove greens.clears_before(clearances, movement, second, earlier[skipped + k])
-    }
-
-    prove every k in 2 * stages..later.size {
-      greens.clears_before(clearances, movement, second - delay, later[k])
-    }
-  }
 }
 
 proof fn fits_in_cycle(clearances: Clearances, times: Timing, pair: (Name, Name), needed: Int) {

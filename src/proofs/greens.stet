@@ -70,23 +70,6 @@ spec fn starts_at(
 
 // ## Two greens of a safe timeline
 
-// While a green lasts, it's in nobody's way in any later period.
-proof fn lasts_safely(
-  clearances: Clearances,
-  periods: [Period],
-  i: Int,
-  movement: Name,
-  second: Int,
-  j: Int,
-) {
-  require is_safe(clearances, periods)
-  claim if 0 <= i < j < periods.size
-      and periods[i].movements.has(movement)
-      and lasts_until(clearances, periods, i, movement, second) {
-    clears_before(clearances, movement, second, periods[j])
-  }
-}
-
 pub proof fn periods_are_apart(
   clearances: Clearances,
   periods: [Period],
@@ -106,6 +89,4 @@ pub proof fn periods_are_apart(
       and clearances.get((clearing, entering)) is some(needed) {
     later > second + needed
   }
-
-  lasts_safely(clearances, periods, i, clearing, second, j)
 }
