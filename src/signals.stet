@@ -2,7 +2,7 @@
 import ./chart { Row }
 import ./clearance { Clearances }
 import ./geometry { Geometry }
-import ./greens { Track }
+import ./greens
 import ./lights { lets_go }
 import ./names { Name }
 import ./plan { Cycle, Plan }
