@@ -1,6 +1,5 @@
 // Enters generated junctions as an engineer would, and judges the printed tables and charts by
 // following the traffic. On purpose, this shares no code with the program's own calculations.
-import arrays
 import ./bench { Bench }
 
 const movement_count = 5
@@ -470,7 +469,9 @@ test "the charts show what a controller would, if it were given the timing table
 
 // Demands that a junction can nearly carry, so that the loads fall on both sides of 100%.
 fn Wish.with_light_traffic(self) -> Wish {
-  Wish { ..self, demands: arrays.map(@demands, demand => demand % 400) }
+  var wish = copy self
+  for edit demand in wish.demands { demand = demand % 400 }
+  wish
 }
 
 // Returns each of a row's greens as START-END, by walking round the cycle from its start.
