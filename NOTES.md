@@ -1,12 +1,12 @@
 # Notes
 
 ## Open questions
-- **What should `suggest` say of stages that need a cycle of over 600 s?** For now it's `ERR overloaded`, since no cycle will do, even if there's no demand at all. `timing` says how long a cycle they need.
+- **Should an agreed time ever be shorter than the geometry needs?** The ticket says to go by the agreed times, but rule 3 forbids a shorter one, so for now the geometry's time is used, and `clearances` prints it with no star. The agreed time is still accepted, kept and shown, since a new survey can overtake it and `show` has to paste back. It counts again once the geometry needs no more.
 
 ## Rules that must always hold
 1. Two movements whose paths cross are never green together.
 2. When a movement's green ends, nothing that crosses it gets green until its clearance time is over. That holds across the end of a cycle, and during a change of plans.
-3. A clearance time is never shorter than the geometry needs: it always rounds up.
+3. A clearance time is never shorter than the geometry needs, whatever was agreed: it always rounds up.
 4. Editing a junction's geometry withdraws approval from all of its plans, and nobody approves a plan that has changed since they looked at it.
 5. A plan fills its cycle exactly, every movement gets green in it, and a busier stage never gets less green than a quieter one.
 6. An edit that was confirmed is never lost, and one that was refused changes nothing.
@@ -15,6 +15,9 @@
 9. A plan that's shown as approved has exactly the lights and clearance times that were approved.
 10. Rules 1 and 2 hold for stretched greens too, and stretching takes no green from any signal.
 11. `signals` gives exactly the chart's greens, and never understates a load.
+12. No chart cuts an agreed time short, across a cycle's end, in a change of plans or with stretching.
+13. What `show` prints of a geometry, pasted into a new junction, gives the same `clearances`.
+14. A junction with no agreed times has the answers and the saved approvals that it had before there were any.
 
 ## Other rules
 - The fixed times and the clearance formula are those in README.md, which has to keep its warning that they haven't been checked against the RVS guidelines.
@@ -22,6 +25,8 @@
 - A plan may not leave a movement out, since that signal would stay red forever. So every plan of a junction depends on all of its geometry.
 - Movements conflict only if a crossing point was entered. There's no "give way on green": turning traffic that's meant to yield is entered with no crossing point, and gets no clearance time.
 - Entering `cross` again with other distances adds a point. To correct one, `uncross` the pair first.
+- An agreed time is from 1 to 99 s, for one direction of a pair that crosses. It outlives a new `path` or crossing point, and goes with `unagree`, the pair's `uncross` or either movement's `unpath`.
+- `agree` and `unagree` are geometry edits, so they withdraw approvals even if no clearance time moves. An agreed time that equals the geometry's has its star.
 - A changeover lasts for its longest clearance time, whether or not any signal is stretched into it. A movement that's in two stages in a row stays green between them.
 - Changeovers are sized as if every green were at its minimum, so they don't depend on demand. Where a clearance time outlasts a whole stage, that can leave more time than is needed. A stage is held back for a clearance time from the cycle before only if the plan wouldn't fit otherwise, and then every green is at its minimum.
 - A `stretch` list may name any movement of the junction, even before it has a stage. The same names in another order are a change to the plan, since `show` prints them as entered.
@@ -32,6 +37,7 @@
 - An approval covers the lights of the plan's own chart, and every clearance time of its junction. If a build changes one of those, or gives the plan no timing, the plan is "not approved", and keeps its revision. The chart of a change of plans isn't covered.
 - An approval counts again if a later build restores its times. Only a plan's latest approval is kept.
 - An overloaded plan can be approved.
+- Stages that need a cycle of over 600 s get `ERR overloaded` from `suggest`, even with no demand.
 - Approvals that were saved without their times are withdrawn. The rest of that data opens as it was.
 - An edit to the geometry is accepted even if it breaks a plan. That plan can't be timed, charted or approved until it's mended.
 - A `geometry` or `plan` command that's refused leaves the console in no mode, so that the rest of a pasted script can't edit the wrong thing.
