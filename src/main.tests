@@ -553,6 +553,29 @@ test "plans that were saved before there was stretching stay approved, and have 
   })
 }
 
+// README.md's example with day stretched and both plans approved, from before times were agreed.
+const before_agreed_times: [u8] = embed "../test/data/before_agreed_times.journal"
+
+test "a junction that was saved before there were agreed times has none, and stays approved" {
+  with_server_on(before_agreed_times, () => {
+    enter("ann", "geometry Ring")
+    expect paste("ann", "plans") == [
+      "  plan day: cycle 60 s, revision 16, approved",
+      "  plan evening: cycle 50 s, revision 15, approved",
+      "OK",
+    ]
+
+    expect send("ann", "show") == "  {ring_geometry.lines()[2..].join("\n  ")}\nOK"
+    expect paste("ann", "clearances")[1..] == [
+      "  main           -     5     -     3",
+      "  side           4     -     3     -",
+      "  tram           -     10    -     6",
+      "  walk           10    -     10    -",
+      "OK",
+    ]
+  })
+}
+
 // ## A model of revisions and approvals
 
 type Site = north | south
