@@ -16,9 +16,9 @@ pub fn derive(layout: Geometry) -> Clearances {
   }
 
   // Only paths that cross are in conflict, and their time is no longer than one of their points
-  // needs.
+  // needs, unless it was agreed.
   claim every pair, seconds in result {
-    any crossing in layout.crossings {
+    layout.agreed.get(pair) == seconds or any crossing in layout.crossings {
       calls_for(layout, crossing.first, crossing.second, pair, seconds)
         or calls_for(layout, crossing.second, crossing.first, pair, seconds)
     }
@@ -36,6 +36,9 @@ pub fn derive(layout: Geometry) -> Clearances {
     protect(edit clearances, layout, crossing.first, crossing.second)
     protect(edit clearances, layout, crossing.second, crossing.first)
   }
+
+  // An agreed time can't make the traffic clear any sooner, so it never shortens a time.
+  for pair, seconds in layout.agreed { clearances[pair] = max(clearances[pair], seconds) }
 
   clearances
 }

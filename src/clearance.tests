@@ -49,3 +49,37 @@ test "where two paths cross twice, each direction takes its own worst point" {
   expect twice.send("clearances").lines()[1..].map(line => line.words().list().join(" "))
     == ["a - 7", "b 5 -"]
 }
+
+// ## Agreed times
+
+// Returns the Ring's times from the tram to the side road, and back.
+fn tram_and_side(edit ring: Bench) -> Text {
+  rows = ring.send("clearances").lines().map(line => line.words().map(word => copy word))
+  "{rows[3][2]} {rows[2][3]}"
+}
+
+test "an agreed time has a star, and is for its own direction alone" {
+  var ring = Bench("{ring_geometry}\nagree tram side 12")
+  expect ring.send("clearances") == """
+    ends \\ starts  main  side  tram  walk
+    main           -     5     -     3
+    side           4     -     3     -
+    tram           -     12*   -     6
+    walk           10    -     10    -
+    """
+}
+
+test "an agreed time never shortens what the geometry needs" {
+  (seconds, times) = each((1, "10 3"), (9, "10 3"), (10, "10* 3"), (11, "11* 3"), (99, "99* 3"))
+  var ring = Bench("{ring_geometry}\nagree tram side 50\nagree tram side {seconds}")
+  expect tram_and_side(edit ring) == times
+  expect ring.send("show").ends_with("\nagree tram side {seconds}")
+}
+
+test "a new survey can overtake an agreed time, which counts again once it's enough" {
+  var ring = Bench("{ring_geometry}\nagree tram side 12")
+  ring.enter(each("path tram tram 25 30 60", "cross tram 45 side 16"))
+  expect tram_and_side(edit ring) == "14 3"
+  ring.enter("path tram tram 30 30 35")
+  expect tram_and_side(edit ring) == "12* 3"
+}

@@ -1,4 +1,5 @@
-// A junction's geometry: the path of each movement, and the points where two paths cross.
+// A junction's geometry: the path of each movement, the points where two paths cross, and the
+// clearance times that were agreed with the road authority.
 import bytes { Bytes }
 import ./names { Name }
 import ./refusal { Refusal }
@@ -9,6 +10,7 @@ const max_crossings = 2_048
 pub type Hundredths = Decimal(2)
 pub type Metres = Hundredths where 0 <= it <= 1_000
 pub type Speed = Hundredths where 1 <= it <= 200  // In km/h.
+pub type AgreedTime = Int where 1 <= it <= 99     // In seconds.
 
 pub type Kind = vehicle | tram | pedestrian
 
@@ -29,6 +31,7 @@ pub data Crossing { first: Point, second: Point }
 pub type Geometry {
   pub readonly movements: Map<Name, Movement> = Map(),
   pub readonly crossings: List<Crossing> = [],
+  pub readonly agreed: Map<(Name, Name), AgreedTime> = Map(),  // By (ending, starting).
 }
   claim every crossing in @crossings {
     @movements.has(crossing.first.movement) and @movements.has(crossing.second.movement)
@@ -41,6 +44,7 @@ pub type Edit =
   | remove_path(name: Name)
   | cross(Crossing)
   | uncross(first: Name, second: Name)
+  | agree(ending: Name, starting: Name, seconds: AgreedTime)
 
 pub fn Geometry.new() -> Geometry { Geometry {} }
 
@@ -56,6 +60,7 @@ pub fn Geometry.apply(edit self, change: Edit) {
     :remove_path(name) => @remove_path(name)
     :cross(crossing) => @cross(crossing)
     :uncross(first, second) => @uncross(first, second)
+    :agree(ending, starting, seconds) => @agree(ending, starting, seconds)
   }
 }
 
@@ -79,6 +84,7 @@ pub spec fn is_applied(change: Edit, before: Geometry, after: Geometry) -> Bool 
         pair = (it.first.movement, it.second.movement)
         pair != (a, b) and pair != (b, a)
       })
+    :agree(_, _, _) => after.movements == before.movements and after.crossings == before.crossings
   }
 }
 
@@ -88,7 +94,7 @@ spec fn has_other_paths(before: Geometry, after: Geometry, name: Name) -> Bool {
   }
 }
 
-// A movement that's entered again keeps its crossings.
+// A movement that's entered again keeps its crossings and its agreed times.
 fn Geometry.set_path(edit self, name: Name, movement: Movement) {
   if @movements.size >= max_movements and not @movements.has(name) {
     fail Refusal.too_many(:movement, max_movements)
@@ -111,6 +117,7 @@ fn Geometry.set_path(edit self, name: Name, movement: Movement) {
 fn Geometry.remove_path(edit self, name: Name) {
   _ = @movement(name)
   @crossings.retain(crossing => not crossing.is_on(name))
+  @agreed.retain((pair, _) => pair.0 != name and pair.1 != name)
   @movements.retain((other, _) => other != name)
 }
 
@@ -127,11 +134,23 @@ fn Geometry.cross(edit self, crossing: Crossing) {
 }
 
 fn Geometry.uncross(edit self, first: Name, second: Name) {
+  @check_crossing(first, second)
+  @crossings.retain(crossing => not crossing.joins(first, second))
+  @agreed.retain((pair, _) => pair != (first, second) and pair != (second, first))
+}
+
+// A time that's shorter than the geometry needs is kept too. A new survey can leave one like that,
+// and what `show` prints of it has to be accepted again.
+fn Geometry.agree(edit self, ending: Name, starting: Name, seconds: AgreedTime) {
+  for name in [ending, starting] { _ = @movement(name) }
+  @check_crossing(ending, starting)
+  @agreed[(ending, starting)] = seconds
+}
+
+fn Geometry.check_crossing(self, first: Name, second: Name) {
   if not @crossings.any(crossing => crossing.joins(first, second)) {
     fail Refusal.not_crossing(first, second)
   }
-
-  @crossings.retain(crossing => not crossing.joins(first, second))
 }
 
 // Only a footpath has a known end.

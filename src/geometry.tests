@@ -62,3 +62,45 @@ test "a full junction takes no more paths or crossings, but can still be correct
   expect full.send("cross m2 1 m3 1") == "too-many: the limit is 2048 crossings"
   full.enter("path m0 tram 20 30 35\nuncross m0 m1")
 }
+
+// ## Agreed times
+
+fn agreed_lines(edit console: Bench) -> List<Text> {
+  console.send("show").lines().filter(line => line.starts_with("agree")).map(line => copy line)
+}
+
+const three_agreed = "agree tram side 12\nagree side tram 13\nagree main side 7"
+
+test "show ends with the agreed times as they were entered, and a replaced one keeps its place" {
+  var ring = Bench("{ring_geometry}\n{three_agreed}")
+  ring.enter("agree tram side 11\npath tram tram 26 30 35\ncross tram 10 side 20")
+  expect ring.send("show").lines().last_items(4)
+    == ["cross tram 10 side 20", "agree tram side 11", "agree side tram 13", "agree main side 7"]
+}
+
+test "uncross removes a pair's agreed times, and unpath all of a movement's" {
+  var ring = Bench("{ring_geometry}\n{three_agreed}\nagree walk main 20\nagree main walk 5")
+  ring.enter(each("uncross side tram", "uncross tram side") + "\ncross tram 20 side 16")
+  expect agreed_lines(edit ring) == ["agree main side 7", "agree walk main 20", "agree main walk 5"]
+  ring.enter("agree side main 9\nunpath side")
+  expect agreed_lines(edit ring) == ["agree walk main 20", "agree main walk 5"]
+}
+
+test "a time can only be agreed in whole seconds from 1 to 99, and for paths that cross" {
+  var ring = Bench("{ring_geometry}\nagree tram side 1\nagree side tram 99")
+  shown = ring.send("show")
+  for seconds in ["0", "100", "12.5", "12.0", "-1", "+12", "12*", "99999999999999999999"] {
+    expect ring.send("agree tram side {seconds}")
+      == "invalid: expected a whole number of seconds from 1 to 99"
+  }
+
+  expect ring.send("agree main tram 12") == "missing: main and tram don't cross"
+  expect ring.send("agree main main 12") == "missing: main and main don't cross"
+  expect ring.send("agree bus side 12") == "missing: there is no movement bus"
+  expect ring.send("agree side bus 12") == "missing: there is no movement bus"
+  expect ring.send("agree tram side") == "usage: agree ENDING STARTING SECONDS"
+  expect ring.send("show") == shown
+
+  ring.enter("plan Ring day")
+  expect ring.send("agree tram side 12") == "mode: enter geometry mode first"
+}

@@ -22,6 +22,8 @@ test "every kind of edit to the geometry withdraws approval from every plan" {
       "unpath tram",
       "cross main 1 side 1",
       "uncross main side",
+      "agree tram side 12",
+      "agree tram side 10",  // The geometry already gives this time.
     )
   )
   expect ring.send("plans") == """

@@ -1,5 +1,5 @@
 // Parses a command's words into a request. What a command means depends on the console's mode.
-import ./geometry { Crossing, Hundredths, Kind, Metres, Movement, Point, Speed }
+import ./geometry { AgreedTime, Crossing, Hundredths, Kind, Metres, Movement, Point, Speed }
 import ./names { Name }
 import ./plan { Cycle, Flow, Stage }
 import ./refusal { Refusal }
@@ -19,6 +19,7 @@ pub table Verb | modes: Str | usage: Str {
   unpath       | "geometry" | "unpath MOVEMENT"
   cross        | "geometry" | "cross MOVEMENT METRES MOVEMENT METRES"
   uncross      | "geometry" | "uncross MOVEMENT MOVEMENT"
+  agree        | "geometry" | "agree ENDING STARTING SECONDS"
   cycle        | "plan"     | "cycle SECONDS"
   stage        | "plan"     | "stage STAGE MOVEMENT[=DEMAND] ..."
   unstage      | "plan"     | "unstage STAGE"
@@ -66,7 +67,9 @@ pub type Change =
 pub fn Verb.changes_mode(self) -> Bool { self is :geometry | :plan }
 
 // If one of these is refused, the junction isn't the one that the rest of a script was written for.
-pub fn Verb.halts_if_refused(self) -> Bool { self is :create | :path | :unpath | :cross | :uncross }
+pub fn Verb.halts_if_refused(self) -> Bool {
+  self is :create | :path | :unpath | :cross | :uncross | :agree
+}
 
 pub fn Verb.runs_while_halted(self) -> Bool { self is :help | :quit | :resume }
 
@@ -116,6 +119,8 @@ pub fn parse(mode: Mode, verb: Verb, arguments: [Str]) -> Request {
       mode.edit_geometry(:cross(crossing))
     }
     (:uncross, [a, b]) => mode.edit_geometry(:uncross(parse_name(a), parse_name(b)))
+    (:agree, [ending, starting, seconds]) =>
+      mode.edit_geometry(:agree(parse_name(ending), parse_name(starting), parse_agreed(seconds)))
     (:cycle, [seconds]) => mode.edit_plan(:set_cycle(parse_cycle(seconds)))
     (:stage, [name, _, ..]) => mode.edit_plan(:set_stage(parse_stage(name, arguments[1..])))
     (:unstage, [name]) => mode.edit_plan(:remove_stage(parse_name(name)))
@@ -178,6 +183,11 @@ fn parse_metres(word: Str) -> Metres {
 
 fn parse_point(movement: Str, distance: Str) -> Point {
   Point { movement: parse_name(movement), distance: parse_metres(distance) }
+}
+
+fn parse_agreed(word: Str) -> AgreedTime {
+  if word.parse_digits(10) is some(number) and AgreedTime.of(number) is some(time) { return time }
+  fail Refusal.invalid("a whole number of seconds from 1 to 99")
 }
 
 fn parse_cycle(word: Str) -> Cycle {

@@ -44,7 +44,8 @@ fn geometry_commands(layout: Geometry) -> List<Text> {
     "cross {points.join(" ")}"
   })
 
-  paths + crossings
+  agreed = layout.agreed.map((pair, seconds) => "agree {pair.0} {pair.1} {seconds}")
+  paths + crossings + agreed
 }
 
 fn number(value: Hundredths) -> Text { value.text().without_trailing_zeros() }
@@ -69,7 +70,13 @@ fn clearance_table(layout: Geometry) -> List<Text> {
   movements = layout.movements.keys()
   var rows: List<List<Text>> = [["ends \\ starts"] + movements.map(name => "{name}")]
   for ending in movements {
-    cells = movements.map(starting => clearances.get((ending, starting)).map(n => "{n}") else "-")
+    cells = movements.map(starting => {
+      seconds = clearances.get((ending, starting)) else return "-"
+
+      // Where the geometry needs longer than was agreed, the time is its own and has no star.
+      if layout.agreed.get((ending, starting)) == seconds { "{seconds}*" } else { "{seconds}" }
+    })
+
     rows.push(["{ending}"] + cells)
   }
 

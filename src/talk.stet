@@ -49,7 +49,8 @@ pub fn handle_connection(edit connection: listener.Connection) {
 
 spec fn is_resumed_since_each_refusal() -> Bool {
   after Session.run(_, verb, _) failed _ {
-    verb is not :create | :path | :unpath | :cross | :uncross or Session.run(_, :resume) returned _
+    verb is not :create | :path | :unpath | :cross | :uncross | :agree
+      or Session.run(_, :resume) returned _
   }
 }
 
