@@ -45,6 +45,7 @@ pub type Edit =
   | cross(Crossing)
   | uncross(first: Name, second: Name)
   | agree(ending: Name, starting: Name, seconds: AgreedTime)
+  | unagree(ending: Name, starting: Name)
 
 pub fn Geometry.new() -> Geometry { Geometry {} }
 
@@ -61,6 +62,7 @@ pub fn Geometry.apply(edit self, change: Edit) {
     :cross(crossing) => @cross(crossing)
     :uncross(first, second) => @uncross(first, second)
     :agree(ending, starting, seconds) => @agree(ending, starting, seconds)
+    :unagree(ending, starting) => @unagree(ending, starting)
   }
 }
 
@@ -84,7 +86,8 @@ pub spec fn is_applied(change: Edit, before: Geometry, after: Geometry) -> Bool 
         pair = (it.first.movement, it.second.movement)
         pair != (a, b) and pair != (b, a)
       })
-    :agree(_, _, _) => after.movements == before.movements and after.crossings == before.crossings
+    :agree(_, _, _) | :unagree(_, _) =>
+      after.movements == before.movements and after.crossings == before.crossings
   }
 }
 
@@ -145,6 +148,11 @@ fn Geometry.agree(edit self, ending: Name, starting: Name, seconds: AgreedTime) 
   for name in [ending, starting] { _ = @movement(name) }
   @check_crossing(ending, starting)
   @agreed[(ending, starting)] = seconds
+}
+
+fn Geometry.unagree(edit self, ending: Name, starting: Name) {
+  if not @agreed.has((ending, starting)) { fail Refusal.not_agreed(ending, starting) }
+  @agreed.retain((pair, _) => pair != (ending, starting))
 }
 
 fn Geometry.check_crossing(self, first: Name, second: Name) {

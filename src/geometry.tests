@@ -104,3 +104,22 @@ test "a time can only be agreed in whole seconds from 1 to 99, and for paths tha
   ring.enter("plan Ring day")
   expect ring.send("agree tram side 12") == "mode: enter geometry mode first"
 }
+
+test "unagree takes back one direction's time, and the others keep their order" {
+  var ring = Bench("{ring_geometry}\n{three_agreed}\nunagree tram side")
+  expect agreed_lines(edit ring) == ["agree side tram 13", "agree main side 7"]
+  for (ending, starting) in [
+    ("tram", "side"),
+    ("side", "main"),
+    ("main", "tram"),
+    ("bus", "side"),
+  ] {
+    expect ring.send("unagree {ending} {starting}")
+      == "missing: there is no agreed time from {ending} to {starting}"
+  }
+
+  expect ring.send("unagree side tram 13") == "usage: unagree ENDING STARTING"
+  ring.enter("agree tram side 12")
+  expect agreed_lines(edit ring)
+    == ["agree side tram 13", "agree main side 7", "agree tram side 12"]
+}

@@ -40,6 +40,15 @@ test "undoing an edit doesn't bring an approval back" {
   ring.enter("approve 17")
 }
 
+test "agreeing the same time again keeps approvals, and changing it or taking it back doesn't" {
+  var ring = approved_ring()
+  ring.enter("geometry Ring\nagree tram side 12\nplan Ring day\napprove 16")
+  ring.enter("geometry Ring\nagree tram side 12")
+  expect ring.send("plans").starts_with("plan day: cycle 60 s, revision 16, approved")
+  ring.enter(each("agree tram side 13", "unagree tram side"))
+  expect ring.send("plans").count("revision 17, not approved") == 2
+}
+
 test "editing a plan withdraws only its own approval" {
   var ring = approved_ring()
   ring.enter(

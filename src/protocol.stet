@@ -20,6 +20,7 @@ pub table Verb | modes: Str | usage: Str {
   cross        | "geometry" | "cross MOVEMENT METRES MOVEMENT METRES"
   uncross      | "geometry" | "uncross MOVEMENT MOVEMENT"
   agree        | "geometry" | "agree ENDING STARTING SECONDS"
+  unagree      | "geometry" | "unagree ENDING STARTING"
   cycle        | "plan"     | "cycle SECONDS"
   stage        | "plan"     | "stage STAGE MOVEMENT[=DEMAND] ..."
   unstage      | "plan"     | "unstage STAGE"
@@ -68,7 +69,7 @@ pub fn Verb.changes_mode(self) -> Bool { self is :geometry | :plan }
 
 // If one of these is refused, the junction isn't the one that the rest of a script was written for.
 pub fn Verb.halts_if_refused(self) -> Bool {
-  self is :create | :path | :unpath | :cross | :uncross | :agree
+  self is :create | :path | :unpath | :cross | :uncross | :agree | :unagree
 }
 
 pub fn Verb.runs_while_halted(self) -> Bool { self is :help | :quit | :resume }
@@ -121,6 +122,8 @@ pub fn parse(mode: Mode, verb: Verb, arguments: [Str]) -> Request {
     (:uncross, [a, b]) => mode.edit_geometry(:uncross(parse_name(a), parse_name(b)))
     (:agree, [ending, starting, seconds]) =>
       mode.edit_geometry(:agree(parse_name(ending), parse_name(starting), parse_agreed(seconds)))
+    (:unagree, [ending, starting]) =>
+      mode.edit_geometry(:unagree(parse_name(ending), parse_name(starting)))
     (:cycle, [seconds]) => mode.edit_plan(:set_cycle(parse_cycle(seconds)))
     (:stage, [name, _, ..]) => mode.edit_plan(:set_stage(parse_stage(name, arguments[1..])))
     (:unstage, [name]) => mode.edit_plan(:remove_stage(parse_name(name)))

@@ -11,6 +11,7 @@ pub type Refusal =
   | exists(junction: Name)
   | too_many(thing: Thing, limit: Int)
   | not_crossing(first: Name, second: Name)
+  | not_agreed(ending: Name, starting: Name)
   | off_path(movement: Name)
   | no_cycle(plan: Name)
   | conflict(stage: Name, first: Name, second: Name)
@@ -37,6 +38,7 @@ pub fn Refusal.message(self) -> Text {
     :exists(junction) => "exists: there is already a junction {junction}"
     :too_many(thing, limit) => "too-many: the limit is {limit} {thing.name}s"
     :not_crossing(first, second) => "missing: {first} and {second} don't cross"
+    :not_agreed(ending, starting) => "missing: there is no agreed time from {ending} to {starting}"
     :off_path(movement) => "off-path: a crossing point would lie beyond the far kerb of {movement}"
     :no_cycle(plan) => "missing: there is no plan {plan}; set its cycle to create it"
     :conflict(stage, a, b) => "conflict: {a} and {b} cross, but are both in stage {stage}"

@@ -49,7 +49,7 @@ pub fn handle_connection(edit connection: listener.Connection) {
 
 spec fn is_resumed_since_each_refusal() -> Bool {
   after Session.run(_, verb, _) failed _ {
-    verb is not :create | :path | :unpath | :cross | :uncross | :agree
+    verb is not :create | :path | :unpath | :cross | :uncross | :agree | :unagree
       or Session.run(_, :resume) returned _
   }
 }
