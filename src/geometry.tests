@@ -123,3 +123,45 @@ test "unagree takes back one direction's time, and the others keep their order" 
   expect agreed_lines(edit ring)
     == ["agree side tram 13", "agree main side 7", "agree tram side 12"]
 }
+
+type Id = Int where 0 <= it <= 2
+type Way = Int where 0 <= it <= 200
+
+type Step =
+  | path(Id, length: Way)
+  | unpath(Id)
+  | cross(Id, Id, along: Way)
+  | uncross(Id, Id)
+  | agree(Id, Id, seconds: AgreedTime)
+  | unagree(Id, Id)
+
+fn Step.line(self) -> Text {
+  match self {
+    :path(a, length) => "path m{a} vehicle 20 50 {length}"
+    :unpath(a) => "unpath m{a}"
+    :cross(a, b, along) => "cross m{a} {along} m{b} 10"
+    :uncross(a, b) => "uncross m{a} m{b}"
+    :agree(a, b, seconds) => "agree m{a} m{b} {seconds}"
+    :unagree(a, b) => "unagree m{a} m{b}"
+  }
+}
+
+test "after any edits, what show prints gives a new junction the same clearances" (
+  steps: [Step; 12],
+) {
+  var console = Bench("create J\ngeometry J")
+  for a in 0..3 { console.enter("path m{a} vehicle 20 50 6") }
+  for a in 0..3 {
+    b = (a + 1) % 3
+    console.enter("cross m{a} 10 m{b} 10\nagree m{a} m{b} 12\nagree m{b} m{a} 30")
+  }
+
+  for step in steps {
+    _ = console.send(step.line())  // It may be refused.
+    shown = console.send("show")
+    var pasted = Bench("create Copy\ngeometry Copy")
+    pasted.enter(shown)
+    expect pasted.send("clearances") == console.send("clearances")
+    expect pasted.send("show") == shown
+  }
+}

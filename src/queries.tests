@@ -10,13 +10,16 @@ type Whole = Int where 0 <= it <= 35
 type Fraction = Int where 0 <= it <= 99
 type Demand = Int where 0 <= it <= 100_000
 type Slack = Int where 0 <= it <= 20
+type Agreed = Int where 1 <= it <= 70  // With more, a generated plan might not fit in 600 s.
 
 // A number with two decimals. Its parts are generated separately, so that it's often a whole one.
 data Measure { whole: Whole, fraction: Fraction }
 
 data Stream { traffic: Traffic, pace: Measure, faster_by: Measure, length: Measure }
 data Meeting { a: Id, along_a: Measure, b: Id, along_b: Measure }
-data Site { streams: [Stream; movement_count], meetings: List<Meeting> }
+data Deal { ending: Id, starting: Id, seconds: Agreed }  // With the road authority.
+type Deals = List<Deal> where it.size <= 12
+data Site { streams: [Stream; movement_count], meetings: List<Meeting>, deals: List<Deal> }
 type Choice = [Bool; movement_count]  // Which of the signals a plan stretches.
 data Wish { stages: [[Id; 3]; 4], demands: [Demand; movement_count], slack: Slack }
 
@@ -54,14 +57,26 @@ fn Site.both_ways(self) -> List<Meeting> {
 }
 
 // Turns generated points into ones that can exist: on two different paths, and between the kerbs.
-fn Site.new(streams: [Stream; movement_count], generated: [Meeting]) -> Site {
+// Only the deals about paths that cross are kept.
+fn Site.new(streams: [Stream; movement_count], generated: [Meeting], offered: [Deal]) -> Site {
   meetings = generated.filter(it => it.a != it.b).map(it => Meeting {
     ..it,
     along_a: streams[it.a].on_path(it.along_a),
     along_b: streams[it.b].on_path(it.along_b),
   })
 
-  Site { streams, meetings }
+  deals = offered.filter(deal => meetings.any(it => {
+    (it.a, it.b) == (deal.ending, deal.starting) or (it.b, it.a) == (deal.ending, deal.starting)
+  }))
+
+  Site { streams, meetings, deals }
+}
+
+// A later deal replaces an earlier one.
+fn Site.agreed(self, ending: Int, starting: Int) -> Int? {
+  @deals
+    .last_where(it => it.ending == ending and it.starting == starting)
+    .map(it => Int(it.seconds))
 }
 
 fn Stream.on_path(self, distance: Measure) -> Measure {
@@ -82,6 +97,10 @@ fn Site.console(self) -> Bench {
 
   for it in @meetings {
     console.enter("cross m{it.a} {it.along_a.text()} m{it.b} {it.along_b.text()}")
+  }
+
+  for it in @deals {
+    console.enter("agree m{it.ending} m{it.starting} {it.seconds}")
   }
 
   console
@@ -161,6 +180,15 @@ fn Site.expect_no_collision(self, rows: [Text], at: Meeting) {
   }
 }
 
+fn Site.expect_agreed_time(self, rows: [Text], at: Meeting) {
+  agreed = @agreed(at.a, at.b) else return
+  var free_from = 0
+  for second, light in rows[at.a].bytes {
+    if shows_green(light) { free_from = second + 1 + agreed }
+    if shows_green(rows[at.b][second]) { expect second >= free_from }
+  }
+}
+
 table allowed_steps(traffic: Traffic) -> Str {
   :vehicle    => ".+ +# #* */ /."
   :tram       => ".# #/ /."
@@ -168,7 +196,10 @@ table allowed_steps(traffic: Traffic) -> Str {
 }
 
 fn Site.expect_safe(self, rows: [Text]) {
-  for it in @both_ways() { @expect_no_collision(rows, it) }
+  for it in @both_ways() {
+    @expect_no_collision(rows, it)
+    @expect_agreed_time(rows, it)
+  }
 
   for id, row in rows {
     expect row.contains("####")
@@ -182,11 +213,12 @@ fn Site.expect_safe(self, rows: [Text]) {
 test "nobody collides and no light is skipped, through a day, an evening and the next day" (
   streams: [Stream; movement_count],
   meetings: [Meeting; 7],
+  deals: Deals,
   day: Wish,
   evening: Wish,
   choices: (Choice, Choice),
 ) {
-  site = Site(streams, meetings)
+  site = Site(streams, meetings, deals)
   var console = site.console()
   for (day_choice, evening_choice) in [(no_stretching, no_stretching), choices] {
     _ = site.enter_plan(edit console, "day", day)
@@ -211,7 +243,8 @@ fn read_table(printed: Str) -> List<List<Text>> {
 }
 
 // Counts up from the amber time, until the last to leave is out before the first of the others is
-// in. Times are multiplied by ten and by both speeds, which keeps them exact.
+// in. Times are multiplied by ten and by both speeds, which keeps them exact. A longer
+// time that was agreed comes first.
 fn Site.seconds_needed(self, at: Meeting) -> Int {
   leaving = @streams[at.a]
   coming = @streams[at.b]
@@ -223,7 +256,7 @@ fn Site.seconds_needed(self, at: Meeting) -> Int {
     seconds += 1
   }
 
-  seconds
+  max(seconds, @agreed(at.a, at.b) else 0)
 }
 
 fn Site.clearance_time(self, ending: Int, starting: Int) -> Int? {
@@ -233,18 +266,23 @@ fn Site.clearance_time(self, ending: Int, starting: Int) -> Int? {
     .max()
 }
 
-test "the clearances table has each pair's worst point, rounded up" (
+test "the clearances table has each pair's worst point, rounded up, or a longer agreed time" (
   streams: [Stream; movement_count],
   meetings: [Meeting; 12],
+  deals: Deals,
 ) {
-  site = Site(streams, meetings)
+  site = Site(streams, meetings, deals)
   var console = site.console()
   rows = read_table(console.send("clearances"))
   expect rows.size == 1 + movement_count
   expect rows[0][3..] == List.filled_by(movement_count, id => "m{id}")
   for ending, row in rows[1..] {
-    times = List.filled_by(movement_count, starting => site.clearance_time(ending, starting))
-    expect row == ["m{ending}"] + times.map(time => time.map(seconds => "{seconds}") else "-")
+    cells = List.filled_by(movement_count, starting => {
+      seconds = site.clearance_time(ending, starting) else return "-"
+      if site.agreed(ending, starting) == seconds { "{seconds}*" } else { "{seconds}" }
+    })
+
+    expect row == ["m{ending}"] + cells
   }
 }
 
@@ -315,10 +353,11 @@ fn Site.allows(self, phases: [Phase]) -> Bool {
 test "the timing table fills the cycle, keeps each clearance time and shares green by demand" (
   streams: [Stream; movement_count],
   meetings: [Meeting; 7],
+  deals: Deals,
   wish: Wish,
   is_long: Bool,
 ) {
-  site = Site(streams, meetings)
+  site = Site(streams, meetings, deals)
   var console = site.console()
   short_cycle = site.enter_plan(edit console, "day", wish)
   cycle = if is_long { 600 - wish.slack } else { short_cycle }
@@ -435,11 +474,12 @@ fn Site.expect_chart(self, printed: Str, before: [Phase], shown: [Phase], after:
 test "the charts show what a controller would, if it were given the timing tables and the lists" (
   streams: [Stream; movement_count],
   meetings: [Meeting; 7],
+  deals: Deals,
   day: Wish,
   evening: Wish,
   choices: (Choice, Choice),
 ) {
-  site = Site(streams, meetings)
+  site = Site(streams, meetings, deals)
   var console = site.console()
   var unstretched = List<Text>()
   for (day_choice, evening_choice) in [(no_stretching, no_stretching), choices] {
@@ -492,10 +532,11 @@ fn read_greens(row: Str) -> Text {
 test "the signals table has the chart's greens, and the least load that carries each demand" (
   streams: [Stream; movement_count],
   meetings: [Meeting; 7],
+  deals: Deals,
   any_wish: Wish,
   choice: Choice,
 ) {
-  site = Site(streams, meetings)
+  site = Site(streams, meetings, deals)
   wish = any_wish.with_light_traffic()
   var console = site.console()
   cycle = site.enter_plan(edit console, "day", wish)
@@ -530,12 +571,13 @@ fn carries(edit console: Bench, cycle: Int, limit: Limit) -> Bool {
 test "suggest finds what an engineer would, by trying each cycle in turn" (
   streams: [Stream; movement_count],
   meetings: [Meeting; 7],
+  deals: Deals,
   wish: Wish,
   choice: Choice,
   limit: Limit,
 ) {
   set_time_limit(120s)
-  site = Site(streams, meetings)
+  site = Site(streams, meetings, deals)
   var console = site.console()
   _ = site.enter_plan(edit console, "day", wish.with_light_traffic())
   enter_choice(edit console, choice)
