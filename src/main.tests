@@ -279,6 +279,7 @@ test "a halt ends with its connection, and doesn't echo control characters" {
 // Which of these are refused depends on the mode, and on the lines before them.
 const script_lines: List<Text> = ["create Y", "geometry X", "geometry Y", "plan X day"]
   + ["path c tram 25 30 35", "unpath c", "cross a 18 c 12", "uncross a c"]
+  + ["cross a 18 b 12", "agree a b 12", "unagree a b"]
   + ["cycle 60", "stage A a b", "unstage A", "approve 4", "discard"]
   + ["help", "junctions", "timing", "chart", "show", "clearances", "plans", "transition day day"]
   + ["stretch a", "stretch c", "unstretch", "signals", "suggest 90"]
@@ -302,7 +303,7 @@ fn check_halting(line: Str, edit cause: (Text, Text)?) {
   if line == "resume" {
     expect reply == "OK"
     cause = none
-  } else if verb is "create" | "path" | "unpath" | "cross" | "uncross" {
+  } else if verb is "create" | "path" | "unpath" | "cross" | "uncross" | "agree" | "unagree" {
     if reply.strip_prefix("ERR ") is some(error) { cause = (line, error) }
   }
 }
@@ -322,9 +323,17 @@ test "any script is halted exactly from a refused create or geometry edit until 
 
 test "an edit that the disk couldn't take halts too, even once the disk is well again" {
   (fault, error) = each((DiskFault.full, "ERR not-saved"), (DiskFault.error, "ERR unconfirmed"))
-  line = each("create Y", "path c tram 25 30 35", "unpath a", "cross a 9 b 9", "uncross a b")
+  line = each(
+    "create Y",
+    "path c tram 25 30 35",
+    "unpath a",
+    "cross a 9 b 9",
+    "uncross a b",
+    "agree b a 9",
+    "unagree a b",
+  )
   with_server(() => {
-    enter("ann", "{two_paths}\ncross a 18 b 12")
+    enter("ann", "{two_paths}\ncross a 18 b 12\nagree a b 12")
     set_disk_fault(fault)
     expect code(send("ann", line)) == error
     set_disk_fault(:ok)
@@ -462,6 +471,158 @@ test "when one engineer approves while another stretches, the plan isn't left ap
 
     expect code(approval) is "OK" | "ERR stale"
     expect send("ann", "plans") == "  plan day: cycle 60 s, revision 12, not approved\nOK"
+  })
+}
+
+// ## Agreed times
+
+// Returns the lines that a query prints, with single spaces.
+fn printed_rows(connection: Str, query: Str) -> List<Text> {
+  lines = paste(connection, query)
+  expect lines.last() == "OK"
+  lines[..lines.size - 1].map(line => line.words().list().join(" "))
+}
+
+fn approve_readme_example() {
+  enter("ann", "{bench.readme_example}\napprove 15\nplan Ring day\napprove 11")
+}
+
+test "an engineer enters an agreed time, and it and its approval outlive a restart" {
+  with_server(() => {
+    approve_readme_example()
+    for usage in ["agree ENDING STARTING SECONDS", "unagree ENDING STARTING"] {
+      expect printed_rows("ann", "help").has("geometry: {usage}")
+    }
+
+    enter("ann", "geometry Ring\nagree tram side 12")
+    expect send("ann", "plans").count("revision 16, not approved") == 2
+
+    enter("ann", "plan Ring day")
+    expect printed_rows("ann", "timing")[2..] == ["A 900 0 28 12", "B 300 40 10 10"]
+    expect printed_rows("ann", "suggest 100") == ["cycle 66"]
+    enter("ann", "approve 16\ngeometry Ring\nagree tram side 12")
+
+    for _ in 0..2 {
+      expect printed_rows("ann", "plans")[0] == "plan day: cycle 60 s, revision 16, approved"
+      expect printed_rows("ann", "show").last() == "agree tram side 12"
+      expect printed_rows("ann", "clearances")[1..]
+        == ["main - 5 - 3", "side 4 - 3 -", "tram - 12* - 6", "walk 10 - 10 -"]
+
+      power_loss()
+      close("ann")
+      start([])
+      enter("ann", "geometry Ring")
+    }
+  })
+}
+
+test "a refused agree or unagree halts the connection, and changes nothing" {
+  with_server(() => {
+    approve_readme_example()
+    enter("ann", "geometry Ring\nagree tram side 12\nplan Ring day\napprove 16\ngeometry Ring")
+    saved = stored_rows("junctions")
+    for (line, error) in [
+      ("agree main tram 12", "ERR missing"),
+      ("agree bus side 12", "ERR missing"),
+      ("unagree side tram", "ERR missing"),
+      ("agree tram side 0", "ERR invalid"),
+      ("agree tram side 100", "ERR invalid"),
+      ("agree tram side 12.5", "ERR invalid"),
+      ("agree tram side", "ERR usage"),
+    ] {
+      expect_codes("ann", [(line, error), ("unagree tram side", "ERR halted"), ("resume", "OK")])
+    }
+
+    expect stored_rows("junctions") == saved
+    expect printed_rows("ann", "plans")[0] == "plan day: cycle 60 s, revision 16, approved"
+  })
+}
+
+// Leaves the day plan open, stretched.
+fn enter_three_agreed_times() {
+  approve_readme_example()
+  enter("ann", "geometry Ring\nagree tram side 12\nagree side tram 13\nagree main side 7")
+  enter("ann", "plan Ring day\nstretch main side walk")
+}
+
+// Returns each of a signal's greens in a printed chart, as START-END.
+fn greens_in(chart: [Text], signal: Str) -> Text {
+  lights = chart.filter_map(line => line.strip_prefix("{signal} ")).join("").replace("*", "#")
+  var greens = List<Text>(), from: Int? = none
+  for second, light in "{lights}.".bytes {
+    if light == '#' {
+      from = from else second
+    } else if from.take() is some(first) {
+      greens.push("{first}-{second}")
+    }
+  }
+
+  greens.join(" ")
+}
+
+test "stretching and a change of plans go by the agreed times" {
+  with_server(() => {
+    enter_three_agreed_times()
+    expect printed_rows("ann", "signals")[2..] == [
+      "main 900 31 97% 0-31",
+      "side 300 9 112% 38-47",
+      "tram 12 26 - 0-26",
+      "walk 0 16 - 34-50",
+      "overloaded: side",
+    ]
+
+    chart = printed_rows("ann", "transition evening day")
+    expect chart[2].ends_with("day starts at second 50")
+    expect greens_in(chart, "main") == "8-22 47-81"
+    expect greens_in(chart, "side") == "29-37 88-97"
+    expect greens_in(chart, "tram") == "0-8 50-76"
+  })
+}
+
+test "agreed times outlive a new survey, and go with their crossing points or their movement" {
+  with_server(() => {
+    enter_three_agreed_times()
+    enter("ann", "geometry Ring\nagree tram side 11\npath tram tram 26 30 35")
+    enter("ann", "cross tram 10 side 20")
+    shown = printed_rows("ann", "show")
+    expect shown.last_items(3) == ["agree tram side 11", "agree side tram 13", "agree main side 7"]
+    times = printed_rows("ann", "clearances")
+    expect times[1..4] == ["main - 7* - 3", "side 4 - 13* -", "tram - 11* - 6"]
+    enter("ann", "create Copy\ngeometry Copy\n{shown.join("\n")}")
+    expect printed_rows("ann", "clearances") == times
+
+    // Their order is saved too.
+    power_loss()
+    close("ann")
+    start([])
+    enter("ann", "geometry Ring")
+    expect printed_rows("ann", "show") == shown
+
+    enter("ann", "agree side tram 40\nplan Ring day")
+    expect send("ann", "timing")
+      == "ERR cycle-too-short: these stages need a cycle of at least 67 s"
+    enter("ann", "geometry Ring\nunagree side tram")
+    expect printed_rows("ann", "clearances")[2..4] == ["side 4 - 5 -", "tram - 11* - 6"]
+
+    enter("ann", "uncross side tram\ncross tram 20 side 16")
+    expect printed_rows("ann", "clearances")[2..4] == ["side 4 - 3 -", "tram - 10 - 6"]
+    expect printed_rows("ann", "show").filter(line => line.starts_with("agree"))
+      == ["agree main side 7"]
+    enter("ann", "unpath side")
+    expect not send("ann", "show").contains("agree")
+  })
+}
+
+test "when one engineer agrees a time while another uncrosses its pair, none is left behind" {
+  with_server(() => {
+    enter("ann", ring_geometry)
+    enter("bo", "geometry Ring")
+    (reply, _) = simulate(only: [], () => {
+      tasks.all(() => send("ann", "agree tram side 12"), () => enter("bo", "uncross side tram"))
+    })
+
+    expect reply is "OK" | "ERR missing: tram and side don't cross"
+    expect not send("bo", "show").contains("agree")
   })
 }
 
