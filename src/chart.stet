@@ -135,6 +135,15 @@ pub proof fn transition_joins_up(layout: Geometry, from: Plan, to: Plan, third: 
   }
 }
 
+// Wherever the claims above keep the clearance times, they keep the road authority's too.
+pub proof fn no_agreed_time_is_cut_short(layout: Geometry, earlier: Chart, later: Chart) {
+  require geometry.agreed_pairs_cross(layout), clearance.derive(layout) returns _
+  claim if is_safe_inside(layout, earlier) { keeps_agreed(layout, earlier.rows, earlier.rows, 0) }
+  claim if leads_into(layout, earlier, later) {
+    keeps_agreed(layout, earlier.rows, later.rows, earlier.seconds)
+  }
+}
+
 // Every chart is at least a cycle long, so no clearance time reaches past the next chart.
 pub proof fn no_clearance_outlasts_a_cycle(layout: Geometry, entered: Plan) {
   claim if timing.build(entered, layout, clearance.derive(layout)) succeeds {
@@ -263,4 +272,21 @@ spec fn keeps_clearances(clearances: Clearances, earlier: [Row], later: [Row], d
 spec fn is_kept(clearances: Clearances, a: Row, i: Int, b: Row, j: Int, delay: Int) -> Bool {
   needed = clearances.get((a.movement, b.movement)) else return true
   not (lets_go(a.lights[i]) and lets_go(b.lights[j]) and i <= j + delay <= i + needed)
+}
+
+// A green that follows another leaves at least the agreed number of whole seconds between them.
+spec fn keeps_agreed(layout: Geometry, earlier: [Row], later: [Row], delay: Int) -> Bool {
+  every a in earlier {
+    every b in later {
+      if layout.agreed.get((a.movement, b.movement)) is some(agreed) {
+        every i in 0..a.lights.size {
+          every j in 0..b.lights.size {
+            if lets_go(a.lights[i]) and lets_go(b.lights[j]) and j + delay >= i {
+              j + delay - (i + 1) >= agreed
+            }
+          }
+        }
+      }
+    }
+  }
 }

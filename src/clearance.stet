@@ -15,10 +15,15 @@ pub fn derive(layout: Geometry) -> Clearances {
       and protects(result, layout, crossing.second, crossing.first)
   }
 
+  // So is every agreed time.
+  claim if geometry.agreed_pairs_cross(layout) {
+    every pair, agreed in layout.agreed { result.get(pair) is some(seconds) and seconds >= agreed }
+  }
+
   // Only paths that cross are in conflict, and their time is no longer than one of their points
   // needs, unless it was agreed.
   claim every pair, seconds in result {
-    layout.agreed.get(pair) == seconds or any crossing in layout.crossings {
+    any crossing in layout.crossings {
       calls_for(layout, crossing.first, crossing.second, pair, seconds)
         or calls_for(layout, crossing.second, crossing.first, pair, seconds)
     }
@@ -37,9 +42,6 @@ pub fn derive(layout: Geometry) -> Clearances {
     protect(edit clearances, layout, crossing.second, crossing.first)
   }
 
-  // An agreed time can't make the traffic clear any sooner, so it never shortens a time.
-  for pair, seconds in layout.agreed { clearances[pair] = max(clearances[pair], seconds) }
-
   clearances
 }
 
@@ -54,13 +56,16 @@ fn protect(edit clearances: Clearances, layout: Geometry, clearing: Point, enter
     (old clearances).get(key) == now or calls_for(layout, clearing, entering, key, now)
   }
 
-  seconds = time_at_point(
+  var seconds = time_at_point(
     layout.movements[clearing.movement],
     clearing.distance,
     layout.movements[entering.movement],
     entering.distance,
   )
   pair = (clearing.movement, entering.movement)
+
+  // An agreed time can't make the traffic clear any sooner, so it never shortens a time.
+  if layout.agreed.get(pair) is some(agreed) { seconds = max(seconds, agreed) }
   if clearances.get(pair) is some(earlier) and earlier >= seconds { return }
   clearances[pair] = seconds
 }
@@ -134,6 +139,7 @@ spec fn protects(clearances: Clearances, layout: Geometry, from: Point, to: Poin
     and layout.movements.get(from.movement) is some(clearing)
     and layout.movements.get(to.movement) is some(entering)
     and seconds >= time_at_point(clearing, from.distance, entering, to.distance)
+    and if layout.agreed.get((from.movement, to.movement)) is some(agreed) { seconds >= agreed }
 }
 
 spec fn calls_for(
@@ -146,5 +152,6 @@ spec fn calls_for(
   pair == (from.movement, to.movement)
     and layout.movements.get(from.movement) is some(clearing)
     and layout.movements.get(to.movement) is some(entering)
-    and seconds == time_at_point(clearing, from.distance, entering, to.distance)
+    and (seconds == time_at_point(clearing, from.distance, entering, to.distance)
+      or layout.agreed.get(pair) == seconds)
 }

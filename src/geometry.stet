@@ -37,6 +37,12 @@ pub type Geometry {
     @movements.has(crossing.first.movement) and @movements.has(crossing.second.movement)
   }
 
+  // This is claimed of the edits, since a claim on the value is tested each time that one is read,
+  // which took 0.1 s at the limits.
+  claim every method {
+    if agreed_pairs_cross(old self) { agreed_pairs_cross(self) }
+  }
+
 pub Geometry is Bytes, Equal
 
 pub type Edit =
@@ -47,7 +53,11 @@ pub type Edit =
   | agree(ending: Name, starting: Name, seconds: AgreedTime)
   | unagree(ending: Name, starting: Name)
 
-pub fn Geometry.new() -> Geometry { Geometry {} }
+pub fn Geometry.new() -> Geometry {
+  claim agreed_pairs_cross(result)
+
+  Geometry {}
+}
 
 pub fn Geometry.movement(self, name: Name) -> Movement {
   @movements.get(name) else fail Refusal.missing(:movement, name)
@@ -69,7 +79,7 @@ pub fn Geometry.apply(edit self, change: Edit) {
 // The edit was made, and nothing else. A crossing point that got lost would let two movements be
 // green together, and no claim about clearance times would notice.
 pub spec fn is_applied(change: Edit, before: Geometry, after: Geometry) -> Bool {
-  match change {
+  has_its_agreed_times(change, before, after) and match change {
     :set_path(name, movement) => after.movements.get(name) == movement
       and has_other_paths(before, after, name)
       and after.crossings == before.crossings
@@ -88,6 +98,27 @@ pub spec fn is_applied(change: Edit, before: Geometry, after: Geometry) -> Bool 
       })
     :agree(_, _, _) | :unagree(_, _) =>
       after.movements == before.movements and after.crossings == before.crossings
+  }
+}
+
+spec fn has_its_agreed_times(change: Edit, before: Geometry, after: Geometry) -> Bool {
+  every pair: (Name, Name) {
+    after.agreed.get(pair) == match change {
+      :agree(ending, starting, seconds) if pair == (ending, starting) => seconds
+      :unagree(ending, starting) if pair == (ending, starting) => none
+      :uncross(a, b) if pair == (a, b) or pair == (b, a) => none
+      :remove_path(name) if pair.0 == name or pair.1 == name => none
+      else => before.agreed.get(pair)
+    }
+  }
+}
+
+pub spec fn agreed_pairs_cross(layout: Geometry) -> Bool {
+  every pair, _ in layout.agreed {
+    any crossing in layout.crossings {
+      pair == (crossing.first.movement, crossing.second.movement)
+        or pair == (crossing.second.movement, crossing.first.movement)
+    }
   }
 }
 
