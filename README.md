@@ -67,7 +67,8 @@ OK
 | | `geometry JUNCTION`, `plan JUNCTION PLAN` | Enters that mode |
 | Geometry | `path MOVEMENT KIND CLEAR-KM/H ENTER-KM/H LENGTH` | Adds or changes a `vehicle`, `tram` or `pedestrian` movement |
 | | `cross MOVEMENT METRES MOVEMENT METRES` | Adds a crossing point. Two paths may have several |
-| | `unpath MOVEMENT`, `uncross MOVEMENT MOVEMENT` | Removes a movement with its points, or all the points of a pair |
+| | `unpath MOVEMENT`, `uncross MOVEMENT MOVEMENT` | Removes a movement with its points, or all the points of a pair. Their agreed times go too |
+| | `agree ENDING STARTING SECONDS`, `unagree ENDING STARTING` | Enters the road authority's clearance time for one direction of a pair that crosses, from 1 to 99 s, or takes it back |
 | Plan | `cycle SECONDS` | Sets the cycle, and creates the plan if it's new |
 | | `stage STAGE MOVEMENT[=DEMAND] ...` | Adds a stage at the end, or replaces it where it is |
 | | `unstage STAGE`, `discard` | Removes a stage, or the plan |
@@ -82,12 +83,12 @@ OK
 
 A command is one line. `#` begins a comment at the start of a line or after white space, and anywhere else it's part of its word. A reply is any indented lines, and then `OK` or `ERR code: explanation`. A refused command saves nothing, but after `ERR unconfirmed` or no reply, the edit may have been saved, or may still be a moment later. A line that doesn't begin with a command closes the connection.
 
-Any `ERR` in reply to `create`, `path`, `unpath`, `cross` or `uncross` halts that connection, so the rest of a pasted script doesn't run. Until you type `resume`, every other command but `help` and `quit` gets `ERR halted`, with the command that was refused and its error. `resume` runs none of the skipped lines. It keeps the mode, but a skipped `geometry` or `plan` leaves none.
+Any `ERR` in reply to `create`, `path`, `unpath`, `cross`, `uncross`, `agree` or `unagree` halts that connection, so the rest of a pasted script doesn't run. Until you type `resume`, every other command but `help` and `quit` gets `ERR halted`, with the command that was refused and its error. `resume` runs none of the skipped lines. It keeps the mode, but a skipped `geometry` or `plan` leaves none.
 
 ## Approval and new releases
 A plan counts as approved only while every light of its chart, and every clearance time of its junction, is what it was when it was approved. That's checked whenever its approval is printed, so `plans` can take a few seconds on a junction that's filled to every limit. If a new release changes one of those, or leaves the plan with no timing, the plan is "not approved". It keeps its revision, and `approve` works as usual.
 
-Approvals from releases that didn't have this check are withdrawn. Those releases can't open data once this one has saved an approval in it, so keep a copy if you may go back. The same goes for releases without `stretch`, once this one has saved a list, even if it's emptied again.
+Approvals from releases that didn't have this check are withdrawn. Those releases can't open data once this one has saved an approval in it, so keep a copy if you may go back. The same goes for releases without `stretch`, once this one has saved a list, even if it's emptied again, and for those without `agree`, once it has saved an agreed time, even if that's taken back.
 
 ## How the times are worked out
 **These values haven't been checked against the RVS guidelines** (see NOTES.md).
@@ -97,6 +98,11 @@ Approvals from releases that didn't have this check are withdrawn. Those release
 - **Green** lasts at least 8 s. The last 4 s flash, except for trams, and vehicles get 2 s of red and amber before it.
 - **The cycle,** less its changeovers, is divided in proportion to the demand of each stage's busiest movement.
 - **A change of plans** follows the old plan's last stage. The new plan starts as soon as all clearance times allow.
+
+### Agreed times
+An agreed time takes the place of the derived one in every timing, chart and load, and `clearances` marks it with a star, like `12*`. `show` prints the agreed times last, in the order entered, and one that's replaced keeps its place. They stay when a path is entered again or a crossing point is added.
+
+**An agreed time never shortens a clearance time.** If the geometry needs longer, from the start or after a new survey, the geometry's time is used and has no star. `agree` still replies `OK`, and the time stays in `show`, so look for its star in `clearances`.
 
 ### Stretching
 The greens of the signals that `stretch` names grow into the changeovers, while the stages keep their times in `timing`:
@@ -118,12 +124,12 @@ A last line, such as `overloaded: main side`, names any signals whose load is ov
 `suggest` tries the plan, with its stretching, at every cycle up to 600 s, and saves nothing. If none will do, the reply is `ERR overloaded`.
 
 ## What's proved
-- **Geometry.** An accepted edit is made as it was given, and no other path or crossing point is changed or lost.
+- **Geometry.** An accepted edit is made as it was given, and no other path, crossing point or agreed time is changed or lost. `uncross` and `unpath` remove just the agreed times of their pair or movement, and no edit leaves one for paths that don't cross.
 - **Plans.** An accepted `cycle`, `stage`, `unstage`, `stretch` or `unstretch` is made as it was given, and the rest of the plan stays as it was, in order.
-- **Clearance times.** Two movements conflict exactly if they have a crossing point. In each direction, their time is the shortest whole number of seconds that covers the amber and is enough at every point.
+- **Clearance times.** Two movements conflict exactly if they have a crossing point. In each direction, their time is the shortest whole number of seconds that covers the amber, is enough at every point, and is no less than any agreed time.
 - **Timings.** Each stage has its own movements, in the plan's order, and every movement has a stage. A stage has at least the shortest green, and a busier one never gets less than a quieter one. Each changeover is just as long as it takes when every stage has the shortest green and starts as early as it can in that cycle, so all the rest of the cycle is green. A plan is refused a timing only if it's incomplete, a stage has unknown or conflicting movements, its `stretch` list has an unknown one, or there's no safe way at all to fit its stages into its cycle. Then the refusal gives the shortest cycle that has one.
 - **What a chart shows.** It has one row for each signal, and green in every second that its plans' timings give, so stretching takes none away. A signal that no list names has no more, and one that's named has exactly what the two steps of stretching add. It lasts for one cycle, or in a change of plans, until the new plan's first cycle ends. The new plan starts as soon after the old one's last stage as the clearance times allow without stretching. Any plans that have timings can be charted.
-- **That charts are safe,** with any stretching. Conflicting movements are never green together, and every clearance time holds: inside each chart, from one cycle into the next, from the old plan's cycle into a change of plans, and from that into the new plan's cycle or another change. No clearance time outlasts a cycle.
+- **That charts are safe,** with any stretching. Conflicting movements are never green together, and every clearance time holds, as does every agreed time: inside each chart, from one cycle into the next, from the old plan's cycle into a change of plans, and from that into the new plan's cycle or another change. No clearance time outlasts a cycle.
 - **Loads.** `signals` has each signal in the chart's order, with exactly the chart's greens, and works for any plan that has a timing. A vehicle's load is the least whole percentage that carries its demand, so it's never understated. Adding up that demand is only tested.
 - **Suggested cycles.** At the cycle that `suggest` gives, the plan has a timing and no load above the limit, and no shorter cycle does. It's refused only if no cycle up to 600 s will do.
 - **Approval.** Any change to the geometry withdraws approval from all of the junction's plans, and a change to a plan withdraws its own. Only `approve` saves an approval, and it's allowed exactly if the revision is current and the plan has a timing. A plan's revision number never comes back with other contents.
@@ -137,8 +143,9 @@ They begin with a command that has been read, and end with numbers and lights th
 These are only tested:
 - Reading commands, the modes, and that a query looks up the junction and plans that were asked for.
 - That a valid edit is accepted.
+- The order of the agreed times, their stars, and that what `show` prints of a geometry gives a new junction the same `clearances`. `slow/most_agreed_times.sh` enters as many as there can be.
 - That other refusals don't halt, what a halted connection replies, and that `resume` ends the halt.
-- The printed text. For generated junctions with decimal speeds and distances, the `clearances` and `timing` tables are checked by a separate calculation, each second of the charts is checked against the timing tables and `stretch` lists, and the `signals` table and its `overloaded` line against the chart.
+- The printed text. For generated junctions with decimal speeds and distances and with agreed times, the `clearances` and `timing` tables are checked by a separate calculation, each second of the charts is checked against the timing tables and `stretch` lists, and the `signals` table and its `overloaded` line against the chart.
 - Which error `signals` or `suggest` gives, and that `suggest` answers within 10 s. It takes about 2 s on the slowest junctions that were tried.
 - That the fingerprint, which is a SHA-256 hash, changes with any light or clearance time, and that other builds' data opens with the right approvals. `slow/other_builds.sh` tries that with real rebuilds.
 - The fixed times (amber, the 8 s of green, flashing, and red and amber), the order of the lights, and the exact shares of green.
