@@ -127,14 +127,17 @@ A last line, such as `overloaded: main side`, names any signals whose load is ov
 - **Geometry.** An accepted edit is made as it was given, and no other path, crossing point or agreed time is changed or lost. `uncross` and `unpath` remove just the agreed times of their pair or movement, and no edit leaves one for paths that don't cross.
 - **Plans.** An accepted `cycle`, `stage`, `unstage`, `stretch` or `unstretch` is made as it was given, and the rest of the plan stays as it was, in order.
 - **Clearance times.** Two movements conflict exactly if they have a crossing point. In each direction, their time is the shortest whole number of seconds that covers the amber, is enough at every point, and is no less than any agreed time.
-- **Timings.** Each stage has its own movements, in the plan's order, and every movement has a stage. A stage has at least the shortest green, and a busier one never gets less than a quieter one. Each changeover is just as long as it takes when every stage has the shortest green and starts as early as it can in that cycle, so all the rest of the cycle is green. A plan is refused a timing only if it's incomplete, a stage has unknown or conflicting movements, its `stretch` list has an unknown one, or there's no safe way at all to fit its stages into its cycle. Then the refusal gives the shortest cycle that has one.
-- **What a chart shows.** It has one row for each signal, and green in every second that its plans' timings give, so stretching takes none away. A signal that no list names has no more, and one that's named has exactly what the two steps of stretching add. It lasts for one cycle, or in a change of plans, until the new plan's first cycle ends. The new plan starts as soon after the old one's last stage as the clearance times allow without stretching. Any plans that have timings can be charted.
+- **Timings.** Each stage has its own movements, in the plan's order, and every movement has a stage. A stage has at least the shortest green, and a busier one never gets less than a quieter one.
+- **Changeovers.** Each is as long as it would be if every stage had the shortest green and started as early as it could. The rest of the cycle goes to the stages. So a changeover can be longer than the real greens need, where a clearance time spans a stage in between.
+- **Plans with no timing.** A plan has none only if it's incomplete, names an unknown movement, has conflicting movements in one stage, or can't fit its stages safely into its cycle in any way. `ERR cycle-too-short` gives the shortest cycle that they fit into.
+- **What a chart shows.** Any plan that has a timing can be charted, as can a change between two such plans. Each signal has one row, with every second of green that the timings give it. It has more only if it's stretched, and then exactly what the two steps of stretching add.
+- **How long a chart runs.** A plan's chart lasts for one cycle, and a change of plans until the new plan's first cycle ends. The new plan starts as soon after the old one's last stage as the clearance times allow without stretching.
 - **That charts are safe,** with any stretching. Conflicting movements are never green together, and every clearance time holds, as does every agreed time: inside each chart, from one cycle into the next, from the old plan's cycle into a change of plans, and from that into the new plan's cycle or another change. No clearance time outlasts a cycle.
 - **Loads.** `signals` has each signal in the chart's order, with exactly the chart's greens, and works for any plan that has a timing. A vehicle's load is the least whole percentage that carries its demand, so it's never understated. Adding up that demand is only tested.
-- **Suggested cycles.** At the cycle that `suggest` gives, the plan has a timing and no load above the limit, and no shorter cycle does. It's refused only if no cycle up to 600 s will do.
+- **Suggested cycles.** `suggest` gives the shortest cycle at which this program's timing has no load above the limit, and is refused only if there's none up to 600 s. A timing made by hand, with other changeovers or shares of green, may manage with a shorter cycle.
 - **Approval.** Any change to the geometry withdraws approval from all of the junction's plans, and a change to a plan withdraws its own. Only `approve` saves an approval, and it's allowed exactly if the revision is current and the plan has a timing. A plan's revision number never comes back with other contents.
 - **Approved times.** `approve` saves a fingerprint of the chart's lights and the junction's clearance times. A plan counts as approved exactly if it has a chart, and the same fingerprint now.
-- **Saved junctions.** A command changes only the junction that it names, and one about a plan changes only that plan. None removes or replaces a junction, and one that's refused changes nothing.
+- **Saved junctions.** A command changes only the junction that it names, and one about a plan changes only that plan. None removes or replaces a junction, and one that's refused changes nothing. `ERR unconfirmed` isn't a refusal: that edit may have been saved.
 - **Halting.** After an `ERR` to `create` or a geometry edit, that connection saves nothing until a `resume` has been accepted.
 
 ### Where the proofs stop
@@ -146,7 +149,7 @@ These are only tested:
 - The order of the agreed times, their stars, and that what `show` prints of a geometry gives a new junction the same `clearances`. `slow/most_agreed_times.sh` enters as many as there can be.
 - That other refusals don't halt, what a halted connection replies, and that `resume` ends the halt.
 - The printed text. For generated junctions with decimal speeds and distances and with agreed times, the `clearances` and `timing` tables are checked by a separate calculation, each second of the charts is checked against the timing tables and `stretch` lists, and the `signals` table and its `overloaded` line against the chart.
-- Which error `signals` or `suggest` gives, and that `suggest` answers within 10 s. It takes about 2 s on the slowest junctions that were tried.
+- Which error a refused command gets, and that `suggest` answers within 10 s. It takes about 2 s on the slowest junctions that were tried.
 - That the fingerprint, which is a SHA-256 hash, changes with any light or clearance time, and that other builds' data opens with the right approvals. `slow/other_builds.sh` tries that with real rebuilds.
 - The fixed times (amber, the 8 s of green, flashing, and red and amber), the order of the lights, and the exact shares of green.
 - That confirmed edits survive a crash, and that engineers can edit and approve at the same time.
