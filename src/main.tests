@@ -143,6 +143,36 @@ test "each connection has its own mode, and a change of mode that's refused leav
   })
 }
 
+test "create leaves no mode, whether it's accepted, refused or skipped" {
+  with_server(() => {
+    approve_readme_example()
+    expect_codes("ann", [
+      ("geometry Ring", "OK"),
+      ("create Markt", "OK"),
+      ("path main vehicle 50 50 4", "ERR mode"),
+      ("resume", "OK"),
+      ("plan Ring day", "OK"),
+      ("create Platz", "OK"),
+      ("discard", "ERR mode"),
+      ("resume", "OK"),
+      ("geometry Ring", "OK"),
+      ("create Markt", "ERR exists"),
+      ("resume", "OK"),
+      ("show", "ERR mode"),
+      ("geometry Ring", "OK"),
+      ("unpath bus", "ERR missing"),
+      ("create Hof", "ERR halted"),
+      ("resume", "OK"),
+      ("show", "ERR mode"),
+      ("geometry Ring", "OK"),
+    ])
+    expect printed_rows("ann", "plans") == [
+      "plan day: cycle 60 s, revision 11, approved",
+      "plan evening: cycle 50 s, revision 15, approved",
+    ]
+  })
+}
+
 test "when engineers edit one geometry at once, every edit is kept" {
   with_server(() => {
     enter("ann", "create Ring\ngeometry Ring")
