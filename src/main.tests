@@ -173,6 +173,32 @@ test "create leaves no mode, whether it's accepted, refused or skipped" {
   })
 }
 
+type Opener = create | geometry | plan
+type Place = ring | markt | platz
+
+data Visit { opener: Opener, place: Place, is_mistyped: Bool, is_skipped: Bool }
+
+fn Visit.line(self) -> Text {
+  plan_name = if @opener is :plan { " day" } else { "" }
+  "{@opener.name} {@place.name}{plan_name}" + if @is_mistyped { " 1,5" } else { "" }
+}
+
+test "an edit only ever reaches the junction that its connection named last" (visits: [Visit; 6]) {
+  with_server(() => {
+    enter("ann", "create ring\ngeometry ring")
+    for i, visit in visits {
+      if visit.is_skipped { expect code(send("ann", "unpath")) == "ERR usage" }
+      others = stored_rows("junctions").filter(row => row.key != visit.place.name)
+      for line in [visit.line(), "path m{i} tram 25 30 35", "cycle {60 + i}"] {
+        expect not send("ann", line).is_empty()
+        enter("ann", "resume")
+      }
+
+      expect stored_rows("junctions").filter(row => row.key != visit.place.name) == others
+    }
+  })
+}
+
 test "when engineers edit one geometry at once, every edit is kept" {
   with_server(() => {
     enter("ann", "create Ring\ngeometry Ring")

@@ -59,6 +59,15 @@ fn Session.run(edit self, verb: Verb, arguments: [Str]) -> Text {
   claim if fails Refusal(_) and verb.halts_if_refused() { @halt is not none }
   claim if old @halt is not none and (fails or verb is not :resume) { @halt is not none }
 
+  // Once a command has named a junction, no other is left open.
+  claim if verb is :create | :geometry | :plan {
+    match @mode {
+      :top => true
+      :geometry(junction) => verb is :geometry and arguments.first() == junction
+      :plan(id) => verb is :plan and arguments.first() == id.junction
+    }
+  }
+
   // If a change of mode is refused, the rest of a pasted script mustn't edit what was open before.
   if verb.changes_mode() { @mode = :top }
   if @halt is some(halt) and not verb.runs_while_halted() { fail Refusal.halted(halt) }
