@@ -62,7 +62,8 @@ OK
 ## Commands
 | Mode | Command | What it does |
 |-|-|-|
-| Anywhere | `help`, `quit`, `junctions`, `create JUNCTION` | |
+| Anywhere | `help`, `quit`, `junctions` | |
+| | `create JUNCTION` | Adds an empty junction. It leaves no mode, even if it's refused |
 | | `resume` | Ends a halt |
 | | `geometry JUNCTION`, `plan JUNCTION PLAN` | Enters that mode |
 | Geometry | `path MOVEMENT KIND CLEAR-KM/H ENTER-KM/H LENGTH` | Adds or changes a `vehicle`, `tram` or `pedestrian` movement |
@@ -83,7 +84,7 @@ OK
 
 A command is one line. `#` begins a comment at the start of a line or after white space, and anywhere else it's part of its word. A reply is any indented lines, and then `OK` or `ERR code: explanation`. A refused command saves nothing, but after `ERR unconfirmed` or no reply, the edit may have been saved, or may still be a moment later. A line that doesn't begin with a command closes the connection.
 
-Any `ERR` in reply to `create`, `path`, `unpath`, `cross`, `uncross`, `agree` or `unagree` halts that connection, so the rest of a pasted script doesn't run. Until you type `resume`, every other command but `help` and `quit` gets `ERR halted`, with the command that was refused and its error. `resume` runs none of the skipped lines. It keeps the mode, but a skipped `geometry` or `plan` leaves none.
+Any `ERR` in reply to `create`, `path`, `unpath`, `cross`, `uncross`, `agree` or `unagree` halts that connection, so the rest of a pasted script doesn't run. Until you type `resume`, every other command but `help` and `quit` gets `ERR halted`, with the command that was refused and its error. `resume` runs none of the skipped lines. It keeps the mode, but a skipped `create`, `geometry` or `plan` leaves none.
 
 ## Approval and new releases
 A plan counts as approved only while every light of its chart, and every clearance time of its junction, is what it was when it was approved. That's checked whenever its approval is printed, so `plans` can take a few seconds on a junction that's filled to every limit. If a new release changes one of those, or leaves the plan with no timing, the plan is "not approved". It keeps its revision, and `approve` works as usual.
@@ -138,13 +139,14 @@ A last line, such as `overloaded: main side`, names any signals whose load is ov
 - **Approval.** Any change to the geometry withdraws approval from all of the junction's plans, and a change to a plan withdraws its own. Only `approve` saves an approval, and it's allowed exactly if the revision is current and the plan has a timing. A plan's revision number never comes back with other contents.
 - **Approved times.** `approve` saves a fingerprint of the chart's lights and the junction's clearance times. A plan counts as approved exactly if it has a chart, and the same fingerprint now.
 - **Saved junctions.** A command changes only the junction that it names, and one about a plan changes only that plan. None removes or replaces a junction, and one that's refused changes nothing. `ERR unconfirmed` isn't a refusal: that edit may have been saved.
+- **Modes.** Any `create` leaves no mode, and a `geometry` or `plan` leaves none on another junction than its own.
 - **Halting.** After an `ERR` to `create` or a geometry edit, that connection saves nothing until a `resume` has been accepted.
 
 ### Where the proofs stop
 They begin with a command that has been read, and end with numbers and lights that are still to be printed, or with a change that's handed to Stet's store. They take the store's word for what it does, and don't rule out a panic or an endless loop. Nothing can tell whether the geometry that was entered matches the street.
 
 These are only tested:
-- Reading commands, the modes, and that a query looks up the junction and plans that were asked for.
+- Reading commands, that an edit goes to the junction and plan that are open, and that a query looks up the junction and plans that were asked for.
 - That a valid edit is accepted.
 - The order of the agreed times, their stars, and that what `show` prints of a geometry gives a new junction the same `clearances`. `slow/most_agreed_times.sh` enters as many as there can be.
 - That other refusals don't halt, what a halted connection replies, and that `resume` ends the halt.

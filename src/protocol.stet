@@ -65,7 +65,7 @@ pub type Change =
   | approve(id: PlanId, revision: Int)
   | discard(PlanId)
 
-pub fn Verb.changes_mode(self) -> Bool { self is :geometry | :plan }
+pub fn Verb.names_junction(self) -> Bool { self is :create | :geometry | :plan }
 
 // If one of these is refused, the junction isn't the one that the rest of a script was written for.
 pub fn Verb.halts_if_refused(self) -> Bool {

@@ -68,8 +68,8 @@ fn Session.run(edit self, verb: Verb, arguments: [Str]) -> Text {
     }
   }
 
-  // If a change of mode is refused, the rest of a pasted script mustn't edit what was open before.
-  if verb.changes_mode() { @mode = :top }
+  // Whatever becomes of this command, the lines after it aren't meant for what was open before.
+  if verb.names_junction() { @mode = :top }
   if @halt is some(halt) and not verb.runs_while_halted() { fail Refusal.halted(halt) }
 
   @obey(protocol.parse(@mode, verb, arguments)) catch Refusal(reason) {
