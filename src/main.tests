@@ -682,6 +682,36 @@ test "when one engineer agrees a time while another uncrosses its pair, none is 
   })
 }
 
+// ## What an edit removes
+
+test "uncross and unpath print what they remove, and it can be pasted back" {
+  with_server(() => {
+    enter("ann", "{bench.readme_example}\ngeometry Ring\nagree tram side 12\nagree side tram 2")
+    enter("ann", "agree walk main 6\nagree main side 5\ncross side 2 tram 3")
+    of_pair: List<Text> = [
+      "  cross tram 20 side 16 # removed",
+      "  cross side 2 tram 3 # removed",
+      "  agree tram side 12 # removed",
+      "  agree side tram 2 # removed",
+    ]
+    expect paste("ann", "uncross side tram") == of_pair + ["OK"]
+    enter("ann", of_pair.join("\n"))
+
+    of_tram = ["  path tram tram 25 30 35 # removed", "  cross tram 4 walk 7.5 # removed"] + of_pair
+    expect paste("ann", "unpath tram") == of_tram + ["OK"]
+    enter("ann", of_tram.join("\n"))
+    expect printed_rows("ann", "clearances")[..5] == [
+      "ends \\ starts main side walk tram",
+      "main - 5* 3 -",
+      "side 4 - - 4",
+      "walk 10 - - 10",
+      "tram - 12* 6 -",
+    ]
+
+    enter("ann", "unagree main side")
+  })
+}
+
 // ## Data from other builds
 
 // Each journal in test/data is the state.1 of a real server, without the padding at its end.
