@@ -1,4 +1,5 @@
 import ./bench { Bench, ring_geometry }
+import ./clearance
 
 test "show prints the commands that would enter the geometry again" {
   var ring = Bench(ring_geometry)
@@ -146,9 +147,8 @@ fn Step.line(self) -> Text {
   }
 }
 
-test "after any edits, what show prints gives a new junction the same clearances" (
-  steps: [Step; 12],
-) {
+// Three movements that all cross, with an agreed time in every direction.
+fn triangle() -> Bench {
   var console = Bench("create J\ngeometry J")
   for a in 0..3 { console.enter("path m{a} vehicle 20 50 6") }
   for a in 0..3 {
@@ -156,6 +156,13 @@ test "after any edits, what show prints gives a new junction the same clearances
     console.enter("cross m{a} 10 m{b} 10\nagree m{a} m{b} 12\nagree m{b} m{a} 30")
   }
 
+  console
+}
+
+test "after any edits, what show prints gives a new junction the same clearances" (
+  steps: [Step; 12],
+) {
+  var console = triangle()
   for step in steps {
     _ = console.send(step.line())  // It may be refused.
     shown = console.send("show")
@@ -163,5 +170,44 @@ test "after any edits, what show prints gives a new junction the same clearances
     pasted.enter(shown)
     expect pasted.send("clearances") == console.send("clearances")
     expect pasted.send("show") == shown
+  }
+}
+
+// ## What an edit removes
+
+// The line of `show` that an edit replaces or takes back by name begins like this.
+fn Step.own_line(self) -> Text? {
+  match self {
+    :path(a, _) => "path m{a} "
+    :agree(a, b, _) | :unagree(a, b) => "agree m{a} m{b} "
+    :unpath(_) | :cross(_, _, _) | :uncross(_, _) => none
+  }
+}
+
+test "no edit loses a line of show without printing it, and pasting those back restores it all" (
+  steps: [Step; 12],
+) {
+  var console = triangle()
+  for step in steps {
+    before = console.state.junction("J").geometry
+    shown = console.send("show")
+    reply = console.send(step.line())
+    if reply.contains(":") {  // It was refused.
+      expect console.send("show") == shown
+      continue
+    }
+
+    left = console.send("show")
+    lost = shown.lines().filter(line => {
+      not left.lines().has(line) and not (step.own_line() is some(own) and line.starts_with(own))
+    })
+
+    expect reply == lost.map(line => "{line} # removed").join("\n")
+    if lost.is_empty() { continue }
+
+    var mended = copy console
+    mended.enter(reply)
+    expect mended.send("show").lines().sorted() == shown.lines().sorted()
+    expect clearance.derive(mended.state.junction("J").geometry) == clearance.derive(before)
   }
 }

@@ -712,6 +712,42 @@ test "uncross and unpath print what they remove, and it can be pasted back" {
   })
 }
 
+test "while others edit too, each line is either still there or printed by the one who removed it" {
+  with_server(() => {
+    enter("ann", ring_geometry)
+    for who in ["bo", "cy", "di"] { enter(who, "geometry Ring") }
+    var entered = printed_rows("ann", "show")
+    edits = [
+      ("ann", "cross tram 9 side 9"),
+      ("bo", "agree tram side 12"),
+      ("cy", "uncross side tram"),
+      ("di", "unpath tram"),
+    ]
+    replies = simulate(only: [], () => tasks.map(edits, ((who, line)) => send(who, line)))
+
+    var found = printed_rows("ann", "show")
+    for i, reply in replies {
+      if i < 2 and reply == "OK" { entered.push(edits[i].1) }
+      expect reply.ends_with("OK") or (reply.starts_with("ERR missing") and not reply.has('\n'))
+      for line in reply.lines() {
+        if line.strip_suffix(" # removed") is some(removed) { found.push(removed.trim()) }
+      }
+    }
+
+    expect found.sorted() == entered.sorted()
+  })
+}
+
+test "a removal that the disk couldn't take prints only its ERR" {
+  (fault, error) = each((DiskFault.full, "ERR not-saved"), (DiskFault.error, "ERR unconfirmed"))
+  line = each("unpath tram", "uncross tram side")
+  with_server(() => {
+    enter("ann", ring_geometry)
+    set_disk_fault(fault)
+    expect paste("ann", line).map(reply => code(reply)) == [error]
+  })
+}
+
 // ## Data from other builds
 
 // Each journal in test/data is the state.1 of a real server, without the padding at its end.
