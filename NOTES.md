@@ -18,13 +18,15 @@
 12. No chart cuts an agreed time short, across a cycle's end, in a change of plans or with stretching.
 13. What `show` prints of a geometry, pasted into a new junction, gives the same `clearances`.
 14. A junction with no agreed times has the answers and the saved approvals that it had before there were any.
+15. Pasting back what `unpath` or `uncross` has just printed restores every clearance time and agreed time.
 
 ## Other rules
 - The fixed times and the clearance formula are those in README.md, which has to keep its warning that they haven't been checked against the RVS guidelines.
 - Anyone at the bench may approve. There's no sign-in, so the server listens on loopback only.
 - A plan may not leave a movement out, since that signal would stay red forever. So every plan of a junction depends on all of its geometry.
 - Movements conflict only if a crossing point was entered. There's no "give way on green": turning traffic that's meant to yield is entered with no crossing point, and gets no clearance time.
-- Entering `cross` again with other distances adds a point. To correct one, `uncross` the pair first.
+- Entering `cross` again with other distances adds a point. To correct one, `uncross` the pair first, and paste back the lines that are still right.
+- Lines that are pasted back are new entries, so they go last among the paths, crossing points or agreed times of `show`.
 - An agreed time is from 1 to 99 s, for one direction of a pair that crosses. It outlives a new `path` or crossing point, and goes with `unagree`, the pair's `uncross` or either movement's `unpath`.
 - `agree` and `unagree` are geometry edits, so they withdraw approvals even if no clearance time moves. An agreed time that equals the geometry's has its star.
 - A changeover lasts for its longest clearance time, whether or not any signal is stretched into it. A movement that's in two stages in a row stays green between them.

@@ -68,7 +68,7 @@ OK
 | | `geometry JUNCTION`, `plan JUNCTION PLAN` | Enters that mode |
 | Geometry | `path MOVEMENT KIND CLEAR-KM/H ENTER-KM/H LENGTH` | Adds or changes a `vehicle`, `tram` or `pedestrian` movement |
 | | `cross MOVEMENT METRES MOVEMENT METRES` | Adds a crossing point. Two paths may have several |
-| | `unpath MOVEMENT`, `uncross MOVEMENT MOVEMENT` | Removes a movement with its points, or all the points of a pair. Their agreed times go too |
+| | `unpath MOVEMENT`, `uncross MOVEMENT MOVEMENT` | Removes a movement with its points, or all the points of a pair. Their agreed times go too, and all that goes is printed |
 | | `agree ENDING STARTING SECONDS`, `unagree ENDING STARTING` | Enters the road authority's clearance time for one direction of a pair that crosses, from 1 to 99 s, or takes it back |
 | Plan | `cycle SECONDS` | Sets the cycle, and creates the plan if it's new |
 | | `stage STAGE MOVEMENT[=DEMAND] ...` | Adds a stage at the end, or replaces it where it is |
@@ -83,6 +83,8 @@ OK
 | | `transition FROM-PLAN TO-PLAN` | Charts a change of plans |
 
 A command is one line. `#` begins a comment at the start of a line or after white space, and anywhere else it's part of its word. A reply is any indented lines, and then `OK` or `ERR code: explanation`. A refused command saves nothing, but after `ERR unconfirmed` or no reply, the edit may have been saved, or may still be a moment later. A line that doesn't begin with a command closes the connection.
+
+Before their `OK`, `unpath` and `uncross` print each line of `show` that they removed, in `show`'s order, like `agree tram side 12 # removed`. Pasting those lines back restores every clearance time and agreed time, but no approval. An `ERR` comes with no such lines, even `ERR unconfirmed`, so keep a copy of `show` if the disk is in doubt.
 
 Any `ERR` in reply to `create`, `path`, `unpath`, `cross`, `uncross`, `agree` or `unagree` halts that connection, so the rest of a pasted script doesn't run. Until you type `resume`, every other command but `help` and `quit` gets `ERR halted`, with the command that was refused and its error. `resume` runs none of the skipped lines. It keeps the mode, but a skipped `create`, `geometry` or `plan` leaves none.
 
@@ -148,6 +150,7 @@ They begin with a command that has been read, and end with numbers and lights th
 These are only tested:
 - Reading commands, that an edit goes to the junction and plan that are open, and that a query looks up the junction and plans that were asked for.
 - That a valid edit is accepted.
+- What `unpath` and `uncross` print, also while others edit, and that it can be pasted back.
 - The order of the agreed times, their stars, and that what `show` prints of a geometry gives a new junction the same `clearances`. `slow/most_agreed_times.sh` enters as many as there can be.
 - That other refusals don't halt, what a halted connection replies, and that `resume` ends the halt.
 - The printed text. For generated junctions with decimal speeds and distances and with agreed times, the `clearances` and `timing` tables are checked by a separate calculation, each second of the charts is checked against the timing tables and `stretch` lists, and the `signals` table and its `overloaded` line against the chart.

@@ -85,7 +85,15 @@ pub fn ring() -> Bench {
 
 // Runs each line of a script, and expects it to be accepted.
 pub fn Bench.enter(edit self, script: Str) {
-  for line in script.lines() { expect (line, @send(line)[..]) == (line, "") }
+  for line in script.lines() {
+    expect (line, without_removals(line, @send(line))[..]) == (line, "")
+  }
+}
+
+// Returns a command's reply, less the lines that unpath and uncross print of what they removed.
+pub fn without_removals(command: Str, reply: Str) -> Text {
+  if command.cut(' ').0 is not "unpath" | "uncross" { return reply }
+  reply.lines().filter(line => not line.ends_with(" # removed")).join("\n")
 }
 
 // Returns what the command prints, or the reason that it's refused.
@@ -94,13 +102,13 @@ pub fn Bench.send(edit self, line: Str) -> Text {
 }
 
 fn Bench.run(edit self, line: Str) -> Text {
-  words = line.words().list()
+  words = protocol.command_words(line)
   verb = Verb.from_name(words[0]) else panic("not a command")
   match protocol.parse(@mode, verb, words[1..]) {
     :quit | :resume => {}
     :enter(mode) => @mode = mode
     :query(query) => return queries.run(@state, query).join("\n")
-    :change(change) => changes.apply(edit @state, change)
+    :change(change) => return changes.apply(edit @state, change).join("\n")
   }
 
   ""

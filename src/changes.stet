@@ -1,11 +1,14 @@
 // The commands that write. Each edits a draft of the State, which is discarded if it's refused.
 import ./geometry
+import ./geometry_text
 import ./junction { differs_only_in_plan, is_plan_edited, Junction }
 import ./names { Name }
 import ./protocol { Change }
 import ./state { State }
 
-pub fn apply(edit state: State, change: Change) {
+// Returns the lines to print once the change is saved. They come from the same draft, so no other
+// engineer's edit can get in between.
+pub fn apply(edit state: State, change: Change) -> List<Text> {
   // The store's rules can't see the command, so these tie what's saved to what was asked for.
   claim if fails { identical(state, old state) }
   claim state.junctions.differs_only_at(old state.junctions, junction_of(change))
@@ -22,12 +25,19 @@ pub fn apply(edit state: State, change: Change) {
 
   match change {
     :create(junction) => state.create_junction(junction)
+    :geometry(junction, step) if step is :remove_path(_) | :uncross(_, _) => {
+      before = state.junction(junction).geometry
+      state.edit_junction(junction, site => site.edit_geometry(step))
+      return geometry_text.removed(before, state.junction(junction).geometry)
+    }
     :geometry(junction, step) => state.edit_junction(junction, site => site.edit_geometry(step))
     :plan(id, step) => state.edit_junction(id.junction, site => site.edit_plan(id.plan, step))
     :approve(id, revision) =>
       state.edit_junction(id.junction, site => site.approve(id.plan, revision))
     :discard(id) => state.edit_junction(id.junction, site => site.discard_plan(id.plan))
   }
+
+  []
 }
 
 spec fn junction_of(change: Change) -> Name {

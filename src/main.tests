@@ -18,7 +18,9 @@ fn send(connection: Str, line: Str) -> Text {
 
 // Sends each line of a script, and expects it to be accepted.
 fn enter(connection: Str, script: Str) {
-  for line in script.lines() { expect send(connection, line) == "OK" }
+  for line in script.lines() {
+    expect bench.without_removals(line, send(connection, line)) == "OK"
+  }
 }
 
 // ## The connection
@@ -87,8 +89,12 @@ test "each line of a pasted script is answered before the next one is saved" {
     set_disk_fault(:slow(1s))
     expect send("ann", "cross main 9 trma 9\nresume\nunpath side\nunpath walk")
       == "ERR missing: there is no movement trma\nOK"
-    for _ in 0..2 {
-      expect write_bytes("ann", "", 10s).bytes().utf8_lossy() == "OK\n"
+    for removed in [
+      ["path side vehicle 36 40 6", "cross main 18 side 12", "cross tram 20 side 16"],
+      ["path walk pedestrian 4.32 5.4 12", "cross main 4 walk 3", "cross tram 4 walk 7.5"],
+    ] {
+      expect write_bytes("ann", "", 10s).bytes().utf8_lossy()
+        == removed.map(line => "  {line} # removed\n").join("") + "OK\n"
     }
   })
 }
@@ -725,6 +731,7 @@ test "while others edit too, each line is either still there or printed by the o
     ]
     replies = simulate(only: [], () => tasks.map(edits, ((who, line)) => send(who, line)))
 
+    enter("ann", "resume")  // Her point is refused if the tram has already gone.
     var found = printed_rows("ann", "show")
     for i, reply in replies {
       if i < 2 and reply == "OK" { entered.push(edits[i].1) }

@@ -3,7 +3,8 @@ import unicode
 import ./chart
 import ./chart_text
 import ./clearance
-import ./geometry { Geometry, Hundredths }
+import ./geometry { Geometry }
+import ./geometry_text
 import ./junction { Junction }
 import ./names { Name }
 import ./plan { Plan }
@@ -17,7 +18,7 @@ pub fn run(state: State, query: Query) -> List<Text> {
   match query {
     :help => columns(Verb.all.map(verb => ["{verb.modes}:", verb.usage]))
     :junctions => state.junctions.all().keys().map(name => "{name}")
-    :geometry(junction) => geometry_commands(state.junction(junction).geometry)
+    :geometry(junction) => geometry_text.commands(state.junction(junction).geometry)
     :clearances(junction) => clearance_table(state.junction(junction).geometry)
     :plans(junction) => plan_headings(state.junction(junction))
     :plan(id) => plan_commands(state.junction(id.junction).plan(id.plan))
@@ -31,24 +32,6 @@ pub fn run(state: State, query: Query) -> List<Text> {
     :transition(junction, from, to) => transition_chart(state.junction(junction), from, to)
   }
 }
-
-// Prints a geometry as the commands that would enter it again.
-fn geometry_commands(layout: Geometry) -> List<Text> {
-  paths = layout.movements.map((name, movement) => {
-    speeds = "{number(movement.clearing_speed)} {number(movement.entering_speed)}"
-    "path {name} {movement.kind.name} {speeds} {number(movement.length)}"
-  })
-
-  crossings = layout.crossings.map(crossing => {
-    points = [crossing.first, crossing.second].map(at => "{at.movement} {number(at.distance)}")
-    "cross {points.join(" ")}"
-  })
-
-  agreed = layout.agreed.map((pair, seconds) => "agree {pair.0} {pair.1} {seconds}")
-  paths + crossings + agreed
-}
-
-fn number(value: Hundredths) -> Text { value.text().without_trailing_zeros() }
 
 // Prints a plan as the commands that would enter it again.
 fn plan_commands(entered: Plan) -> List<Text> {

@@ -41,7 +41,10 @@ pub fn handle_connection(edit connection: listener.Connection) {
     verb = Verb.from_name(first_word)
       else return connection.send("ERR unknown: not a command; reconnect and try help\n")
 
-    reply = session.run(verb, words[1..]) catch Refusal(reason) { "ERR {reason.message()}\n" }
+    reply = accepted(session.run(verb, words[1..])) catch Refusal(reason) {
+      "ERR {reason.message()}\n"
+    }
+
     connection.send(reply)
     connection.flush()  // Or the reply would wait until the rest of a pasted script is saved.
   }
@@ -54,8 +57,13 @@ spec fn is_resumed_since_each_refusal() -> Bool {
   }
 }
 
-// Returns the reply to a command that's accepted.
-fn Session.run(edit self, verb: Verb, arguments: [Str]) -> Text {
+// The lines are indented, so that none can be taken for the OK or ERR that ends a reply.
+fn accepted(lines: [Text]) -> Text {
+  lines.map(line => "  {line}".trim_end() + "\n").join("") + "OK\n"
+}
+
+// Returns the lines that a command prints, if it's accepted.
+fn Session.run(edit self, verb: Verb, arguments: [Str]) -> List<Text> {
   claim if fails Refusal(_) and verb.halts_if_refused() { @halt is not none }
   claim if old @halt is not none and (fails or verb is not :resume) { @halt is not none }
 
@@ -82,7 +90,7 @@ fn Session.run(edit self, verb: Verb, arguments: [Str]) -> Text {
   }
 }
 
-fn Session.obey(edit self, request: Request) -> Text {
+fn Session.obey(edit self, request: Request) -> List<Text> {
   match request {
     :quit => @has_quit = true
     :resume => @halt = none
@@ -91,20 +99,18 @@ fn Session.obey(edit self, request: Request) -> Text {
       @mode = next
     }
     :query(query) => return answer(query)
-    :change(change) => save(change)
+    :change(change) => return save(change)
   }
 
-  "OK\n"
+  []
 }
 
-// The lines are indented, so that none can be taken for the OK or ERR that ends a reply.
-fn answer(query: Query) -> Text {
+fn answer(query: Query) -> List<Text> {
   state = database.state()
-  lines = cores.compute(() => queries.run(state, query)) else fail listener.EndReason.aborted
-  lines.map(line => "  {line}".trim_end() + "\n").join("") + "OK\n"
+  cores.compute(() => queries.run(state, query)) else fail listener.EndReason.aborted
 }
 
-fn save(change: Change) {
+fn save(change: Change) -> List<Text> {
   database.change(
     rules.no_caller(),
     (state, _) => changes.apply(edit state, change),
