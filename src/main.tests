@@ -329,6 +329,35 @@ test "a change of mode that's refused as halted leaves no mode" {
   })
 }
 
+test "a script with a mistyped stage doesn't go on to a timing that looks whole" {
+  with_server(() => {
+    enter("ann", bench.readme_example)
+    stages = "stage A main=600 tram\nstage B side=300 walk\nstage C main=3OO"
+    replies = paste("ann", "plan Ring night\ncycle 70\n{stages}\ntiming\napprove 1")
+    error = "invalid: expected a demand from 0 to 100000 an hour"
+    halted = "ERR halted: stage C main=3OO failed with {error}; type resume to go on"
+    expect replies == ["OK", "OK", "OK", "OK", "ERR {error}", halted, halted]
+
+    enter("ann", "resume\nstage C main=300")
+    for (line, expected) in [
+      ("cycle 6O", "ERR invalid"),
+      ("stage D main side", "ERR conflict"),
+      ("unstage Z", "ERR missing"),
+      ("stretch bus", "ERR missing"),
+      ("unstretch now", "ERR usage"),
+      ("discard now", "ERR usage"),
+    ] {
+      expect_codes("ann", [(line, expected), ("timing", "ERR halted"), ("resume", "OK")])
+    }
+
+    expect_codes("ann", [
+      ("approve 1", "ERR stale"),
+      ("suggest 0", "ERR invalid"),
+      ("cycle 70", "OK"),
+    ])
+  })
+}
+
 test "a halt ends with its connection, and doesn't echo control characters" {
   with_server(() => {
     replies = paste("ann", "create \u{1b}[2J\njunctions")
