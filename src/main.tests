@@ -5,6 +5,7 @@ import server/scenarios {
   write_bytes, DiskFault,
 }
 import ./bench { day_plan, ring_geometry }
+import ./protocol
 
 with scenarios
 
@@ -394,12 +395,13 @@ fn check_halting(line: Str, edit cause: (Text, Text)?) {
   if line == "resume" {
     expect reply == "OK"
     cause = none
-  } else if verb is "create" | "path" | "unpath" | "cross" | "uncross" | "agree" | "unagree" {
+  } else if verb is "create" | "path" | "unpath" | "cross" | "uncross" | "agree" | "unagree"
+      or verb is "cycle" | "stage" | "unstage" | "stretch" | "unstretch" | "discard" {
     if reply.strip_prefix("ERR ") is some(error) { cause = (line, error) }
   }
 }
 
-test "any script is halted exactly from a refused create or geometry edit until resume" (
+test "any script is halted exactly from a refused create or edit until resume" (
   script: [ScriptLine; 40],
 ) {
   with_server(() => {
@@ -422,9 +424,17 @@ test "an edit that the disk couldn't take halts too, even once the disk is well 
     "uncross a b",
     "agree b a 9",
     "unagree a b",
+    "cycle 61",
+    "stage B b",
+    "unstage A",
+    "stretch b",
+    "unstretch",
+    "discard",
   )
   with_server(() => {
     enter("ann", "{two_paths}\ncross a 18 b 12\nagree a b 12")
+    enter("ann", "plan X day\ncycle 60\nstage A a\nstretch a")
+    if protocol.Verb.from_name(line.cut(' ').0)?.modes != "plan" { enter("ann", "geometry X") }
     set_disk_fault(fault)
     expect code(send("ann", line)) == error
     set_disk_fault(:ok)

@@ -95,6 +95,11 @@ pub fn command_words(line: Str) -> List<Str> {
 }
 
 pub fn parse(mode: Mode, verb: Verb, arguments: [Str]) -> Request {
+  // No edit, even one that's added later, can be refused and leave its script running.
+  claim if succeeds and result is :change(change) {
+    change is :approve(_, _) or verb.halts_if_refused()
+  }
+
   match (verb, arguments) {
     (:help, []) => :query(:help)
     (:quit, []) => :quit

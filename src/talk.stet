@@ -24,7 +24,7 @@ pub const options: listener.Options = listener.Options {
 type Session { mode: Mode = :top, halt: Halt? = none, has_quit: Bool = false }
 
 pub fn handle_connection(edit connection: listener.Connection) {
-  // After a refused create or geometry edit, nothing is saved until a resume has been accepted.
+  // After a refused create or edit, nothing is saved until a resume has been accepted.
   claim before save(_) { is_resumed_since_each_refusal() }
   claim never uses saved_state.Database.change except [save]
 
@@ -51,10 +51,12 @@ pub fn handle_connection(edit connection: listener.Connection) {
 }
 
 spec fn is_resumed_since_each_refusal() -> Bool {
-  after Session.run(_, verb, _) failed _ {
-    verb is not :create | :path | :unpath | :cross | :uncross | :agree | :unagree
-      or Session.run(_, :resume) returned _
-  }
+  after Session.run(_, verb, _) failed _ { not is_edit(verb) or Session.run(_, :resume) returned _ }
+}
+
+spec fn is_edit(verb: Verb) -> Bool {
+  verb is :create | :path | :unpath | :cross | :uncross | :agree | :unagree
+    or verb is :cycle | :stage | :unstage | :stretch | :unstretch | :discard
 }
 
 // The lines are indented, so that none can be taken for the OK or ERR that ends a reply.
@@ -64,7 +66,7 @@ fn accepted(lines: [Text]) -> Text {
 
 // Returns the lines that a command prints, if it's accepted.
 fn Session.run(edit self, verb: Verb, arguments: [Str]) -> List<Text> {
-  claim if fails Refusal(_) and verb.halts_if_refused() { @halt is not none }
+  claim if fails Refusal(_) and is_edit(verb) { @halt is not none }
   claim if old @halt is not none and (fails or verb is not :resume) { @halt is not none }
 
   // Once a command has named a junction, no other is left open.
