@@ -11,7 +11,7 @@
 5. A plan fills its cycle exactly, every movement gets green in it, and a busier stage never gets less green than a quieter one.
 6. An edit that was confirmed is never lost, and one that was refused changes nothing.
 7. A command changes only the junction that its connection named last, and no junction is ever removed or replaced.
-8. After a refused `create` or geometry edit, nothing more from that connection is saved or approved until `resume`.
+8. After a refused `create`, geometry edit or plan edit, nothing more from that connection is saved or approved until `resume`.
 9. A plan that's shown as approved has exactly the lights and clearance times that were approved.
 10. Rules 1 and 2 hold for stretched greens too, and stretching takes no green from any signal.
 11. `signals` gives exactly the chart's greens, and never understates a load.

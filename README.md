@@ -86,7 +86,7 @@ A command is one line. `#` begins a comment at the start of a line or after whit
 
 Before their `OK`, `unpath` and `uncross` print each line of `show` that they removed, in `show`'s order, like `agree tram side 12 # removed`. Pasting those lines back restores every clearance time and agreed time, but no approval. An `ERR` comes with no such lines, even `ERR unconfirmed`, so keep a copy of `show` if the disk is in doubt.
 
-Any `ERR` in reply to `create`, `path`, `unpath`, `cross`, `uncross`, `agree` or `unagree` halts that connection, so the rest of a pasted script doesn't run. Until you type `resume`, every other command but `help` and `quit` gets `ERR halted`, with the command that was refused and its error. `resume` runs none of the skipped lines. It keeps the mode, but a skipped `create`, `geometry` or `plan` leaves none.
+Any `ERR` in reply to `create`, a geometry edit (`path`, `unpath`, `cross`, `uncross`, `agree`, `unagree`) or a plan edit (`cycle`, `stage`, `unstage`, `stretch`, `unstretch`, `discard`) halts that connection, so the rest of a pasted script doesn't run. A refused `approve` or query doesn't. Until you type `resume`, every other command but `help` and `quit` gets `ERR halted`, with the command that was refused and its error. `resume` runs none of the skipped lines. It keeps the mode, but a skipped `create`, `geometry` or `plan` leaves none.
 
 ## Approval and new releases
 A plan counts as approved only while every light of its chart, and every clearance time of its junction, is what it was when it was approved. That's checked whenever its approval is printed, so `plans` can take a few seconds on a junction that's filled to every limit. If a new release changes one of those, or leaves the plan with no timing, the plan is "not approved". It keeps its revision, and `approve` works as usual.
@@ -142,7 +142,7 @@ A last line, such as `overloaded: main side`, names any signals whose load is ov
 - **Approved times.** `approve` saves a fingerprint of the chart's lights and the junction's clearance times. A plan counts as approved exactly if it has a chart, and the same fingerprint now.
 - **Saved junctions.** A command changes only the junction that it names, and one about a plan changes only that plan. None removes or replaces a junction, and one that's refused changes nothing. `ERR unconfirmed` isn't a refusal: that edit may have been saved.
 - **Modes.** Any `create` leaves no mode, and a `geometry` or `plan` leaves none on another junction than its own.
-- **Halting.** After an `ERR` to `create` or a geometry edit, that connection saves nothing until a `resume` has been accepted.
+- **Halting.** After an `ERR` to `create`, a geometry edit or a plan edit, that connection saves nothing until a `resume` has been accepted.
 
 ### Where the proofs stop
 They begin with a command that has been read, and end with numbers and lights that are still to be printed, or with a change that's handed to Stet's store. They take the store's word for what it does, and don't rule out a panic or an endless loop. Nothing can tell whether the geometry that was entered matches the street.

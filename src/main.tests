@@ -283,7 +283,12 @@ test "an engineer mends a halted script, and no later slip touches the plan that
     expect send("ann", "clearances").words().list().join(" ").ends_with("a b a - 5 b 4 - OK")
 
     enter("ann", "plan X day\ncycle 60")
-    expect_codes("ann", [("cycle 6#0", "ERR invalid"), ("stage A a=600 b=300", "ERR conflict")])
+    expect_codes("ann", [
+      ("cycle 6#0", "ERR invalid"),
+      ("resume", "OK"),
+      ("stage A a=600 b=300", "ERR conflict"),
+      ("resume", "OK"),
+    ])
     enter("ann", "stage A a=600\nstage B b=300\napprove 6")
     approved = "  plan day: cycle 60 s, revision 6, approved"
     timing = send("ann", "timing")
@@ -520,8 +525,11 @@ test "an engineer stretches a plan, and its list and approval outlive a restart"
       ("suggest 0", "ERR invalid"),
       ("suggest 101", "ERR invalid"),
       ("stretch bus", "ERR missing"),
+      ("resume", "OK"),
       ("stretch main main", "ERR invalid"),
+      ("resume", "OK"),
       ("stretch", "ERR usage"),
+      ("resume", "OK"),
       ("unstretch", "OK"),
     ])
     expect stored_rows("junctions") == saved
@@ -934,10 +942,7 @@ data ModelJunction {
 // Takes an action on both the model and the server, and compares their answers.
 fn ModelJunction.act(edit self, action: Action) {
   match action {
-    :create => {
-      expect @command(none, "create {@site.name}") == "ERR exists"
-      enter("ann", "resume")
-    }
+    :create => expect @command(none, "create {@site.name}") == "ERR exists"
     :set_length(extra) => {
       length = 35 + extra
       expect @command(none, "path tram tram 25 30 {length}") == "OK"
@@ -987,7 +992,9 @@ fn ModelJunction.revise(edit self, shifts: [Shift]) {
 // Sends a line in a plan's mode, or else in geometry mode. Returns OK, or ERR and its code.
 fn ModelJunction.command(self, shift: Shift?, line: Str) -> Text {
   enter("ann", shift.map(it => "plan {@site.name} {it.name}") else "geometry {@site.name}")
-  code(send("ann", line))
+  reply = code(send("ann", line))
+  if reply.starts_with("ERR") { enter("ann", "resume") }
+  reply
 }
 
 fn ModelJunction.expect_on_server(self) {

@@ -67,9 +67,10 @@ pub type Change =
 
 pub fn Verb.names_junction(self) -> Bool { self is :create | :geometry | :plan }
 
-// If one of these is refused, the junction isn't the one that the rest of a script was written for.
+// If one of these is refused, the junction or plan isn't what the rest of a script was written for.
 pub fn Verb.halts_if_refused(self) -> Bool {
   self is :create | :path | :unpath | :cross | :uncross | :agree | :unagree
+    or self is :cycle | :stage | :unstage | :stretch | :unstretch | :discard
 }
 
 pub fn Verb.runs_while_halted(self) -> Bool { self is :help | :quit | :resume }
