@@ -913,6 +913,29 @@ test "a junction that was saved before there were agreed times has none, and sta
   })
 }
 
+// README.md's example and junction Z with every plan approved, from before plain changeovers.
+const before_plain_changeovers: [u8] = embed "../test/data/before_plain_changeovers.journal"
+
+test "of the plans saved before plain changeovers, only one whose lights change loses approval" {
+  with_server_on(before_plain_changeovers, () => {
+    enter("ann", "geometry Ring")
+    expect printed_rows("ann", "plans") == [
+      "plan day: cycle 60 s, revision 11, approved",
+      "plan evening: cycle 50 s, revision 15, approved",
+    ]
+
+    chart = printed_rows("ann", "transition day evening")
+    expect ["main", "side", "tram", "walk"].map(signal => greens_in(chart, signal))
+      == ["0-30 68-87", "40-50 92-100", "0-30 60-68", "40-50 92-100"]
+
+    enter("ann", "plan Z p")
+    for status in ["not approved", "approved"] {
+      expect printed_rows("ann", "plans") == ["plan p: cycle 70 s, revision 8, {status}"]
+      enter("ann", "approve 8")
+    }
+  })
+}
+
 // ## A model of revisions and approvals
 
 type Site = north | south

@@ -76,6 +76,64 @@ test "in a cycle that has room, no stage is held back" {
     """
 }
 
+// Returns the lines that a table has below its headings, with single spaces.
+fn rows(edit console: Bench, query: Str) -> List<Text> {
+  console.send(query).lines()[2..].map(line => line.words().list().join(" "))
+}
+
+const long_agreed_time = """
+  create Y
+  geometry Y
+  path a vehicle 36 50 6
+  path b vehicle 36 50 6
+  path c vehicle 36 50 6
+  cross a 18 b 12
+  cross a 18 c 12
+  cross b 18 c 12
+  agree a c 30
+  plan Y p
+  cycle 60
+  stage A a=300
+  stage B b=600
+  stage C c=300
+  """
+
+test "an agreed time that the greens already keep takes nothing from them" {
+  var console = Bench(long_agreed_time)
+  expect rows(edit console, "signals")
+    == ["a 300 12 84% 0-12", "b 600 23 87% 17-40", "c 300 11 91% 45-56"]
+  expect console.send("suggest 100") == "cycle 54"
+}
+
+test "changeovers are longer only where plain ones would cut a clearance time short" {
+  (cycle, greens) = each((54, "0-10 15-35 40-50"), (53, "0-8 13-24 41-49"))
+  var console = Bench("{long_agreed_time}\ncycle {cycle}")
+  expect rows(edit console, "signals")[..3].filter_map(row => row.words().last()).join(" ")
+    == greens
+
+  console.enter("cycle 49")
+  expect console.send("timing") == "cycle-too-short: these stages need a cycle of at least 50 s"
+}
+
+test "the end of a cycle doesn't wait for a clearance time that the next green outlasts" {
+  var console = Bench("""
+    create Z
+    geometry Z
+    path car vehicle 36 50 6
+    path tram tram 25 30 35
+    path walk pedestrian 4.32 5.4 20
+    cross tram 4 walk 7.5
+    plan Z p
+    cycle 70
+    stage A car=900
+    stage B tram=12
+    stage C walk
+    """)
+  expect rows(edit console, "timing") == ["A 900 0 50 0", "B 12 50 8 4", "C 0 62 8 0"]
+  expect console.send("transition p p").lines()[2].ends_with("p starts at second 70")
+  expect console.send("suggest 100") == "cycle 40"
+}
+
 test "a plan that no longer fits the geometry has no timing" {
   (change, reason) = each(
     ("cross main 9 tram 9", "conflict: main and tram cross, but are both in stage A"),
