@@ -386,6 +386,82 @@ test "the timing table fills the cycle, keeps each clearance time and shares gre
   }
 }
 
+fn Site.longest_time(self, ending: Phase, starting: Phase) -> Int {
+  ending.ids.flat_map(a => starting.ids.filter_map(b => @clearance_time(a, b))).max() else 0
+}
+
+// Returns the stages with greens of 8 s, and these changeovers.
+fn hurry(phases: [Phase], changeovers: [Int]) -> List<Phase> {
+  List.filled_by(phases.size, i => Phase { ..phases[i], green: 8, changeover: changeovers[i] })
+}
+
+fn Site.plain_changeovers(self, phases: [Phase]) -> List<Int> {
+  List.filled_by(phases.size, i => @longest_time(phases[i], phases[(i + 1) % phases.size]))
+}
+
+// Between greens of 8 s, each stage is put off a second at a time until no other is in its way.
+fn Site.padded_changeovers(self, phases: [Phase], cycle: Int) -> List<Int> {
+  gaps = phases.map(ending => phases.map(starting => @longest_time(ending, starting)))
+  var starts = List.filled(phases.size, 0), has_moved = true
+  while replace(edit has_moved, false) {
+    for i, row in gaps {
+      for j, gap in row {
+        while starts[j] + (if j > i { 0 } else { cycle }) < starts[i] + 8 + gap {
+          starts[j] += 1
+          has_moved = true
+        }
+      }
+    }
+  }
+
+  var changeovers = List.filled_by(phases.size - 1, i => starts[i + 1] - starts[i] - 8) + [0]
+  while not @allows(hurry(phases, changeovers)) { changeovers[phases.size - 1] += 1 }
+  changeovers
+}
+
+// Fills the cycle with the best of all the seconds of green that the stages could ask for.
+fn fill(phases: [Phase], changeovers: [Int], cycle: Int) -> List<Phase>? {
+  var filled = hurry(phases, changeovers)
+  spare = try Size.of(cycle - filled.sum(it => it.green + it.changeover))
+  var bids = List<(F64, Int, Int)>()
+  for i, phase in phases {
+    for green in 8..8 + spare {
+      bids.push((-F64(phase.demand) / F64(2 * green + 1), green, i))
+    }
+  }
+
+  for (_, _, i) in bids.sorted_by(bid => bid).first_items(spare) { filled[i].green += 1 }
+  for i in 1..filled.size {
+    filled[i].start = filled[i - 1].start + filled[i - 1].green + filled[i - 1].changeover
+  }
+
+  filled
+}
+
+test "changeovers are plain wherever that's safe, and padded ones give no stage more green" (
+  streams: [Stream; movement_count],
+  meetings: [Meeting; 7],
+  deals: Deals,
+  wish: Wish,
+  more: u8,
+) {
+  site = Site(streams, meetings, deals)
+  var console = site.console()
+  short_cycle = site.enter_plan(edit console, "day", wish)
+  for cycle in [short_cycle - wish.slack, short_cycle, min(short_cycle + more, 600)] {
+    console.enter("cycle {cycle}")
+    phases = site.read_timing(console.send("timing"), wish)
+    padded = fill(phases, site.padded_changeovers(phases, cycle), cycle) else panic("it fits")
+    if fill(phases, site.plain_changeovers(phases), cycle) is some(plain) and site.allows(plain) {
+      expect phases == plain
+    } else {
+      expect phases == padded
+    }
+
+    for i, phase in phases { expect phase.green >= padded[i].green }
+  }
+}
+
 // A signal's unbroken green, and how far its plans would let it grow if nothing crossed it.
 data Go { id: Id, start: Int, end: Int, earliest: Int, latest: Int }
 

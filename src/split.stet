@@ -48,3 +48,18 @@ pub spec fn is_fair(demands: [Demand], greens: [Int]) -> Bool {
       and every j in 0..demands.size { demands[i] <= demands[j] or greens[i] >= greens[j] }
   }
 }
+
+// Every stage has its minimum, and no other has a better right to any second that it has beyond it.
+pub spec fn is_by_demand(demands: [Demand], greens: [Int]) -> Bool {
+  greens.size == demands.size and every i in 0..demands.size {
+    greens[i] >= min_green and every j in 0..demands.size {
+      greens[i] == min_green or comes_first(demands, i, greens[i] - 1, j, greens[j])
+    }
+  }
+}
+
+// Whether stage i gets a second before stage j does, while they have these greens.
+spec fn comes_first(demands: [Demand], i: Int, green: Int, j: Int, other: Int) -> Bool {
+  lead = demands[i] * (2 * other + 1) - demands[j] * (2 * green + 1)
+  lead > 0 or (lead == 0 and (green < other or (green == other and i < j)))
+}

@@ -44,6 +44,13 @@ pub fn build(entered: Plan, layout: Geometry, clearances: Clearances) -> Timing 
 
   claim if succeeds { timeline.has_only(result.periods, layout.movements.keys()) }
 
+  // If there's a safe way to divide the cycle by demand with plain changeovers, that's the timing.
+  claim every plain: List<Period> {
+    if succeeds and is_plain_run(plain, entered.stages, clearances, entered.cycle) {
+      have_same_times(result.periods, plain)
+    }
+  }
+
   // The plan fills its cycle. Each changeover, including the one that ends the cycle, is as short
   // as it is between the shortest greens, so every spare second has gone to a stage.
   claim if succeeds {
@@ -312,6 +319,35 @@ proof fn runs_keep_leads(stages: [Stage], clearances: Clearances, leads: Leads, 
       spacing.fits(leads, periods.map(period => period.start), cycle)
     }
   }
+}
+
+spec fn is_plain_run(
+  periods: [Period],
+  stages: [Stage],
+  clearances: Clearances,
+  cycle: Int,
+) -> Bool {
+  can_run(periods, stages, clearances, cycle)
+    and has_plain_changeovers(periods, cycle, clearances)
+    and is_divided_by_demand(periods, stages)
+}
+
+// Each changeover lasts just the longest clearance time from its stage to the next.
+spec fn has_plain_changeovers(periods: [Period], cycle: Int, clearances: Clearances) -> Bool {
+  last = periods.last() else return false
+  cycle - last.end == timeline.longest_clearance(clearances, last.movements, periods[0].movements)
+    and every i in 1..periods.size {
+      periods[i].start - periods[i - 1].end
+        == timeline.longest_clearance(clearances, periods[i - 1].movements, periods[i].movements)
+    }
+}
+
+spec fn is_divided_by_demand(periods: [Period], stages: [Stage]) -> Bool {
+  split.is_by_demand(stages.map(stage => stage.demand()), periods.map(it => it.end - it.start))
+}
+
+spec fn have_same_times(a: [Period], b: [Period]) -> Bool {
+  a.size == b.size and every i in 0..a.size { a[i].start == b[i].start and a[i].end == b[i].end }
 }
 
 spec fn have_same_changeovers(a: [Period], a_cycle: Int, b: [Period], b_cycle: Int) -> Bool {
