@@ -17,7 +17,7 @@
 11. `signals` gives exactly the chart's greens, and never understates a load.
 12. No chart cuts an agreed time short, across a cycle's end, in a change of plans or with stretching.
 13. What `show` prints of a geometry, pasted into a new junction, gives the same `clearances`.
-14. A junction with no agreed times has the answers and the saved approvals that it had before there were any.
+14. No stage gets less green than padded changeovers would give it.
 15. Pasting back what `unpath` or `uncross` has just printed restores every clearance time and agreed time.
 
 ## Other rules
@@ -29,8 +29,8 @@
 - Lines that are pasted back are new entries, so they go last among the paths, crossing points or agreed times of `show`.
 - An agreed time is from 1 to 99 s, for one direction of a pair that crosses. It outlives a new `path` or crossing point, and goes with `unagree`, the pair's `uncross` or either movement's `unpath`.
 - `agree` and `unagree` are geometry edits, so they withdraw approvals even if no clearance time moves. An agreed time that equals the geometry's has its star.
-- A changeover lasts for its longest clearance time, whether or not any signal is stretched into it. A movement that's in two stages in a row stays green between them.
-- Changeovers are sized as if every green were at its minimum, so they don't depend on demand. Where a clearance time outlasts a whole stage, that can leave more time than is needed. A stage is held back for a clearance time from the cycle before only if the plan wouldn't fit otherwise, and then every green is at its minimum.
+- A changeover's length doesn't depend on whether any signal is stretched into it. A movement that's in two stages in a row stays green between them.
+- With padded changeovers, a stage is held back for a clearance time from the cycle before only if the plan wouldn't fit otherwise, and then every green is at its minimum.
 - A `stretch` list may name any movement of the junction, even before it has a stage. The same names in another order are a change to the plan, since `show` prints them as entered.
 - If a movement on the `stretch` list is removed, it stays on the list, and the plan has no timing until that's mended.
 - A demand that's left out is 0. If all are 0, the stages share equally.

@@ -102,6 +102,11 @@ Approvals from releases that didn't have this check are withdrawn. Those release
 - **The cycle,** less its changeovers, is divided in proportion to the demand of each stage's busiest movement.
 - **A change of plans** follows the old plan's last stage. The new plan starts as soon as all clearance times allow.
 
+### Changeovers
+A plan is first tried with *plain* changeovers, each of which lasts just the longest clearance time from its stage to the next. If that fits, and keeps every clearance time, across the cycle's end too, it's the plan's timing.
+
+**Otherwise all of its changeovers are *padded*, and can be longer than its greens need.** They're then as long as they would be if every stage had 8 s of green and started as early as it could. Nothing in between is tried. That happens where a clearance time outlasts the stages that it spans, so one second of cycle or a small change of demand can take several seconds from the greens.
+
 ### Agreed times
 An agreed time takes the place of the derived one in every timing, chart and load, and `clearances` marks it with a star, like `12*`. `show` prints the agreed times last, in the order entered, and one that's replaced keeps its place. They stay when a path is entered again or a crossing point is added.
 

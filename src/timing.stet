@@ -51,9 +51,9 @@ pub fn build(entered: Plan, layout: Geometry, clearances: Clearances) -> Timing 
     }
   }
 
-  // The plan fills its cycle. Each changeover, including the one that ends the cycle, is as short
-  // as it is between the shortest greens, so every spare second has gone to a stage.
-  claim if succeeds {
+  // The plan fills its cycle. Unless its changeovers are plain, each is as short as it is between
+  // the shortest greens, including the one that ends the cycle.
+  claim if succeeds and not has_plain_changeovers(result.periods, result.cycle, clearances) {
     tightest(
       entered.stages,
       entered.stretched,
@@ -121,8 +121,7 @@ pub fn checked_leads(entered: Plan, layout: Geometry, clearances: Clearances) ->
   leads_between(entered.stages, clearances)
 }
 
-// The stages are first laid out with their shortest greens. The rest of the cycle then lengthens
-// those greens, which can only move two crossing movements further apart.
+// Plain changeovers leave the most green, so they're tried first.
 pub fn fill_cycle(entered: Plan, leads: Leads, clearances: ProofOnly<Clearances>) -> Timing {
   proved require are_checked_leads(leads, entered.stages, clearances)
   claim succeeds == is_long_enough(entered.cycle, entered.stages, clearances)
@@ -134,7 +133,7 @@ pub fn fill_cycle(entered: Plan, leads: Leads, clearances: ProofOnly<Clearances>
       and follows_stages(result.periods, entered.stages)
   }
 
-  claim if succeeds {
+  claim if succeeds and not has_plain_changeovers(result.periods, result.cycle, clearances) {
     tightest(entered.stages, entered.stretched, entered.cycle, leads, clearances) returns tight
       and have_same_changeovers(
         result.periods,
@@ -155,22 +154,64 @@ pub fn fill_cycle(entered: Plan, leads: Leads, clearances: ProofOnly<Clearances>
     }
   }
 
-  var periods = tightest(entered.stages, entered.stretched, entered.cycle, leads, clearances)
-  spec at_first = periods
-  tight_cycle = spacing.cycle_for(leads, periods.map(period => period.start))
-  prove tight_cycle == timeline.least_delay(clearances, periods, periods)
+  periods = with_plain_changeovers(entered, leads, clearances)
+    else with_padded_changeovers(entered, leads, clearances)
+  Timing { cycle: entered.cycle, periods }
+}
 
+// Each changeover only waits for the stage just before it. Returns none if that doesn't fit, or if
+// the greens in between are too short for a clearance time that spans them.
+fn with_plain_changeovers(
+  entered: Plan,
+  leads: Leads,
+  clearances: ProofOnly<Clearances>,
+) -> List<Period>? {
+  proved require are_checked_leads(leads, entered.stages, clearances)
+
+  last = leads.size - 1
+  var starts: List<Int> = [0]
+  for stage in 0..last { starts.push(starts[stage] + leads[stage][stage + 1]) }
+  tight_cycle = starts[last] + leads[last][0]
+  if tight_cycle > entered.cycle { return none }
+
+  tight = shortest_greens(entered.stages, entered.stretched, starts)
+  periods = share_out(entered, tight, tight_cycle, clearances)
+  if keeps_clearances(periods, leads, entered.cycle) { periods } else { none }
+}
+
+// The changeovers are long enough even between the shortest greens. Lengthening those greens can
+// only move two crossing movements further apart.
+fn with_padded_changeovers(
+  entered: Plan,
+  leads: Leads,
+  clearances: ProofOnly<Clearances>,
+) -> List<Period> {
+  proved require are_checked_leads(leads, entered.stages, clearances)
+
+  tight = tightest(entered.stages, entered.stretched, entered.cycle, leads, clearances)
+  tight_cycle = spacing.cycle_for(leads, tight.map(period => period.start))
+  prove tight_cycle == timeline.least_delay(clearances, tight, tight)
+  share_out(entered, tight, tight_cycle, clearances)
+}
+
+// Lengthens the shortest greens by demand, until they fill the plan's cycle.
+fn share_out(
+  entered: Plan,
+  tight: [Period],
+  tight_cycle: Int,
+  clearances: ProofOnly<Clearances>,
+) -> List<Period> {
+  var periods = copy tight
   greens = split.divide(entered.stages.map(stage => stage.demand()), entered.cycle - tight_cycle)
   for index, green in greens {
-    invariant can_repeat(
-      clearances,
-      periods,
-      tight_cycle + greens[..index].sum() - index * min_green,
-    )
+    invariant if can_repeat(clearances, tight, tight_cycle) {
+      can_repeat(clearances, periods, tight_cycle + greens[..index].sum() - index * min_green)
+    }
+
     invariant have_same_changeovers(
       periods,
       tight_cycle + greens[..index].sum() - index * min_green,
-      at_first,
+      tight,
       tight_cycle,
     )
     invariant every i, period in periods {
@@ -180,7 +221,17 @@ pub fn fill_cycle(entered: Plan, leads: Leads, clearances: ProofOnly<Clearances>
     periods = timeline.lengthen(periods, index, green - min_green)
   }
 
-  Timing { cycle: entered.cycle, periods }
+  periods
+}
+
+// Whether each stage has cleared by the next start of every other, in this cycle or the next.
+fn keeps_clearances(periods: [Period], leads: Leads, cycle: Cycle) -> Bool {
+  every i, ending in periods {
+    every j, starting in periods {
+      next_start = if j > i { starting.start } else { starting.start + cycle }
+      next_start - ending.end >= leads[i][j] - min_green
+    }
+  }
 }
 
 pub proof fn needs_shortest_cycle(

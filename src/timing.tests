@@ -66,7 +66,7 @@ test "the shortest cycle is the same, whichever stage it begins with" {
 }
 
 // Timings aren't saved, so other changeovers here would alter plans that are already approved.
-test "in a cycle that has room, no stage is held back" {
+test "in a cycle that has room, padded changeovers hold no stage back" {
   var console = Bench("{overlapping_clearances}\ncycle 90")
   console.enter("stage W walk\nstage C car=600\nstage T tram=12")
   expect console.send("timing").lines()[2..].join("\n") == """
