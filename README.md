@@ -136,7 +136,8 @@ A last line, such as `overloaded: main side`, names any signals whose load is ov
 - **Plans.** An accepted `cycle`, `stage`, `unstage`, `stretch` or `unstretch` is made as it was given, and the rest of the plan stays as it was, in order.
 - **Clearance times.** Two movements conflict exactly if they have a crossing point. In each direction, their time is the shortest whole number of seconds that covers the amber, is enough at every point, and is no less than any agreed time.
 - **Timings.** Each stage has its own movements, in the plan's order, and every movement has a stage. A stage has at least the shortest green, and a busier one never gets less than a quieter one.
-- **Changeovers.** Each is as long as it would be if every stage had the shortest green and started as early as it could. The rest of the cycle goes to the stages. So a changeover can be longer than the real greens need, where a clearance time spans a stage in between.
+- **Shares of green.** Each second beyond the shortest greens goes to the stage with the most demand for the green that it has.
+- **Changeovers.** They're plain whenever the cycle can safely be divided by demand that way. Otherwise each is as long as it would be if every stage had the shortest green and started as early as it could. The rest of the cycle goes to the stages, and no stage has less green than with padded changeovers.
 - **Plans with no timing.** A plan has none only if it's incomplete, names an unknown movement, has conflicting movements in one stage, or can't fit its stages safely into its cycle in any way. `ERR cycle-too-short` gives the shortest cycle that they fit into.
 - **What a chart shows.** Any plan that has a timing can be charted, as can a change between two such plans. Each signal has one row, with every second of green that the timings give it. It has more only if it's stretched, and then exactly what the two steps of stretching add.
 - **How long a chart runs.** A plan's chart lasts for one cycle, and a change of plans until the new plan's first cycle ends. The new plan starts as soon after the old one's last stage as the clearance times allow without stretching.
@@ -161,7 +162,7 @@ These are only tested:
 - The printed text. For generated junctions with decimal speeds and distances and with agreed times, the `clearances` and `timing` tables are checked by a separate calculation, each second of the charts is checked against the timing tables and `stretch` lists, and the `signals` table and its `overloaded` line against the chart.
 - Which error a refused command gets, and that `suggest` answers within 10 s. It takes about 2 s on the slowest junctions that were tried.
 - That the fingerprint, which is a SHA-256 hash, changes with any light or clearance time, and that other builds' data opens with the right approvals. `slow/other_builds.sh` tries that with real rebuilds.
-- The fixed times (amber, the 8 s of green, flashing, and red and amber), the order of the lights, and the exact shares of green.
+- The fixed times (amber, the 8 s of green, flashing, and red and amber), and the order of the lights.
 - That confirmed edits survive a crash, and that engineers can edit and approve at the same time.
 
 Ranges and limits are checked as each command runs. The store's rules in src/state.stet are proved, and are also checked before each change is saved.

@@ -8,11 +8,12 @@ pub type Demand = Int where 0 <= it <= 100_000  // In vehicles an hour.
 pub fn divide(demands: [Demand], spare: Size) -> List<Int> {
   require not demands.is_empty()
   claim result.size == demands.size and result.sum() == demands.size * min_green + spare
-  claim is_fair(demands, result)
+  claim is_fair(demands, result) and is_by_demand(demands, result)
 
   var greens = List.filled(demands.size, min_green)
   for dealt in 0..spare {
     invariant greens.size == demands.size and greens.sum() == demands.size * min_green + dealt
+    invariant is_by_demand(demands, greens)
 
     greens[neediest(demands, greens)] += 1
   }
@@ -27,11 +28,18 @@ fn neediest(demands: [Demand], greens: [Int]) -> Size {
   proved require every green in greens { green >= 0 }
   claim result < demands.size
   claim every i in 0..demands.size { demands[i] <= demands[result] or greens[i] > greens[result] }
+  claim every i in 0..demands.size {
+    i == result or comes_first(demands, result, greens[result], i, greens[i])
+  }
 
   var best: Size = 0
   for stage in 1..demands.size {
     invariant every i in 0..stage {
       demands[i] * (2 * greens[best] + 1) <= demands[best] * (2 * greens[i] + 1)
+    }
+
+    invariant every i in 0..stage {
+      i == best or comes_first(demands, best, greens[best], i, greens[i])
     }
 
     lead = demands[stage] * (2 * greens[best] + 1) - demands[best] * (2 * greens[stage] + 1)
@@ -62,4 +70,12 @@ pub spec fn is_by_demand(demands: [Demand], greens: [Int]) -> Bool {
 spec fn comes_first(demands: [Demand], i: Int, green: Int, j: Int, other: Int) -> Bool {
   lead = demands[i] * (2 * other + 1) - demands[j] * (2 * green + 1)
   lead > 0 or (lead == 0 and (green < other or (green == other and i < j)))
+}
+
+// Of two ways to divide by demand, one gives every stage at least as much as the other does.
+pub proof fn shares_grow_together(demands: [Demand], a: [Int], b: [Int]) {
+  require is_by_demand(demands, a), is_by_demand(demands, b)
+  claim every i in 0..demands.size {
+    every j in 0..demands.size { not (a[i] < b[i] and a[j] > b[j]) }
+  }
 }

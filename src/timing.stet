@@ -9,6 +9,8 @@ import ./spacing { Leads }
 import ./split
 import ./timeline { can_follow, is_safe, Period }
 
+part proofs/timing
+
 // One cycle, which begins with its first stage's green.
 pub data Timing { cycle: Cycle, periods: List<Period> }
 
@@ -69,6 +71,17 @@ pub fn build(entered: Plan, layout: Geometry, clearances: Clearances) -> Timing 
       )
   }
 
+  // Whichever changeovers it has, no stage has less green than with padded ones.
+  claim if succeeds {
+    with_padded_changeovers(
+      entered,
+      leads_between(entered.stages, clearances),
+      proof_only(clearances),
+    ) returns padded and has_no_longer_greens(padded, result.periods)
+  }
+
+  claim if succeeds { is_divided_by_demand(result.periods, entered.stages) }
+
   // A plan is refused only if it's incomplete, a stage can't be green, it stretches a movement
   // that's gone, or there's no safe way at all to run its stages in its cycle. Then the engineer is
   // told the shortest cycle that has one.
@@ -121,7 +134,8 @@ pub fn checked_leads(entered: Plan, layout: Geometry, clearances: Clearances) ->
   leads_between(entered.stages, clearances)
 }
 
-// Plain changeovers leave the most green, so they're tried first.
+// Padded changeovers fit if any do, so they decide whether there's a timing. Plain ones leave more
+// green, and take their place wherever that's safe.
 pub fn fill_cycle(entered: Plan, leads: Leads, clearances: ProofOnly<Clearances>) -> Timing {
   proved require are_checked_leads(leads, entered.stages, clearances)
   claim succeeds == is_long_enough(entered.cycle, entered.stages, clearances)
@@ -143,19 +157,23 @@ pub fn fill_cycle(entered: Plan, leads: Leads, clearances: ProofOnly<Clearances>
       )
   }
 
-  claim if succeeds {
-    every i, period in result.periods {
-      period.stretched == entered.stretched
-        and period.green() >= min_green
-        and every j, other in result.periods {
-          entered.stages[i].demand() <= entered.stages[j].demand()
-            or period.green() >= other.green()
-        }
+  claim if succeeds { is_shared_out(result.periods, entered) }
+  claim every plain: List<Period> {
+    if succeeds and is_plain_run(plain, entered.stages, clearances, entered.cycle) {
+      have_same_times(result.periods, plain)
     }
   }
 
+  claim if succeeds {
+    with_padded_changeovers(entered, leads, clearances) returns padded
+      and has_no_longer_greens(padded, result.periods)
+  }
+
+  padded = with_padded_changeovers(entered, leads, clearances)
   periods = with_plain_changeovers(entered, leads, clearances)
-    else with_padded_changeovers(entered, leads, clearances)
+    else return Timing { cycle: entered.cycle, periods: padded }
+
+  proof plain_has_most_green(periods, padded, entered.stages, clearances, entered.cycle)
   Timing { cycle: entered.cycle, periods }
 }
 
@@ -167,16 +185,47 @@ fn with_plain_changeovers(
   clearances: ProofOnly<Clearances>,
 ) -> List<Period>? {
   proved require are_checked_leads(leads, entered.stages, clearances)
+  claim if result is some(periods) {
+    is_plain_run(periods, entered.stages, clearances, entered.cycle)
+      and is_shared_out(periods, entered)
+  }
+
+  claim every plain: List<Period> {
+    if is_plain_run(plain, entered.stages, clearances, entered.cycle) {
+      result is some(periods) and have_same_times(periods, plain)
+    }
+  }
 
   last = leads.size - 1
   var starts: List<Int> = [0]
-  for stage in 0..last { starts.push(starts[stage] + leads[stage][stage + 1]) }
+  for stage in 0..last {
+    invariant starts.size == stage + 1 and starts[0] == 0
+    invariant every i in 0..starts.size { 0 <= starts[i] <= starts[stage] }
+    invariant every i in 1..starts.size { starts[i] == starts[i - 1] + leads[i - 1][i] }
+    invariant every plain: List<Period> {
+      if can_run(plain, entered.stages, clearances, entered.cycle) {
+        starts[stage] <= plain[stage].start
+      }
+    }
+
+    starts.push(starts[stage] + leads[stage][stage + 1])
+  }
+
   tight_cycle = starts[last] + leads[last][0]
   if tight_cycle > entered.cycle { return none }
 
   tight = shortest_greens(entered.stages, entered.stretched, starts)
   periods = share_out(entered, tight, tight_cycle, clearances)
-  if keeps_clearances(periods, leads, entered.cycle) { periods } else { none }
+  prove has_plain_changeovers(periods, entered.cycle, clearances)
+  prove every plain: List<Period> {
+    if is_plain_run(plain, entered.stages, clearances, entered.cycle) {
+      have_same_times(periods, plain) and can_repeat(clearances, periods, entered.cycle)
+    }
+  } by {
+    changeovers_decide_times(periods, plain, entered.stages, entered.cycle)
+  }
+
+  if keeps_clearances(entered, periods, leads, clearances) { periods } else { none }
 }
 
 // The changeovers are long enough even between the shortest greens. Lengthening those greens can
@@ -187,6 +236,22 @@ fn with_padded_changeovers(
   clearances: ProofOnly<Clearances>,
 ) -> List<Period> {
   proved require are_checked_leads(leads, entered.stages, clearances)
+  claim succeeds == is_long_enough(entered.cycle, entered.stages, clearances)
+  claim succeeds == (spacing.earliest_starts(leads, entered.cycle) is not none)
+  claim if fails :cycle_too_short(shortest) { is_shortest(shortest, entered.stages, clearances) }
+  claim if succeeds {
+    can_run(result, entered.stages, clearances, entered.cycle) and is_shared_out(result, entered)
+  }
+
+  claim if succeeds {
+    tightest(entered.stages, entered.stretched, entered.cycle, leads, clearances) returns tight
+      and have_same_changeovers(
+        result,
+        entered.cycle,
+        tight,
+        timeline.least_delay(clearances, tight, tight),
+      )
+  }
 
   tight = tightest(entered.stages, entered.stretched, entered.cycle, leads, clearances)
   tight_cycle = spacing.cycle_for(leads, tight.map(period => period.start))
@@ -201,6 +266,17 @@ fn share_out(
   tight_cycle: Int,
   clearances: ProofOnly<Clearances>,
 ) -> List<Period> {
+  proved require follows_stages(tight, entered.stages), not tight.is_empty()
+  proved require every period in tight {
+    period.end - period.start == min_green and period.stretched == entered.stretched
+  }
+
+  claim is_shared_out(result, entered)
+  claim have_same_changeovers(result, entered.cycle, tight, tight_cycle)
+  claim if can_repeat(clearances, tight, tight_cycle) {
+    can_repeat(clearances, result, entered.cycle)
+  }
+
   var periods = copy tight
   greens = split.divide(entered.stages.map(stage => stage.demand()), entered.cycle - tight_cycle)
   for index, green in greens {
@@ -218,20 +294,55 @@ fn share_out(
       period.end - period.start == if i < index { greens[i] } else { min_green }
     }
 
+    invariant follows_stages(periods, entered.stages)
+    invariant every period in periods { period.stretched == entered.stretched }
+
     periods = timeline.lengthen(periods, index, green - min_green)
   }
 
+  prove periods.map(it => it.end - it.start) == greens
   periods
 }
 
 // Whether each stage has cleared by the next start of every other, in this cycle or the next.
-fn keeps_clearances(periods: [Period], leads: Leads, cycle: Cycle) -> Bool {
-  every i, ending in periods {
-    every j, starting in periods {
-      next_start = if j > i { starting.start } else { starting.start + cycle }
-      next_start - ending.end >= leads[i][j] - min_green
+fn keeps_clearances(
+  entered: Plan,
+  periods: [Period],
+  leads: Leads,
+  clearances: ProofOnly<Clearances>,
+) -> Bool {
+  proved require are_checked_leads(leads, entered.stages, clearances)
+  proved require is_shared_out(periods, entered)
+  claim result == can_repeat(clearances, periods, entered.cycle)
+
+  for i, ending in periods {
+    invariant every done in 0..i {
+      every j in 0..periods.size {
+        timeline.are_apart(
+          clearances,
+          periods[done],
+          periods[j],
+          if j > done { 0 } else { entered.cycle },
+        )
+      }
+    }
+
+    for j, starting in periods {
+      invariant every done in 0..j {
+        timeline.are_apart(
+          clearances,
+          ending,
+          periods[done],
+          if done > i { 0 } else { entered.cycle },
+        )
+      }
+
+      next_start = starting.start + if j > i { 0 } else { entered.cycle }
+      if next_start - ending.end < leads[i][j] - min_green { return false }
     }
   }
+
+  true
 }
 
 pub proof fn needs_shortest_cycle(
@@ -393,12 +504,30 @@ spec fn has_plain_changeovers(periods: [Period], cycle: Int, clearances: Clearan
     }
 }
 
+// The periods are the plan's stages, and a busier one never has less green than a quieter one.
+spec fn is_shared_out(periods: [Period], entered: Plan) -> Bool {
+  follows_stages(periods, entered.stages)
+    and is_divided_by_demand(periods, entered.stages)
+    and every i, period in periods {
+      period.stretched == entered.stretched
+        and period.end - period.start >= min_green
+        and every j, other in periods {
+          entered.stages[i].demand() <= entered.stages[j].demand()
+            or period.end - period.start >= other.end - other.start
+        }
+    }
+}
+
 spec fn is_divided_by_demand(periods: [Period], stages: [Stage]) -> Bool {
   split.is_by_demand(stages.map(stage => stage.demand()), periods.map(it => it.end - it.start))
 }
 
 spec fn have_same_times(a: [Period], b: [Period]) -> Bool {
   a.size == b.size and every i in 0..a.size { a[i].start == b[i].start and a[i].end == b[i].end }
+}
+
+spec fn has_no_longer_greens(a: [Period], b: [Period]) -> Bool {
+  a.size == b.size and every i in 0..a.size { a[i].end - a[i].start <= b[i].end - b[i].start }
 }
 
 spec fn have_same_changeovers(a: [Period], a_cycle: Int, b: [Period], b_cycle: Int) -> Bool {

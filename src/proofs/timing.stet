@@ -1,0 +1,61 @@
+// The lemmas that compare two ways to run the same stages.
+part of timing
+
+spec fn has_no_longer_gaps(a: [Period], b: [Period]) -> Bool {
+  0 < a.size == b.size
+    and a[0].start == b[0].start
+    and every i in 1..a.size { a[i].start - a[i - 1].end <= b[i].start - b[i - 1].end }
+}
+
+// With nothing longer than in `b`, a second that `a` gains is never lost again.
+proof fn stays_ahead(a: [Period], b: [Period], index: Int) {
+  require has_no_longer_gaps(a, b), has_no_longer_greens(a, b), 0 <= index < a.size
+  claim a[index].start <= b[index].start
+  claim every i in 0..index + 1 {
+    b[index].end - a[index].end >= (b[i].end - b[i].start) - (a[i].end - a[i].start)
+  }
+
+  if index > 0 { stays_ahead(a, b, index - 1) }
+}
+
+// What the changeovers don't take goes to the stages, and takes no second from any of them.
+proof fn short_gaps_leave_more_green(a: [Period], b: [Period], stages: [Stage]) {
+  require has_no_longer_gaps(a, b), a[a.size - 1].end >= b[b.size - 1].end
+  require is_divided_by_demand(a, stages), is_divided_by_demand(b, stages)
+  claim has_no_longer_greens(b, a)
+
+  split.shares_grow_together(
+    stages.map(stage => stage.demand()),
+    a.map(it => it.end - it.start),
+    b.map(it => it.end - it.start),
+  )
+  if has_no_longer_greens(a, b) { stays_ahead(a, b, a.size - 1) }
+}
+
+proof fn changeovers_decide_times(a: [Period], b: [Period], stages: [Stage], cycle: Int) {
+  require have_same_changeovers(a, cycle, b, cycle), a[0].start == b[0].start
+  require is_divided_by_demand(a, stages), is_divided_by_demand(b, stages)
+  claim have_same_times(a, b)
+
+  short_gaps_leave_more_green(a, b, stages)
+  short_gaps_leave_more_green(b, a, stages)
+  prove every i in 0..a.size { a[i].start == b[i].start } by {
+    stays_ahead(a, b, i)
+    stays_ahead(b, a, i)
+  }
+}
+
+// No safe changeover is shorter than a plain one.
+proof fn plain_has_most_green(
+  plain: [Period],
+  other: [Period],
+  stages: [Stage],
+  clearances: Clearances,
+  cycle: Int,
+) {
+  require is_plain_run(plain, stages, clearances, cycle)
+  require can_run(other, stages, clearances, cycle), is_divided_by_demand(other, stages)
+  claim has_no_longer_greens(other, plain)
+
+  short_gaps_leave_more_green(plain, other, stages)
+}
