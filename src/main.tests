@@ -735,6 +735,25 @@ test "when one engineer agrees a time while another uncrosses its pair, none is 
   })
 }
 
+test "clearances names each agreed time that's below the geometry's, for as long as it is" {
+  with_server(() => {
+    enter("ann", "{bench.readme_example}\ngeometry Ring\nagree tram side 12\nagree side tram 2")
+    enter("ann", "agree walk main 6\nagree main side 5")
+    unused: List<Text> = [
+      "not used: agree side tram 2, the geometry needs 3 s",
+      "not used: agree walk main 6, the geometry needs 10 s",
+    ]
+    expect printed_rows("ann", "clearances")[1..]
+      == ["main - 5* - 3", "side 4 - 3 -", "tram - 12* - 6", "walk 10 - 10 -"] + unused
+
+    enter("ann", "path tram tram 15 30 35")
+    expect printed_rows("ann", "clearances")[5..]
+      == ["not used: agree tram side 12, the geometry needs 15 s"] + unused
+    enter("ann", "path tram tram 25 30 35\nplan Ring day")
+    expect printed_rows("ann", "clearances")[5..] == unused
+  })
+}
+
 // ## What an edit removes
 
 test "uncross and unpath print what they remove, and it can be pasted back" {
