@@ -266,7 +266,7 @@ fn Site.clearance_time(self, ending: Int, starting: Int) -> Int? {
     .max()
 }
 
-test "the clearances table has each pair's worst point, rounded up, or a longer agreed time" (
+test "clearances has each pair's worst point or a longer agreed time, and names shorter ones" (
   streams: [Stream; movement_count],
   meetings: [Meeting; 12],
   deals: Deals,
@@ -274,9 +274,8 @@ test "the clearances table has each pair's worst point, rounded up, or a longer 
   site = Site(streams, meetings, deals)
   var console = site.console()
   rows = read_table(console.send("clearances"))
-  expect rows.size == 1 + movement_count
   expect rows[0][3..] == List.filled_by(movement_count, id => "m{id}")
-  for ending, row in rows[1..] {
+  for ending, row in rows[1..1 + movement_count] {
     cells = List.filled_by(movement_count, starting => {
       seconds = site.clearance_time(ending, starting) else return "-"
       if site.agreed(ending, starting) == seconds { "{seconds}*" } else { "{seconds}" }
@@ -284,6 +283,17 @@ test "the clearances table has each pair's worst point, rounded up, or a longer 
 
     expect row == ["m{ending}"] + cells
   }
+
+  // Each agreed time that `show` prints either has its star, or is named below the table.
+  unused = read_table(console.send("show")).filter_map(words => {
+    ["agree", ending, starting, seconds] = words else return none
+    row = rows.first_where(it => it[0] == ending) else panic("each movement has a row")
+    column = rows[0][2..].find(starting) else panic("each movement has a column")
+    if row[column] == "{seconds}*" { return none }
+    "not used: {words.join(" ")}, the geometry needs {row[column]} s"
+  })
+
+  expect console.send("clearances").lines()[1 + movement_count..].join("\n") == unused.join("\n")
 }
 
 type AnySpeed = Int where 100 <= it <= 20_000
