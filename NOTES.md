@@ -1,7 +1,7 @@
 # Notes
 
 ## Open questions
-- **Should an agreed time ever be shorter than the geometry needs?** The ticket says to go by the agreed times, but rule 3 forbids a shorter one, so for now the geometry's time is used, and `clearances` prints it with no star. The agreed time is still accepted, kept and shown, since a new survey can overtake it and `show` has to paste back. It counts again once the geometry needs no more.
+None.
 
 ## Rules that must always hold
 1. Two movements whose paths cross are never green together.

@@ -110,7 +110,9 @@ A plan is first tried with *plain* changeovers, each of which lasts just the lon
 ### Agreed times
 An agreed time takes the place of the derived one in every timing, chart and load, and `clearances` marks it with a star, like `12*`. `show` prints the agreed times last, in the order entered, and one that's replaced keeps its place. They stay when a path is entered again or a crossing point is added.
 
-**An agreed time never shortens a clearance time.** If the geometry needs longer, from the start or after a new survey, the geometry's time is used and has no star. `agree` still replies `OK`, and the time stays in `show`, so look for its star in `clearances`.
+**An agreed time never shortens a clearance time.** If the geometry needs longer, from the start or after a new survey, the geometry's time is used and has no star. `agree` still replies `OK`, and the time stays in `show`, and counts again once the geometry needs no more. After its table, `clearances` names each such time, in `show`'s order:
+
+    not used: agree walk main 6, the geometry needs 10 s
 
 ### Stretching
 The greens of the signals that `stretch` names grow into the changeovers, while the stages keep their times in `timing`:
@@ -157,7 +159,7 @@ These are only tested:
 - Reading commands, that an edit goes to the junction and plan that are open, and that a query looks up the junction and plans that were asked for.
 - That a valid edit is accepted.
 - What `unpath` and `uncross` print, also while others edit, and that it can be pasted back.
-- The order of the agreed times, their stars, and that what `show` prints of a geometry gives a new junction the same `clearances`. `slow/most_agreed_times.sh` enters as many as there can be.
+- The order of the agreed times, their stars and `not used` lines, and that what `show` prints of a geometry gives a new junction the same `clearances`. `slow/most_agreed_times.sh` enters as many as there can be.
 - That other refusals don't halt, what a halted connection replies, and that `resume` ends the halt.
 - The printed text. For generated junctions with decimal speeds and distances and with agreed times, the `clearances` and `timing` tables are checked by a separate calculation, each second of the charts is checked against the timing tables and `stretch` lists, and the `signals` table and its `overloaded` line against the chart.
 - Which error a refused command gets, and that `suggest` answers within 10 s. It takes about 2 s on the slowest junctions that were tried.

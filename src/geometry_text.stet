@@ -1,5 +1,6 @@
 // Prints a geometry as the commands that would enter it again.
-import ./geometry { Geometry, Hundredths }
+import ./geometry { AgreedTime, Geometry, Hundredths }
+import ./names { Name }
 
 pub fn commands(layout: Geometry) -> List<Text> {
   paths = layout.movements.map((name, movement) => {
@@ -12,8 +13,12 @@ pub fn commands(layout: Geometry) -> List<Text> {
     "cross {points.join(" ")}"
   })
 
-  agreed = layout.agreed.map((pair, seconds) => "agree {pair.0} {pair.1} {seconds}")
+  agreed = layout.agreed.map((pair, seconds) => agree_command(pair, seconds))
   paths + crossings + agreed
+}
+
+pub fn agree_command(pair: (Name, Name), seconds: AgreedTime) -> Text {
+  "agree {pair.0} {pair.1} {seconds}"
 }
 
 // The mark is a comment, so that these lines can be pasted back.

@@ -63,7 +63,13 @@ fn clearance_table(layout: Geometry) -> List<Text> {
     rows.push(["{ending}"] + cells)
   }
 
-  columns(rows)
+  unused = layout.agreed.filter_map((pair, agreed) => {
+    needed = clearances[pair]
+    if agreed >= needed { return none }
+    "not used: {geometry_text.agree_command(pair, agreed)}, the geometry needs {needed} s"
+  })
+
+  columns(rows) + unused
 }
 
 fn timing_table(site: Junction, name: Name) -> List<Text> {
