@@ -33,4 +33,12 @@ names=(ßßßßßßßßßßßßßßßßßßßßßßßßßßßßßß{10..73})
 printf 'geometry J\nshow\n' | console | sed -n 's/^  //p' | cmp - entered
 stars=$(printf 'geometry J\nclearances\n' | console | grep -o '99\*' | wc -l)
 [ "$stars" -eq 4032 ] || { echo "clearances has $stars stars, and not 4032" >&2; exit 1; }
+
+# With paths this slow, the geometry needs longer than every agreed time.
+unused=$({
+  echo 'geometry J'
+  for a in "${names[@]}"; do echo "path $a vehicle 1 50 1000"; done
+  echo clearances
+} | console | grep -c '^  not used: agree .* 99, the geometry needs 3607 s$')
+[ "$unused" -eq 4032 ] || { echo "$unused agreed times aren't used, and not 4032" >&2; exit 1; }
 echo passed

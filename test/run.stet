@@ -69,6 +69,13 @@ fn check_largest_junction(client: net.Conn) {
       panic("{command} printed {printed} lines, and not {expected}")
     }
   }
+
+  // The last movement keeps its place in the table when it's pasted back.
+  times = ask(client, "clearances")
+  removed = ask(client, "unpath {longest_name(63)}")
+  if removed.size != 1 + 64 { panic("unpath printed {removed.size} lines") }
+  for line in removed { _ = ask(client, line) }
+  if ask(client, "clearances") != times { panic("pasting back didn't restore the times") }
 }
 
 // No cycle carries this traffic, so `suggest` has to try them all, with every signal stretched.
