@@ -90,6 +90,13 @@ pub fn of_transition(layout: Geometry, from: Plan, to: Plan) -> Transition {
   periods = timeline.join(ending, starting, delay)
 
   switch = delay - from.cycle
+
+  // The new plan starts after the first stage of the old one's second cycle.
+  prove switch > 0 by {
+    prove starting[0].start == 0 and ending[old_times.periods.size].end > from.cycle
+    prove timeline.are_apart(clearances, ending[old_times.periods.size], starting[0], delay)
+  }
+
   proof timeline.safe_when_joined(clearances, ending, starting, delay)
   drawn = draw(layout, clearances, periods, from.cycle, switch + to.cycle)
   proof safe_when_drawn(clearances, drawn)

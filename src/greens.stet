@@ -275,6 +275,8 @@ pub proof fn greens_are_apart(
   } by {
     // Either one's stage may come first, which is why conflicts have to be mutual.
     periods_are_apart(clearances, periods, i, clearing, second, j, entering, later)
+
+    // The same, with the entering movement's stage first.
     periods_are_apart(clearances, periods, j, entering, later, i, clearing, second)
   }
 }

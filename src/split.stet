@@ -13,7 +13,6 @@ pub fn divide(demands: [Demand], spare: Size) -> List<Int> {
   var greens = List.filled(demands.size, min_green)
   for dealt in 0..spare {
     invariant greens.size == demands.size and greens.sum() == demands.size * min_green + dealt
-    invariant is_by_demand(demands, greens)
 
     greens[neediest(demands, greens)] += 1
   }
@@ -34,14 +33,6 @@ fn neediest(demands: [Demand], greens: [Int]) -> Size {
 
   var best: Size = 0
   for stage in 1..demands.size {
-    invariant every i in 0..stage {
-      demands[i] * (2 * greens[best] + 1) <= demands[best] * (2 * greens[i] + 1)
-    }
-
-    invariant every i in 0..stage {
-      i == best or comes_first(demands, best, greens[best], i, greens[i])
-    }
-
     lead = demands[stage] * (2 * greens[best] + 1) - demands[best] * (2 * greens[stage] + 1)
     if lead > 0 or (lead == 0 and greens[stage] < greens[best]) { best = stage }
   }

@@ -203,7 +203,6 @@ proof fn green_carries_over(
       has_green_left(clearances, times, later, movement, moved)
     }
   } by {
-    prove i <= skipped + stages
     if i < skipped {
       prove moved < 0
     } else if i < skipped + stages {

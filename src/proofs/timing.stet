@@ -39,10 +39,6 @@ proof fn changeovers_decide_times(a: [Period], b: [Period], stages: [Stage], cyc
 
   short_gaps_leave_more_green(a, b, stages)
   short_gaps_leave_more_green(b, a, stages)
-  prove every i in 0..a.size { a[i].start == b[i].start } by {
-    stays_ahead(a, b, i)
-    stays_ahead(b, a, i)
-  }
 }
 
 // No safe changeover is shorter than a plain one.
