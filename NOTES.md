@@ -1,7 +1,7 @@
 # Notes
 
 ## Open questions
-None.
+- **Should a removal that gets `ERR unconfirmed` print its lines?** The ticket says that an `ERR` comes with none, so it doesn't. But that edit may have been saved, and then the lines are gone unprinted.
 
 ## Rules that must always hold
 1. Two movements whose paths cross are never green together.

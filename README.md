@@ -103,7 +103,7 @@ Approvals from releases that didn't have this check are withdrawn. Those release
 - **A change of plans** follows the old plan's last stage. The new plan starts as soon as all clearance times allow.
 
 ### Changeovers
-A plan is first tried with *plain* changeovers, each of which lasts just the longest clearance time from its stage to the next. If that fits, and keeps every clearance time, across the cycle's end too, it's the plan's timing.
+A plan is first tried with *plain* changeovers, each of which lasts just the longest clearance time from its stage to the next. If that fits, and keeps every clearance time, across the cycle's end too, it's the plan's timing. No stage has less green that way than with longer changeovers. But a signal that's stretched, or stays green between two stages, has less changeover to use, so its load can be higher.
 
 **Otherwise all of its changeovers are *padded*, and can be longer than its greens need.** They're then as long as they would be if every stage had 8 s of green and started as early as it could. Nothing in between is tried. That happens where a clearance time outlasts the stages that it spans, so one second of cycle or a small change of demand can take several seconds from the greens.
 
@@ -138,7 +138,7 @@ A last line, such as `overloaded: main side`, names any signals whose load is ov
 - **Plans.** An accepted `cycle`, `stage`, `unstage`, `stretch` or `unstretch` is made as it was given, and the rest of the plan stays as it was, in order.
 - **Clearance times.** Two movements conflict exactly if they have a crossing point. In each direction, their time is the shortest whole number of seconds that covers the amber, is enough at every point, and is no less than any agreed time.
 - **Timings.** Each stage has its own movements, in the plan's order, and every movement has a stage. A stage has at least the shortest green, and a busier one never gets less than a quieter one.
-- **Shares of green.** Each second beyond the shortest greens goes to the stage with the most demand for the green that it has.
+- **Shares of green.** The seconds beyond the shortest greens are dealt to the stages by demand, exactly as seats are by the Sainte-Laguë method.
 - **Changeovers.** They're plain whenever the cycle can safely be divided by demand that way. Otherwise each is as long as it would be if every stage had the shortest green and started as early as it could. The rest of the cycle goes to the stages, and no stage has less green than with padded changeovers.
 - **Plans with no timing.** A plan has none only if it's incomplete, names an unknown movement, has conflicting movements in one stage, or can't fit its stages safely into its cycle in any way. `ERR cycle-too-short` gives the shortest cycle that they fit into.
 - **What a chart shows.** Any plan that has a timing can be charted, as can a change between two such plans. Each signal has one row, with every second of green that the timings give it. It has more only if it's stretched, and then exactly what the two steps of stretching add.
@@ -149,7 +149,7 @@ A last line, such as `overloaded: main side`, names any signals whose load is ov
 - **Approval.** Any change to the geometry withdraws approval from all of the junction's plans, and a change to a plan withdraws its own. Only `approve` saves an approval, and it's allowed exactly if the revision is current and the plan has a timing. A plan's revision number never comes back with other contents.
 - **Approved times.** `approve` saves a fingerprint of the chart's lights and the junction's clearance times. A plan counts as approved exactly if it has a chart, and the same fingerprint now.
 - **Saved junctions.** A command changes only the junction that it names, and one about a plan changes only that plan. None removes or replaces a junction, and one that's refused changes nothing. `ERR unconfirmed` isn't a refusal: that edit may have been saved.
-- **Modes.** Any `create` leaves no mode, and a `geometry` or `plan` leaves none on another junction than its own.
+- **Modes.** Any `create` leaves no mode. After a `geometry` or `plan`, accepted or not, no other junction is open.
 - **Halting.** After an `ERR` to `create`, a geometry edit or a plan edit, that connection saves nothing until a `resume` has been accepted.
 
 ### Where the proofs stop
@@ -162,7 +162,7 @@ These are only tested:
 - The order of the agreed times, their stars and `not used` lines, and that what `show` prints of a geometry gives a new junction the same `clearances`. `slow/most_agreed_times.sh` enters as many as there can be.
 - That other refusals don't halt, what a halted connection replies, and that `resume` ends the halt.
 - The printed text. For generated junctions with decimal speeds and distances and with agreed times, the `clearances` and `timing` tables are checked by a separate calculation, each second of the charts is checked against the timing tables and `stretch` lists, and the `signals` table and its `overloaded` line against the chart.
-- Which error a refused command gets, and that `suggest` answers within 10 s. It takes about 2 s on the slowest junctions that were tried.
+- Which error a refused command gets, and that `suggest` answers within 10 s. It takes about 3 s on the slowest junctions that were tried.
 - That the fingerprint, which is a SHA-256 hash, changes with any light or clearance time, and that other builds' data opens with the right approvals. `slow/other_builds.sh` tries that with real rebuilds.
 - The fixed times (amber, the 8 s of green, flashing, and red and amber), and the order of the lights.
 - That confirmed edits survive a crash, and that engineers can edit and approve at the same time.
