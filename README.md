@@ -94,7 +94,7 @@ A plan counts as approved only while every light of its chart, and every clearan
 Approvals from releases that didn't have this check are withdrawn. Those releases can't open data once this one has saved an approval in it, so keep a copy if you may go back. The same goes for releases without `stretch`, once this one has saved a list, even if it's emptied again, and for those without `agree`, once it has saved an agreed time, even if that's taken back.
 
 ## How the times are worked out
-**These values haven't been checked against the RVS guidelines** (see NOTES.md).
+**These values haven't been checked against the RVS guidelines.**
 
 - **A clearance time** is the ending movement's amber, plus its time to clear the point, less the starting one's time to reach it. It's rounded up, and is never less than the amber. A vehicle or tram is clear when its tail has passed. Pedestrians clear the whole footpath, and enter from the nearer kerb.
 - **Amber** goes by the entering speed. A vehicle's is 3 s up to 50 km/h, 4 s up to 60, and 5 s above. A tram's is 3 s up to 30 km/h, 5 s up to 50, and 7 s above. Pedestrians have none.
