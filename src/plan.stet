@@ -112,8 +112,39 @@ pub fn Stage.demand(self) -> Demand {
   @flows.max_by(flow => flow.demand)?.demand else panic("a stage has a flow")
 }
 
+// ## Checking a plan against its geometry
+
+// Stages and lists are checked as they're entered, but the geometry may have changed since.
+pub fn Plan.check_suits(self, layout: Geometry, clearances: Clearances) {
+  claim succeeds == @suits(layout, clearances)
+  claim never fails :cycle_too_short(_)
+
+  check_complete(self, layout)
+  check_stages(@stages, layout, clearances)
+  check_exist(@stretched, layout)
+}
+
+// A movement that's in no stage would have red forever.
+fn check_complete(entered: Plan, layout: Geometry) {
+  claim succeeds == is_complete(entered, layout)
+
+  if entered.stages.is_empty() { fail Refusal.no_stages }
+  for name, _ in layout.movements {
+    if not entered.stages.any(stage => stage.movements().has(name)) { fail Refusal.unserved(name) }
+  }
+}
+
+fn check_stages(stages: [Stage], layout: Geometry, clearances: Clearances) {
+  claim succeeds == can_all_be_green(stages, layout, clearances)
+  claim never fails :cycle_too_short(_)
+
+  for stage in stages {
+    check_stage(stage.name, stage.movements(), layout, clearances)
+  }
+}
+
 // Checks that a stage's movements exist, and can be green together.
-pub fn check_stage(stage: Name, movements: [Name], layout: Geometry, clearances: Clearances) {
+fn check_stage(stage: Name, movements: [Name], layout: Geometry, clearances: Clearances) {
   claim succeeds == can_be_green(movements, layout, clearances)
 
   check_exist(movements, layout)
@@ -124,17 +155,36 @@ pub fn check_stage(stage: Name, movements: [Name], layout: Geometry, clearances:
   }
 }
 
-pub spec fn can_be_green(movements: [Name], layout: Geometry, clearances: Clearances) -> Bool {
-  timeline.is_conflict_free(clearances, movements) and all_exist(movements, layout)
-}
-
-pub fn check_exist(movements: [Name], layout: Geometry) {
+fn check_exist(movements: [Name], layout: Geometry) {
   claim succeeds == all_exist(movements, layout)
   claim never fails :cycle_too_short(_)
 
   for name in movements { _ = layout.movement(name) }
 }
 
-pub spec fn all_exist(movements: [Name], layout: Geometry) -> Bool {
+// ## The terms of the claims
+
+// Every movement has a stage, every stage can be green, and no stretched movement is gone.
+pub spec fn Plan.suits(self, layout: Geometry, clearances: Clearances) -> Bool {
+  is_complete(self, layout)
+    and can_all_be_green(@stages, layout, clearances)
+    and all_exist(@stretched, layout)
+}
+
+spec fn is_complete(entered: Plan, layout: Geometry) -> Bool {
+  not entered.stages.is_empty() and every name, _ in layout.movements {
+    any i in 0..entered.stages.size { entered.stages[i].movements().has(name) }
+  }
+}
+
+spec fn can_all_be_green(stages: [Stage], layout: Geometry, clearances: Clearances) -> Bool {
+  every stage in stages { can_be_green(stage.movements(), layout, clearances) }
+}
+
+spec fn can_be_green(movements: [Name], layout: Geometry, clearances: Clearances) -> Bool {
+  timeline.is_conflict_free(clearances, movements) and all_exist(movements, layout)
+}
+
+spec fn all_exist(movements: [Name], layout: Geometry) -> Bool {
   every name in movements { layout.movements.has(name) }
 }

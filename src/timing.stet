@@ -82,13 +82,10 @@ pub fn build(entered: Plan, layout: Geometry, clearances: Clearances) -> Timing 
 
   claim if succeeds { is_divided_by_demand(result.periods, entered.stages) }
 
-  // A plan is refused only if it's incomplete, a stage can't be green, it stretches a movement
-  // that's gone, or there's no safe way at all to run its stages in its cycle. Then the engineer is
-  // told the shortest cycle that has one.
+  // A plan is refused only if it doesn't suit the geometry, or there's no safe way at all to run
+  // its stages in its cycle. Then the engineer is told the shortest cycle that has one.
   claim succeeds
-    == (is_complete(entered, layout)
-      and can_all_be_green(entered.stages, layout, clearances)
-      and plan.all_exist(entered.stretched, layout)
+    == (entered.suits(layout, clearances)
       and is_long_enough(entered.cycle, entered.stages, clearances))
   claim if fails :cycle_too_short(shortest) { is_shortest(shortest, entered.stages, clearances) }
 
@@ -118,19 +115,14 @@ pub fn build(entered: Plan, layout: Geometry, clearances: Clearances) -> Timing 
 
 // This is the slow part of a timing, and is the same for any cycle.
 pub fn checked_leads(entered: Plan, layout: Geometry, clearances: Clearances) -> Leads {
-  claim succeeds
-    == (is_complete(entered, layout)
-      and can_all_be_green(entered.stages, layout, clearances)
-      and plan.all_exist(entered.stretched, layout))
+  claim succeeds == entered.suits(layout, clearances)
   claim never fails :cycle_too_short(_)
   claim if succeeds {
     result == leads_between(entered.stages, clearances)
       and are_checked_leads(result, entered.stages, clearances)
   }
 
-  check_complete(entered, layout)
-  check_stages(entered.stages, layout, clearances)
-  plan.check_exist(entered.stretched, layout)
+  entered.check_suits(layout, clearances)
   leads_between(entered.stages, clearances)
 }
 
@@ -363,36 +355,6 @@ pub proof fn needs_shortest_cycle(
       spacing.fits(leads, starts, spacing.shortest_cycle(leads) - 1)
     }
   }
-}
-
-// A movement that's in no stage would have red forever.
-fn check_complete(entered: Plan, layout: Geometry) {
-  claim succeeds == is_complete(entered, layout)
-
-  if entered.stages.is_empty() { fail Refusal.no_stages }
-  for name, _ in layout.movements {
-    if not entered.stages.any(stage => stage.movements().has(name)) { fail Refusal.unserved(name) }
-  }
-}
-
-spec fn is_complete(entered: Plan, layout: Geometry) -> Bool {
-  not entered.stages.is_empty() and every name, _ in layout.movements {
-    any i in 0..entered.stages.size { entered.stages[i].movements().has(name) }
-  }
-}
-
-// Each stage was checked when it was entered, but the geometry may have changed since.
-fn check_stages(stages: [Stage], layout: Geometry, clearances: Clearances) {
-  claim succeeds == can_all_be_green(stages, layout, clearances)
-  claim never fails :cycle_too_short(_)
-
-  for stage in stages {
-    plan.check_stage(stage.name, stage.movements(), layout, clearances)
-  }
-}
-
-spec fn can_all_be_green(stages: [Stage], layout: Geometry, clearances: Clearances) -> Bool {
-  every stage in stages { plan.can_be_green(stage.movements(), layout, clearances) }
 }
 
 // Gives each stage the shortest green, as early as it can be in a cycle of this length.
