@@ -9,30 +9,10 @@ import ./spacing { Leads }
 import ./split
 import ./timeline { can_follow, is_safe, Period }
 
-part proofs/timing
+part timing/terms, proofs/timing
 
 // One cycle, which begins with its first stage's green.
 pub data Timing { cycle: Cycle, periods: List<Period> }
-
-// The cycle is safe, and it's safe to start it again as soon as it ends.
-pub spec fn can_repeat(clearances: Clearances, periods: [Period], cycle: Int) -> Bool {
-  is_safe(clearances, periods) and can_follow(clearances, periods, periods, cycle)
-}
-
-// The periods are one of the safe ways to run these stages, in a cycle of this length.
-spec fn can_run(periods: [Period], stages: [Stage], clearances: Clearances, cycle: Int) -> Bool {
-  follows_stages(periods, stages)
-    and can_repeat(clearances, periods, cycle)
-    and every period in periods { period.end - period.start >= min_green }
-}
-
-spec fn is_long_enough(cycle: Int, stages: [Stage], clearances: Clearances) -> Bool {
-  any periods: List<Period> { can_run(periods, stages, clearances, cycle) }
-}
-
-spec fn is_shortest(cycle: Int, stages: [Stage], clearances: Clearances) -> Bool {
-  is_long_enough(cycle, stages, clearances) and not is_long_enough(cycle - 1, stages, clearances)
-}
 
 pub fn build(entered: Plan, layout: Geometry, clearances: Clearances) -> Timing {
   claim if succeeds {
@@ -337,26 +317,6 @@ fn keeps_clearances(
   true
 }
 
-pub proof fn needs_shortest_cycle(
-  entered: Plan,
-  layout: Geometry,
-  clearances: Clearances,
-  leads: Leads,
-) {
-  require are_checked_leads(leads, entered.stages, clearances)
-  claim if build(entered, layout, clearances) succeeds {
-    entered.cycle >= spacing.shortest_cycle(leads)
-  }
-
-  runs_keep_leads(entered.stages, clearances, leads, entered.cycle)
-  prove every starts: List<Int> {
-    if spacing.fits(leads, starts, entered.cycle)
-        and entered.cycle < spacing.shortest_cycle(leads) {
-      spacing.fits(leads, starts, spacing.shortest_cycle(leads) - 1)
-    }
-  }
-}
-
 // Gives each stage the shortest green, as early as it can be in a cycle of this length.
 fn tightest(
   stages: [Stage],
@@ -420,94 +380,6 @@ fn leads_between(stages: [Stage], clearances: Clearances) -> Leads {
   })
 }
 
-pub spec fn are_checked_leads(leads: Leads, stages: [Stage], clearances: Clearances) -> Bool {
-  stages.size > 0
-    and are_leads(leads, stages, clearances)
-    and every stage in stages { timeline.is_conflict_free(clearances, stage.movements()) }
-}
-
-spec fn are_leads(leads: Leads, stages: [Stage], clearances: Clearances) -> Bool {
-  leads.size == stages.size and every i in 0..stages.size {
-    leads[i].size == stages.size and every j in 0..stages.size {
-      leads[i][j]
-        == min_green
-          + timeline.longest_clearance(clearances, stages[i].movements(), stages[j].movements())
-    }
-  }
-}
-
-proof fn runs_keep_leads(stages: [Stage], clearances: Clearances, leads: Leads, cycle: Int) {
-  require are_leads(leads, stages, clearances), stages.size > 0
-  claim every periods: List<Period> {
-    if can_run(periods, stages, clearances, cycle) {
-      spacing.fits(leads, periods.map(period => period.start), cycle)
-    }
-  }
-}
-
-spec fn is_plain_run(
-  periods: [Period],
-  stages: [Stage],
-  clearances: Clearances,
-  cycle: Int,
-) -> Bool {
-  can_run(periods, stages, clearances, cycle)
-    and has_plain_changeovers(periods, cycle, clearances)
-    and is_divided_by_demand(periods, stages)
-}
-
-// Each changeover lasts just the longest clearance time from its stage to the next.
-spec fn has_plain_changeovers(periods: [Period], cycle: Int, clearances: Clearances) -> Bool {
-  last = periods.last() else return false
-  cycle - last.end == timeline.longest_clearance(clearances, last.movements, periods[0].movements)
-    and every i in 1..periods.size {
-      periods[i].start - periods[i - 1].end
-        == timeline.longest_clearance(clearances, periods[i - 1].movements, periods[i].movements)
-    }
-}
-
-// The periods are the plan's stages, and a busier one never has less green than a quieter one.
-spec fn is_shared_out(periods: [Period], entered: Plan) -> Bool {
-  follows_stages(periods, entered.stages)
-    and is_divided_by_demand(periods, entered.stages)
-    and every i, period in periods {
-      period.stretched == entered.stretched
-        and period.end - period.start >= min_green
-        and every j, other in periods {
-          entered.stages[i].demand() <= entered.stages[j].demand()
-            or period.end - period.start >= other.end - other.start
-        }
-    }
-}
-
-spec fn is_divided_by_demand(periods: [Period], stages: [Stage]) -> Bool {
-  split.is_by_demand(stages.map(stage => stage.demand()), periods.map(it => it.end - it.start))
-}
-
-spec fn have_same_times(a: [Period], b: [Period]) -> Bool {
-  a.size == b.size and every i in 0..a.size { a[i].start == b[i].start and a[i].end == b[i].end }
-}
-
-spec fn has_no_longer_greens(a: [Period], b: [Period]) -> Bool {
-  a.size == b.size and every i in 0..a.size { a[i].end - a[i].start <= b[i].end - b[i].start }
-}
-
-spec fn have_same_changeovers(a: [Period], a_cycle: Int, b: [Period], b_cycle: Int) -> Bool {
-  0 < a.size == b.size
-    and a_cycle - a[a.size - 1].end == b_cycle - b[b.size - 1].end
-    and every i in 1..a.size { a[i].start - a[i - 1].end == b[i].start - b[i - 1].end }
-}
-
-// There's a period for each stage, in order, and the first begins at second 0.
-spec fn follows_stages(periods: [Period], stages: [Stage]) -> Bool {
-  periods.size == stages.size and every i, period in periods {
-    periods[0].start == 0
-      and period.start >= 0
-      and period.stage == stages[i].name
-      and period.movements == stages[i].movements()
-  }
-}
-
 // Returns this many cycles, one after another.
 pub fn Timing.repeated(self, count: Size, clearances: ProofOnly<Clearances>) -> List<Period> {
   proved require can_repeat(clearances, @periods, @cycle)
@@ -546,19 +418,6 @@ pub fn Timing.repeated(self, count: Size, clearances: ProofOnly<Clearances>) -> 
   }
 
   periods
-}
-
-// From its period at `index`, a timeline runs through a cycle that begins at second `start`.
-pub spec fn runs_at(periods: [Period], index: Int, cycle: [Period], start: Int) -> Bool {
-  0 <= index <= periods.size - cycle.size and every i in 0..cycle.size {
-    timeline.is_moved(periods[index + i], cycle[i], start, start)
-  }
-}
-
-spec fn is_periodic(periods: [Period], stages: Int, cycle: Int) -> Bool {
-  stages >= 0 and every i in stages..periods.size {
-    timeline.is_moved(periods[i], periods[i - stages], cycle, cycle)
-  }
 }
 
 // The seconds from the end of a stage's green to the start of the next one's.

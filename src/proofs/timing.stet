@@ -1,5 +1,38 @@
-// The lemmas that compare two ways to run the same stages.
+// The lemmas that the timings' claims are proved by.
 part of timing
+
+// ## From the stages to their leads
+
+proof fn runs_keep_leads(stages: [Stage], clearances: Clearances, leads: Leads, cycle: Int) {
+  require are_leads(leads, stages, clearances), stages.size > 0
+  claim every periods: List<Period> {
+    if can_run(periods, stages, clearances, cycle) {
+      spacing.fits(leads, periods.map(period => period.start), cycle)
+    }
+  }
+}
+
+pub proof fn needs_shortest_cycle(
+  entered: Plan,
+  layout: Geometry,
+  clearances: Clearances,
+  leads: Leads,
+) {
+  require are_checked_leads(leads, entered.stages, clearances)
+  claim if build(entered, layout, clearances) succeeds {
+    entered.cycle >= spacing.shortest_cycle(leads)
+  }
+
+  runs_keep_leads(entered.stages, clearances, leads, entered.cycle)
+  prove every starts: List<Int> {
+    if spacing.fits(leads, starts, entered.cycle)
+        and entered.cycle < spacing.shortest_cycle(leads) {
+      spacing.fits(leads, starts, spacing.shortest_cycle(leads) - 1)
+    }
+  }
+}
+
+// ## Two ways to run the same stages
 
 spec fn has_no_longer_gaps(a: [Period], b: [Period]) -> Bool {
   0 < a.size == b.size
