@@ -54,7 +54,7 @@ END
 for edit in \
   'lights.stet:s/flashing_time = 4/flashing_time = 3/' \
   'lights.stet:s/red_amber_time = 2/red_amber_time = 1/' \
-  'timing.stet:s/stage => stage.demand())/stage => min(stage.demand(), 400))/'; do
+  'timing/changeovers.stet:s/stage => stage.demand())/stage => min(stage.demand(), 400))/'; do
   build "${edit%%:*}" "${edit#*:}"
   expect X plans 'revision 6, not approved'
   expect Ring plans 'revision 11, not approved'
