@@ -1,5 +1,5 @@
-// Works out when each of a plan's stages is green. `build` states the rules of a timing, and
-// `fill_cycle` chooses between plain and padded changeovers.
+// Works out when each of a plan's stages is green. `fill_cycle` chooses between plain and padded
+// changeovers, and `build`, which most callers want, states the rules of a timing.
 import ./clearance { Clearances }
 import ./geometry { Geometry }
 import ./lights { min_green }
@@ -21,6 +21,36 @@ pub fn Timing.changeover_after(self, index: Size) -> Int {
   next_start - @periods[index].end
 }
 
+// ## Choosing the changeovers
+
+// Padded changeovers fit if any do, so they decide whether there's a timing. Plain ones leave more
+// green, and take their place wherever that's safe.
+pub fn fill_cycle(entered: Plan, leads: Leads, clearances: ProofOnly<Clearances>) -> Timing {
+  proved require are_checked_leads(leads, entered.stages, clearances)
+  claim succeeds == is_long_enough(entered.cycle, entered.stages, clearances)
+  claim succeeds == (spacing.earliest_starts(leads, entered.cycle) is not none)
+  claim if fails :cycle_too_short(shortest) { is_shortest(shortest, entered.stages, clearances) }
+  claim if succeeds {
+    result.cycle == entered.cycle and is_shared_out(result.periods, entered)
+  }
+
+  claim if succeeds { can_repeat(clearances, result.periods, result.cycle) }
+  claim if succeeds { is_plain_if_possible(result.periods, entered, clearances) }
+  claim if succeeds { is_no_worse_than_padded(result.periods, entered, clearances) }
+  claim if succeeds and not has_plain_changeovers(result.periods, result.cycle, clearances) {
+    has_padded_changeovers(result.periods, entered, clearances)
+  }
+
+  padded = with_padded_changeovers(entered, leads, clearances)
+  periods = with_plain_changeovers(entered, leads, clearances)
+    else return Timing { cycle: entered.cycle, periods: padded }
+
+  proof plain_has_most_green(periods, padded, entered.stages, clearances, entered.cycle)
+  Timing { cycle: entered.cycle, periods }
+}
+
+// ## The rules of a timing
+
 pub fn build(entered: Plan, layout: Geometry, clearances: Clearances) -> Timing {
   claim if succeeds {
     result.cycle == entered.cycle and can_repeat(clearances, result.periods, result.cycle)
@@ -34,38 +64,15 @@ pub fn build(entered: Plan, layout: Geometry, clearances: Clearances) -> Timing 
   claim if succeeds { timeline.has_only(result.periods, layout.movements.keys()) }
 
   // If there's a safe way to divide the cycle by demand with plain changeovers, that's the timing.
-  claim every plain: List<Period> {
-    if succeeds and is_plain_run(plain, entered.stages, clearances, entered.cycle) {
-      have_same_times(result.periods, plain)
-    }
-  }
+  claim if succeeds { is_plain_if_possible(result.periods, entered, clearances) }
 
-  // The plan fills its cycle. Unless its changeovers are plain, each is as short as it is between
-  // the shortest greens, including the one that ends the cycle.
+  // The plan fills its cycle, with changeovers of one kind or the other.
   claim if succeeds and not has_plain_changeovers(result.periods, result.cycle, clearances) {
-    tightest(
-      entered.stages,
-      entered.stretched,
-      entered.cycle,
-      leads_between(entered.stages, clearances),
-      proof_only(clearances),
-    ) returns tight
-      and have_same_changeovers(
-        result.periods,
-        result.cycle,
-        tight,
-        timeline.least_delay(clearances, tight, tight),
-      )
+    has_padded_changeovers(result.periods, entered, clearances)
   }
 
-  // Whichever changeovers it has, no stage has less green than with padded ones.
-  claim if succeeds {
-    with_padded_changeovers(
-      entered,
-      leads_between(entered.stages, clearances),
-      proof_only(clearances),
-    ) returns padded and has_no_longer_greens(padded, result.periods)
-  }
+  // Whichever it has, no stage has less green than with padded ones.
+  claim if succeeds { is_no_worse_than_padded(result.periods, entered, clearances) }
 
   claim if succeeds { is_divided_by_demand(result.periods, entered.stages) }
 
@@ -97,51 +104,12 @@ pub fn build(entered: Plan, layout: Geometry, clearances: Clearances) -> Timing 
     }
   }
 
-  fill_cycle(entered, checked_leads(entered, layout, clearances), proof_only(clearances))
+  times = fill_cycle(entered, checked_leads(entered, layout, clearances), proof_only(clearances))
+  proof has_only_known_movements(times.periods, entered, layout, clearances)
+  times
 }
 
-// Padded changeovers fit if any do, so they decide whether there's a timing. Plain ones leave more
-// green, and take their place wherever that's safe.
-pub fn fill_cycle(entered: Plan, leads: Leads, clearances: ProofOnly<Clearances>) -> Timing {
-  proved require are_checked_leads(leads, entered.stages, clearances)
-  claim succeeds == is_long_enough(entered.cycle, entered.stages, clearances)
-  claim succeeds == (spacing.earliest_starts(leads, entered.cycle) is not none)
-  claim if fails :cycle_too_short(shortest) { is_shortest(shortest, entered.stages, clearances) }
-  claim if succeeds {
-    result.cycle == entered.cycle
-      and can_repeat(clearances, result.periods, result.cycle)
-      and follows_stages(result.periods, entered.stages)
-  }
-
-  claim if succeeds and not has_plain_changeovers(result.periods, result.cycle, clearances) {
-    tightest(entered.stages, entered.stretched, entered.cycle, leads, clearances) returns tight
-      and have_same_changeovers(
-        result.periods,
-        result.cycle,
-        tight,
-        timeline.least_delay(clearances, tight, tight),
-      )
-  }
-
-  claim if succeeds { is_shared_out(result.periods, entered) }
-  claim every plain: List<Period> {
-    if succeeds and is_plain_run(plain, entered.stages, clearances, entered.cycle) {
-      have_same_times(result.periods, plain)
-    }
-  }
-
-  claim if succeeds {
-    with_padded_changeovers(entered, leads, clearances) returns padded
-      and has_no_longer_greens(padded, result.periods)
-  }
-
-  padded = with_padded_changeovers(entered, leads, clearances)
-  periods = with_plain_changeovers(entered, leads, clearances)
-    else return Timing { cycle: entered.cycle, periods: padded }
-
-  proof plain_has_most_green(periods, padded, entered.stages, clearances, entered.cycle)
-  Timing { cycle: entered.cycle, periods }
-}
+// ## What a plan needs at any cycle
 
 // This is the slow part of a timing, and is the same for any cycle.
 pub fn checked_leads(entered: Plan, layout: Geometry, clearances: Clearances) -> Leads {

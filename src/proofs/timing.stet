@@ -1,7 +1,17 @@
 // The lemmas that the timings' claims are proved by.
 part of timing
 
-// ## From the stages to their leads
+// ## From a plan to its periods and leads
+
+proof fn has_only_known_movements(
+  periods: [Period],
+  entered: Plan,
+  layout: Geometry,
+  clearances: Clearances,
+) {
+  require entered.suits(layout, clearances), follows_stages(periods, entered.stages)
+  claim timeline.has_only(periods, layout.movements.keys())
+}
 
 proof fn runs_keep_leads(stages: [Stage], clearances: Clearances, leads: Leads, cycle: Int) {
   require are_leads(leads, stages, clearances), stages.size > 0

@@ -113,15 +113,7 @@ fn with_padded_changeovers(
     can_run(result, entered.stages, clearances, entered.cycle) and is_shared_out(result, entered)
   }
 
-  claim if succeeds {
-    tightest(entered.stages, entered.stretched, entered.cycle, leads, clearances) returns tight
-      and have_same_changeovers(
-        result,
-        entered.cycle,
-        tight,
-        timeline.least_delay(clearances, tight, tight),
-      )
-  }
+  claim if succeeds { has_padded_changeovers(result, entered, clearances) }
 
   tight = tightest(entered.stages, entered.stretched, entered.cycle, leads, clearances)
   tight_cycle = spacing.cycle_for(leads, tight.map(period => period.start))

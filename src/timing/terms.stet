@@ -72,6 +72,35 @@ spec fn has_plain_changeovers(periods: [Period], cycle: Int, clearances: Clearan
     }
 }
 
+// If there's a safe way to divide the cycle by demand with plain changeovers, these are its times.
+spec fn is_plain_if_possible(periods: [Period], entered: Plan, clearances: Clearances) -> Bool {
+  every plain: List<Period> {
+    if is_plain_run(plain, entered.stages, clearances, entered.cycle) {
+      have_same_times(periods, plain)
+    }
+  }
+}
+
+// Each changeover is as short as it is between the shortest greens, when each of those starts as
+// early as it can. That includes the changeover that ends the cycle.
+spec fn has_padded_changeovers(periods: [Period], entered: Plan, clearances: Clearances) -> Bool {
+  leads = leads_between(entered.stages, clearances)
+  are_checked_leads(leads, entered.stages, clearances)
+    and tightest(
+      entered.stages,
+      entered.stretched,
+      entered.cycle,
+      leads,
+      proof_only(clearances),
+    ) returns tight
+    and have_same_changeovers(
+      periods,
+      entered.cycle,
+      tight,
+      timeline.least_delay(clearances, tight, tight),
+    )
+}
+
 spec fn have_same_changeovers(a: [Period], a_cycle: Int, b: [Period], b_cycle: Int) -> Bool {
   0 < a.size == b.size
     and a_cycle - a[a.size - 1].end == b_cycle - b[b.size - 1].end
@@ -96,6 +125,14 @@ spec fn is_shared_out(periods: [Period], entered: Plan) -> Bool {
 
 spec fn is_divided_by_demand(periods: [Period], stages: [Stage]) -> Bool {
   split.is_by_demand(stages.map(stage => stage.demand()), periods.map(it => it.end - it.start))
+}
+
+// No stage has less green than it would with padded changeovers.
+spec fn is_no_worse_than_padded(periods: [Period], entered: Plan, clearances: Clearances) -> Bool {
+  leads = leads_between(entered.stages, clearances)
+  are_checked_leads(leads, entered.stages, clearances)
+    and with_padded_changeovers(entered, leads, proof_only(clearances)) returns padded
+    and has_no_longer_greens(padded, periods)
 }
 
 spec fn have_same_times(a: [Period], b: [Period]) -> Bool {
