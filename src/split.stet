@@ -8,7 +8,7 @@ pub type Demand = Int where 0 <= it <= 100_000  // In vehicles an hour.
 pub fn divide(demands: [Demand], spare: Size) -> List<Int> {
   require not demands.is_empty()
   claim result.size == demands.size and result.sum() == demands.size * min_green + spare
-  claim is_fair(demands, result) and is_by_demand(demands, result)
+  claim is_by_demand(demands, result)
 
   var greens = List.filled(demands.size, min_green)
   for dealt in 0..spare {
@@ -26,7 +26,6 @@ fn neediest(demands: [Demand], greens: [Int]) -> Size {
   require 0 < demands.size == greens.size
   proved require every green in greens { green >= 0 }
   claim result < demands.size
-  claim every i in 0..demands.size { demands[i] <= demands[result] or greens[i] > greens[result] }
   claim every i in 0..demands.size {
     i == result or comes_first(demands, result, greens[result], i, greens[i])
   }
@@ -40,13 +39,7 @@ fn neediest(demands: [Demand], greens: [Int]) -> Size {
   best
 }
 
-// Every stage has its minimum, and a busier one never has less than a quieter one.
-pub spec fn is_fair(demands: [Demand], greens: [Int]) -> Bool {
-  every i in 0..demands.size {
-    greens[i] >= min_green
-      and every j in 0..demands.size { demands[i] <= demands[j] or greens[i] >= greens[j] }
-  }
-}
+// ## The terms of the claims
 
 // Every stage has its minimum, and no other has a better right to any second that it has beyond it.
 pub spec fn is_by_demand(demands: [Demand], greens: [Int]) -> Bool {

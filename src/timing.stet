@@ -83,17 +83,21 @@ pub fn build(entered: Plan, layout: Geometry, clearances: Clearances) -> Timing 
       and is_long_enough(entered.cycle, entered.stages, clearances))
   claim if fails :cycle_too_short(shortest) { is_shortest(shortest, entered.stages, clearances) }
 
-  // Every stage has at least the shortest green, inside the cycle, and a busier one never has less
-  // than a quieter one.
+  // Every stage has at least the shortest green, inside the cycle.
+  claim if succeeds {
+    every period in result.periods {
+      period.start >= 0 and period.end <= result.cycle and period.green() >= min_green
+    }
+  }
+
+  // A busier stage never has less green than a quieter one.
   claim if succeeds {
     result.periods.size == entered.stages.size and every i, period in result.periods {
-      period.start >= 0
-        and period.end <= result.cycle
-        and period.green() >= min_green
-        and every j, other in result.periods {
-          entered.stages[i].demand() <= entered.stages[j].demand()
-            or period.green() >= other.green()
+      every j, other in result.periods {
+        if entered.stages[i].demand() > entered.stages[j].demand() {
+          period.green() >= other.green()
         }
+      }
     }
   }
 

@@ -109,17 +109,12 @@ spec fn have_same_changeovers(a: [Period], a_cycle: Int, b: [Period], b_cycle: I
 
 // ## Greens
 
-// The periods are the plan's stages, and a busier one never has less green than a quieter one.
+// The periods are the plan's stages, with its stretch list and their shares of green.
 spec fn is_shared_out(periods: [Period], entered: Plan) -> Bool {
   follows_stages(periods, entered.stages)
     and is_divided_by_demand(periods, entered.stages)
-    and every i, period in periods {
-      period.stretched == entered.stretched
-        and period.end - period.start >= min_green
-        and every j, other in periods {
-          entered.stages[i].demand() <= entered.stages[j].demand()
-            or period.end - period.start >= other.end - other.start
-        }
+    and every period in periods {
+      period.stretched == entered.stretched and period.end - period.start >= min_green
     }
 }
 
