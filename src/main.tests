@@ -9,19 +9,69 @@ import ./protocol
 
 with scenarios
 
-fn with_server(scenario: fn()) { scenarios.run(main, settings: ["--port", "8090"], scenario) }
+// ## Starting the server
+
+pub fn with_server(scenario: fn()) { scenarios.run(main, settings: ["--port", "8090"], scenario) }
+
+// Starts the server on data that was saved earlier.
+pub fn with_server_on(journal: [u8], scenario: fn()) {
+  scenarios.run(main, settings: ["--port", "8090"], files: [("data/state.1", journal)], scenario)
+}
+
+// ## Talking to it
 
 // Sends a line on the named connection, which stays open. Returns the reply, which is empty if
 // there wasn't one.
-fn send(connection: Str, line: Str) -> Text {
+pub fn send(connection: Str, line: Str) -> Text {
   write_bytes(connection, "{line}\n", 10s).bytes().utf8_lossy().trim_end()
 }
 
+// Sends a whole script at once, and returns the lines of its replies.
+pub fn paste(connection: Str, script: Str) -> List<Text> {
+  send(connection, script).lines().map(line => copy line)
+}
+
+// Returns the lines that a query prints, with single spaces.
+pub fn printed_rows(connection: Str, query: Str) -> List<Text> {
+  lines = paste(connection, query)
+  expect lines.last() == "OK"
+  lines[..lines.size - 1].map(line => line.words().list().join(" "))
+}
+
+// Returns OK, or ERR and its code.
+pub fn code(reply: Str) -> Text { reply.cut(':').0 }
+
 // Sends each line of a script, and expects it to be accepted.
-fn enter(connection: Str, script: Str) {
+pub fn enter(connection: Str, script: Str) {
   for line in script.lines() {
     expect bench.without_removals(line, send(connection, line)) == "OK"
   }
+}
+
+// Sends each line, and expects the OK or the ERR that's beside it.
+pub fn expect_codes(connection: Str, exchanges: [(Str, Str)]) {
+  for (line, expected) in exchanges {
+    expect (line, code(send(connection, line))[..]) == (line, expected)
+  }
+}
+
+pub fn approve_readme_example() {
+  enter("ann", "{bench.readme_example}\napprove 15\nplan Ring day\napprove 11")
+}
+
+// Returns each of a signal's greens in a printed chart, as START-END.
+pub fn greens_in(chart: [Text], signal: Str) -> Text {
+  lights = chart.filter_map(line => line.strip_prefix("{signal} ")).join("").replace("*", "#")
+  var greens = List<Text>(), from: Int? = none
+  for second, light in "{lights}.".bytes {
+    if light == '#' {
+      from = from else second
+    } else if from.take() is some(first) {
+      greens.push("{first}-{second}")
+    }
+  }
+
+  greens.join(" ")
 }
 
 // ## The connection
@@ -233,14 +283,6 @@ test "when engineers edit one geometry at once, every edit is kept" {
 
 // ## Halting
 
-// Sends a whole script at once, and returns the lines of its replies.
-fn paste(connection: Str, script: Str) -> List<Text> {
-  send(connection, script).lines().map(line => copy line)
-}
-
-// Returns OK, or ERR and its code.
-fn code(reply: Str) -> Text { reply.cut(':').0 }
-
 const two_paths = "create X\ngeometry X\npath a vehicle 36 50 6\npath b vehicle 36 50 6"
 
 test "a script with a mistyped crossing point doesn't go on to approve conflicting greens" {
@@ -268,13 +310,6 @@ test "a script whose junction already exists doesn't go on to overwrite it" {
     expect send("bo", "show") == shown
     expect replies.map(reply => code(reply)) == ["ERR exists", "ERR halted", "ERR halted"]
   })
-}
-
-// Sends each line, and expects the OK or the ERR that's beside it.
-fn expect_codes(connection: Str, exchanges: [(Str, Str)]) {
-  for (line, expected) in exchanges {
-    expect (line, code(send(connection, line))[..]) == (line, expected)
-  }
 }
 
 test "an engineer mends a halted script, and no later slip touches the plan that was approved" {
@@ -525,7 +560,7 @@ test "an edit whose engineer has hung up shows once it's on disk, with its withd
 
 test "an engineer stretches a plan, and its list and approval outlive a restart" {
   with_server(() => {
-    enter("ann", "{bench.readme_example}\napprove 15\nplan Ring day\napprove 11")
+    approve_readme_example()
     for usage in ["stretch MOVEMENT ...", "unstretch", "signals", "suggest PERCENT"] {
       expect paste("ann", "help").any(line => line.words().list().join(" ") == "plan: {usage}")
     }
@@ -597,17 +632,6 @@ test "when one engineer approves while another stretches, the plan isn't left ap
 
 // ## Agreed times
 
-// Returns the lines that a query prints, with single spaces.
-fn printed_rows(connection: Str, query: Str) -> List<Text> {
-  lines = paste(connection, query)
-  expect lines.last() == "OK"
-  lines[..lines.size - 1].map(line => line.words().list().join(" "))
-}
-
-fn approve_readme_example() {
-  enter("ann", "{bench.readme_example}\napprove 15\nplan Ring day\napprove 11")
-}
-
 test "an engineer enters an agreed time, and it and its approval outlive a restart" {
   with_server(() => {
     approve_readme_example()
@@ -664,21 +688,6 @@ fn enter_three_agreed_times() {
   approve_readme_example()
   enter("ann", "geometry Ring\nagree tram side 12\nagree side tram 13\nagree main side 7")
   enter("ann", "plan Ring day\nstretch main side walk")
-}
-
-// Returns each of a signal's greens in a printed chart, as START-END.
-fn greens_in(chart: [Text], signal: Str) -> Text {
-  lights = chart.filter_map(line => line.strip_prefix("{signal} ")).join("").replace("*", "#")
-  var greens = List<Text>(), from: Int? = none
-  for second, light in "{lights}.".bytes {
-    if light == '#' {
-      from = from else second
-    } else if from.take() is some(first) {
-      greens.push("{first}-{second}")
-    }
-  }
-
-  greens.join(" ")
 }
 
 test "stretching and a change of plans go by the agreed times" {
@@ -834,11 +843,7 @@ test "a removal that the disk couldn't take prints only its ERR" {
 }
 
 // ## Data from other builds
-
 // Each journal in test/data is the state.1 of a real server, without the padding at its end.
-fn with_server_on(journal: [u8], scenario: fn()) {
-  scenarios.run(main, settings: ["--port", "8090"], files: [("data/state.1", journal)], scenario)
-}
 
 // README.md's example with both plans approved, from when an approval was only a flag.
 const approvals_without_times: [u8] = embed "../test/data/approvals_without_times.journal"
