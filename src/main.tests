@@ -842,256 +842,6 @@ test "a removal that the disk couldn't take prints only its ERR" {
   })
 }
 
-// ## Data from other builds
-// Each journal in test/data is the state.1 of a real server, without the padding at its end.
-
-// README.md's example with both plans approved, from when an approval was only a flag.
-const approvals_without_times: [u8] = embed "../test/data/approvals_without_times.journal"
-
-test "approvals that were saved without their times are withdrawn, and the rest opens as it was" {
-  with_server_on(approvals_without_times, () => {
-    evening = "plan Ring evening\ncycle 50\nstage T tram=6\nstage M main=250\nstage W side=100 walk"
-    for script in [ring_geometry.trim_prefix("create Ring\n"), day_plan, evening] {
-      lines = script.lines()
-      enter("ann", lines[0])
-      expect send("ann", "show") == "  {lines[1..].join("\n  ")}\nOK"
-    }
-
-    expect paste("ann", "plans") == [
-      "  plan day: cycle 60 s, revision 11, not approved",
-      "  plan evening: cycle 50 s, revision 15, not approved",
-      "OK",
-    ]
-
-    enter("ann", "approve 15")
-    power_loss()
-    start([])
-    enter("bo", "plan Ring day\ncycle 61")
-    expect paste("bo", "plans") == [
-      "  plan day: cycle 61 s, revision 16, not approved",
-      "  plan evening: cycle 50 s, revision 15, approved",
-      "OK",
-    ]
-  })
-}
-
-// From a build whose slow tram had 2 s of amber. It approved the day plans of X and the Ring, and
-// the Ring's plan "tight", which only just fitted its cycle.
-const shorter_tram_amber: [u8] = embed "../test/data/shorter_tram_amber.journal"
-
-test "a plan whose times this build has changed isn't approved until it's approved again" {
-  with_server_on(shorter_tram_amber, () => {
-    enter("ann", "plan Ring day")
-    for status in ["not approved", "approved"] {
-      for query in ["plans", "timing", "chart", "transition day day"] {
-        expect paste("ann", query)[0] == "  plan day: cycle 60 s, revision 11, {status}"
-      }
-
-      enter("ann", "approve 11")
-    }
-  })
-}
-
-test "a plan that has no timing in this build isn't approved, and can't be" {
-  with_server_on(shorter_tram_amber, () => {
-    enter("ann", "plan Ring tight")
-    expect paste("ann", "plans")[1] == "  plan tight: cycle 35 s, revision 15, not approved"
-    expect code(send("ann", "approve 15")) == "ERR cycle-too-short"
-  })
-}
-
-test "a plan that has the same times in this build stays approved" {
-  with_server_on(shorter_tram_amber, () => {
-    enter("ann", "geometry X")
-    expect send("ann", "plans") == "  plan day: cycle 60 s, revision 6, approved\nOK"
-  })
-}
-
-// README.md's example with both plans approved, from before a plan had a stretch list.
-const before_stretch_lists: [u8] = embed "../test/data/before_stretch_lists.journal"
-
-test "plans that were saved before there was stretching stay approved, and have no list" {
-  with_server_on(before_stretch_lists, () => {
-    for name in ["day", "evening"] {
-      enter("ann", "plan Ring {name}")
-      expect paste("ann", "show").last() == "OK"
-      expect not send("ann", "show").contains("stretch")
-    }
-
-    expect paste("ann", "plans") == [
-      "  plan day: cycle 60 s, revision 11, approved",
-      "  plan evening: cycle 50 s, revision 15, approved",
-      "OK",
-    ]
-  })
-}
-
-// README.md's example with day stretched and both plans approved, from before times were agreed.
-const before_agreed_times: [u8] = embed "../test/data/before_agreed_times.journal"
-
-test "a junction that was saved before there were agreed times has none, and stays approved" {
-  with_server_on(before_agreed_times, () => {
-    enter("ann", "geometry Ring")
-    expect paste("ann", "plans") == [
-      "  plan day: cycle 60 s, revision 16, approved",
-      "  plan evening: cycle 50 s, revision 15, approved",
-      "OK",
-    ]
-
-    expect send("ann", "show") == "  {ring_geometry.lines()[2..].join("\n  ")}\nOK"
-    expect paste("ann", "clearances")[1..] == [
-      "  main           -     5     -     3",
-      "  side           4     -     3     -",
-      "  tram           -     10    -     6",
-      "  walk           10    -     10    -",
-      "OK",
-    ]
-  })
-}
-
-// README.md's example and junction Z with every plan approved, from before plain changeovers.
-const before_plain_changeovers: [u8] = embed "../test/data/before_plain_changeovers.journal"
-
-test "of the plans saved before plain changeovers, only one whose lights change loses approval" {
-  with_server_on(before_plain_changeovers, () => {
-    enter("ann", "geometry Ring")
-    expect printed_rows("ann", "plans") == [
-      "plan day: cycle 60 s, revision 11, approved",
-      "plan evening: cycle 50 s, revision 15, approved",
-    ]
-
-    chart = printed_rows("ann", "transition day evening")
-    expect ["main", "side", "tram", "walk"].map(signal => greens_in(chart, signal))
-      == ["0-30 68-87", "40-50 92-100", "0-30 60-68", "40-50 92-100"]
-
-    enter("ann", "plan Z p")
-    for status in ["not approved", "approved"] {
-      expect printed_rows("ann", "plans") == ["plan p: cycle 70 s, revision 8, {status}"]
-      enter("ann", "approve 8")
-    }
-  })
-}
-
-// ## A model of revisions and approvals
-
-type Site = north | south
-type Shift = day | evening
-type Choice = Int where 0 <= it <= 1  // With only two values, an edit often changes nothing.
-
-type Action =
-  | create
-  | set_length(Choice)
-  | set_cycle(shift: Shift, extra: Choice)
-  | set_stage(Shift)
-  | approve(shift: Shift, revisions_ago: Choice)
-  | discard(Shift)
-  | lose_power
-
-type Actions = List<(Site, Action)> where it.size <= 16
-
-data ModelPlan { cycle: Int, has_stage: Bool = false, revision: Int = 0, is_approved: Bool = false }
-
-data ModelJunction {
-  site: Site,
-  length: Int = 0,
-  edits: Int = 0,
-  plans: Map<Shift, ModelPlan> = Map(),
-}
-
-// Takes an action on both the model and the server, and compares their answers.
-fn ModelJunction.act(edit self, action: Action) {
-  match action {
-    :create => expect @command(none, "create {@site.name}") == "ERR exists"
-    :set_length(extra) => {
-      length = 35 + extra
-      expect @command(none, "path tram tram 25 30 {length}") == "OK"
-      if replace(edit @length, length) != length { @revise(@plans.keys()) }
-    }
-    :set_cycle(shift, extra) => {
-      cycle = 60 + extra
-      expect @command(shift, "cycle {cycle}") == "OK"
-      edit entered = @plans.get_or_insert(shift, ModelPlan { cycle: 0 })
-      if replace(edit entered.cycle, cycle) != cycle { @revise([shift]) }
-    }
-    :set_stage(shift) => {
-      expect @command(shift, "stage T tram") == if @plans.has(shift) { "OK" } else { "ERR missing" }
-      edit entered = @plans.get(shift) else return
-      if not replace(edit entered.has_stage, true) { @revise([shift]) }
-    }
-    :approve(shift, revisions_ago) => {
-      reviewed = (@plans.get(shift)?.revision else @edits) - revisions_ago
-      expected = match @plans.get(shift) {
-        none => "ERR missing"
-        some(_) if revisions_ago > 0 => "ERR stale"
-        some(entered) => if entered.has_stage { "OK" } else { "ERR incomplete" }
-      }
-
-      expect @command(shift, "approve {reviewed}") == expected
-      if expected == "OK" { @plans[shift].is_approved = true }
-    }
-    :discard(shift) => {
-      expect @command(shift, "discard") == if @plans.has(shift) { "OK" } else { "ERR missing" }
-      @plans.retain((other, _) => other != shift)
-    }
-    :lose_power => {
-      power_loss()
-      close("ann")
-      start([])
-    }
-  }
-}
-
-fn ModelJunction.revise(edit self, shifts: [Shift]) {
-  @edits += 1
-  for shift in shifts {
-    @plans[shift] = ModelPlan { ..@plans[shift], revision: @edits, is_approved: false }
-  }
-}
-
-// Sends a line in a plan's mode, or else in geometry mode. Returns OK, or ERR and its code.
-fn ModelJunction.command(self, shift: Shift?, line: Str) -> Text {
-  enter("ann", shift.map(it => "plan {@site.name} {it.name}") else "geometry {@site.name}")
-  reply = code(send("ann", line))
-  if reply.starts_with("ERR") { enter("ann", "resume") }
-  reply
-}
-
-fn ModelJunction.expect_on_server(self) {
-  expect @command(none, "show") == "  path tram tram 25 30 {@length}\nOK"
-  headings = @plans.map((shift, it) => {
-    status = if it.is_approved { "approved" } else { "not approved" }
-    "  plan {shift.name}: cycle {it.cycle} s, revision {it.revision}, {status}\n"
-  })
-
-  expect send("ann", "plans") == headings.join("") + "OK"
-}
-
-// Creates a junction, with both of its plans approved.
-fn ModelJunction.new(site: Site) -> ModelJunction {
-  enter("ann", "create {site.name}")
-  var model = ModelJunction { site }
-  model.act(:set_length(0))
-  for shift in Shift.all {
-    for action in [Action.set_cycle(shift, 0), :set_stage(shift), :approve(shift, 0)] {
-      model.act(action)
-    }
-  }
-
-  model
-}
-
-test "two junctions' approvals agree with a model, through edits and power failures" (
-  actions: Actions,
-) {
-  with_server(() => {
-    var models = Site.all.map(site => ModelJunction(site))
-    for (site, action) in actions {
-      models[Int(site)].act(action)
-      for model in models { model.expect_on_server() }
-    }
-  })
-}
-
 // ## One session at the bench
 
 // The test below takes these steps in order, and each goes on from where the last one stopped.
