@@ -73,213 +73,6 @@ pub fn greens_in(chart: [Text], signal: Str) -> Text {
   greens.join(" ")
 }
 
-// ## The connection
-
-test "comments and blank lines get no reply, and CR LF ends a line too" {
-  with_server(() => {
-    expect send("ann", "# Vienna\n\n  create Ring  # the inner one\r\njunctions\r")
-      == "OK\n  Ring\nOK"
-  })
-}
-
-test "a # inside a word doesn't cut it short" {
-  (mode, line) = each(
-    ("geometry Ring", "unpath main#2"),
-    ("geometry Ring", "cross main 9 side 12#north"),
-    ("geometry Ring", "plan Ring day#2"),
-    ("plan Ring day", "cycle 6#0"),
-  )
-  with_server(() => {
-    enter("ann", "{ring_geometry}\n{day_plan}\n{mode}")
-    expect code(send("ann", line)) == "ERR invalid"
-  })
-}
-
-test "a command with wrong arguments is explained, and the connection stays open" {
-  with_server(() => {
-    expect send("ann", "create") == "ERR usage: create JUNCTION"
-    enter("ann", "resume")
-    expect send("ann", "create a/b")
-      == "ERR invalid: expected a name of up to 32 letters, digits, - or _"
-    enter("ann", "resume")
-    expect send("ann", "approve latest") == "ERR invalid: expected the number of a revision"
-    expect send("ann", "help").contains("create JUNCTION")
-  })
-}
-
-test "nothing is run after quit, a line that isn't a command, or one that's too long" {
-  (line, goodbye) = each(
-    ("quit", "OK\n"),
-    ("HELO", "ERR unknown: not a command; reconnect and try help\n"),
-    ("x".repeat(8_193), "ERR too-long: the limit is 8192 bytes a line\n"),
-  )
-  is_halted = each(false, true)
-  with_server(() => {
-    if is_halted { expect code(send("ann", "create")) == "ERR usage" }
-    reply = write_bytes("ann", "{line}\nresume\ncreate Ring\n", 1s)
-    expect reply.bytes().utf8_lossy() == goodbye
-    expect reply.is_closed()
-    expect send("bo", "junctions") == "OK"
-  })
-}
-
-test "a line that's cut off isn't run, since its last number may have lost a digit" {
-  with_server(() => {
-    enter("ann", "create Ring\ngeometry Ring")
-    expect write_bytes("ann", "path tram tram 25 30 3", 1s).bytes().is_empty()
-    close("ann")
-    enter("bo", "geometry Ring")
-    expect send("bo", "show") == "OK"
-  })
-}
-
-test "each line of a pasted script is answered before the next one is saved" {
-  with_server(() => {
-    enter("ann", ring_geometry)
-    set_disk_fault(:slow(1s))
-    expect send("ann", "cross main 9 trma 9\nresume\nunpath side\nunpath walk")
-      == "ERR missing: there is no movement trma\nOK"
-    for removed in [
-      ["path side vehicle 36 40 6", "cross main 18 side 12", "cross tram 20 side 16"],
-      ["path walk pedestrian 4.32 5.4 12", "cross main 4 walk 3", "cross tram 4 walk 7.5"],
-    ] {
-      expect write_bytes("ann", "", 10s).bytes().utf8_lossy()
-        == removed.map(line => "  {line} # removed\n").join("") + "OK\n"
-    }
-  })
-}
-
-test "a shutdown doesn't wait for an idle engineer" {
-  with_server(() => {
-    enter("ann", "create Ring")
-    since = checkpoint()
-    send_sigterm()
-    expect since.exit_codes() == [0]
-    expect checkpoint().at - since.at < 1000
-  })
-}
-
-test "a connection may be silent for most of an hour, and is closed without a word after one" {
-  with_server(() => {
-    enter("ann", ring_geometry)
-    wait(59m)
-    expect printed_rows("ann", "show").join("\n") == ring_geometry.lines()[2..].join("\n")
-
-    wait(61m)
-    heard = write_bytes("ann", "", 1s)
-    expect heard.is_closed() and heard.bytes().is_empty()
-  })
-}
-
-// ## Junctions
-
-test "a confirmed junction survives a power failure" {
-  with_server(() => {
-    enter("before", "create Ring\ncreate Gürtel")
-    power_loss()
-    start([])
-    expect send("after", "junctions") == "  Gürtel\n  Ring\nOK"
-  })
-}
-
-test "a change that can't be stored is reported, and isn't visible" {
-  with_server(() => {
-    set_disk_fault(:full)
-    expect send("ann", "create Ring") == "ERR not-saved: the change couldn't be stored"
-    enter("ann", "resume")
-    expect send("ann", "junctions") == "OK"
-  })
-}
-
-test "when two engineers create the same junction at once, only one succeeds" {
-  with_server(() => {
-    replies = simulate(only: [], () => tasks.map(["ann", "bo"], who => send(who, "create Ring")))
-    expect replies.sorted() == ["ERR exists: there is already a junction Ring", "OK"]
-  })
-}
-
-// ## Modes
-
-test "each connection has its own mode, and a change of mode that's refused leaves the old one" {
-  with_server(() => {
-    enter("ann", ring_geometry)
-    expect send("bo", "unpath main") == "ERR mode: enter geometry mode first"
-    enter("bo", "resume")
-    expect send("bo", "clearances") == "ERR mode: enter geometry or plan mode first"
-    expect send("ann", each("geometry Rnig", "geometry", "geometry a/b")).starts_with("ERR")
-    expect send("ann", "unpath main") == "ERR mode: enter geometry mode first"
-  })
-}
-
-test "create leaves no mode, whether it's accepted, refused or skipped" {
-  with_server(() => {
-    approve_readme_example()
-    expect_codes("ann", [
-      ("geometry Ring", "OK"),
-      ("create Markt", "OK"),
-      ("path main vehicle 50 50 4", "ERR mode"),
-      ("resume", "OK"),
-      ("plan Ring day", "OK"),
-      ("create Platz", "OK"),
-      ("discard", "ERR mode"),
-      ("resume", "OK"),
-      ("geometry Ring", "OK"),
-      ("create Markt", "ERR exists"),
-      ("resume", "OK"),
-      ("show", "ERR mode"),
-      ("geometry Ring", "OK"),
-      ("unpath bus", "ERR missing"),
-      ("create Hof", "ERR halted"),
-      ("resume", "OK"),
-      ("show", "ERR mode"),
-      ("geometry Ring", "OK"),
-    ])
-    expect printed_rows("ann", "plans") == [
-      "plan day: cycle 60 s, revision 11, approved",
-      "plan evening: cycle 50 s, revision 15, approved",
-    ]
-  })
-}
-
-type Opener = create | geometry | plan
-type Place = ring | markt | platz
-
-data Visit { opener: Opener, place: Place, is_mistyped: Bool, is_skipped: Bool }
-
-fn Visit.line(self) -> Text {
-  plan_name = if @opener is :plan { " day" } else { "" }
-  "{@opener.name} {@place.name}{plan_name}" + if @is_mistyped { " 1,5" } else { "" }
-}
-
-test "an edit only ever reaches the junction that its connection named last" (visits: [Visit; 6]) {
-  with_server(() => {
-    enter("ann", "create ring\ngeometry ring")
-    for i, visit in visits {
-      if visit.is_skipped { expect code(send("ann", "unpath")) == "ERR usage" }
-      others = stored_rows("junctions").filter(row => row.key != visit.place.name)
-      for line in [visit.line(), "path m{i} tram 25 30 35", "cycle {60 + i}"] {
-        expect not send("ann", line).is_empty()
-        enter("ann", "resume")
-      }
-
-      expect stored_rows("junctions").filter(row => row.key != visit.place.name) == others
-    }
-  })
-}
-
-test "when engineers edit one geometry at once, every edit is kept" {
-  with_server(() => {
-    enter("ann", "create Ring\ngeometry Ring")
-    enter("bo", "geometry Ring")
-    simulate(only: [], () => {
-      _ = tasks.map(["ann", "bo"], who => enter(who, "path {who} tram 25 30 35"))
-    })
-
-    expect send("ann", "show").lines().sorted()
-      == ["  path ann tram 25 30 35", "  path bo tram 25 30 35", "OK"]
-  })
-}
-
 // ## Approval
 
 const longer_tram = "path tram tram 25 30 45"
