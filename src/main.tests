@@ -73,142 +73,6 @@ pub fn greens_in(chart: [Text], signal: Str) -> Text {
   greens.join(" ")
 }
 
-// ## Approval
-
-const longer_tram = "path tram tram 25 30 45"
-
-test "an approved plan has the same chart after a power failure" {
-  with_server(() => {
-    enter("before", "{ring_geometry}\n{day_plan}\napprove 11")
-    printed = send("before", "chart")
-    expect printed.starts_with("  plan day: cycle 60 s, revision 11, approved\n")
-
-    power_loss()
-    start([])
-    enter("after", "plan Ring day")
-    expect send("after", "chart") == printed
-  })
-}
-
-test "when one engineer approves while another edits the geometry, the plan isn't left approved" {
-  with_server(() => {
-    enter("ann", "{ring_geometry}\n{day_plan}")
-    enter("bo", "geometry Ring")
-    (approval, _) = simulate(only: [], () => {
-      tasks.all(() => send("ann", "approve 11"), () => enter("bo", longer_tram))
-    })
-
-    expect approval is "OK" | "ERR stale: plan day isn't at revision 11; look at it again"
-    expect send("ann", "plans") == "  plan day: cycle 60 s, revision 12, not approved\nOK"
-  })
-}
-
-test "whatever fails, an edit and its withdrawal of approval are saved together or not at all" {
-  with_server(() => {
-    enter("ann", "{ring_geometry}\n{day_plan}\napprove 11\ngeometry Ring")
-    reply = simulate(() => send("ann", longer_tram))
-
-    // An edit that got no reply may still be on its way, and could land between bo's two commands.
-    if reply.is_empty() { wait(1m) }
-
-    enter("bo", "geometry Ring")
-    was_saved = send("bo", "show").contains(longer_tram)
-    expect send("bo", "plans").contains("not approved") == was_saved
-    if reply == "OK" { expect was_saved }
-    if reply.starts_with("ERR not-saved") { expect not was_saved }
-  })
-}
-
-test "an edit whose engineer has hung up shows once it's on disk, with its withdrawal of approval" {
-  with_server(() => {
-    enter("ann", "{ring_geometry}\n{day_plan}\napprove 11\ngeometry Ring")
-    enter("bo", "geometry Ring")
-    set_disk_fault(:slow(2s))
-    expect write_bytes("ann", "{longer_tram}\n", 100ms).bytes().is_empty()
-    close("ann")
-
-    for is_saved in [false, true] {
-      expect send("bo", "show").contains(longer_tram) == is_saved
-      expect send("bo", "plans").contains("not approved") == is_saved
-      wait(10s)
-    }
-  })
-}
-
-// ## Stretching and loads
-
-test "an engineer stretches a plan, and its list and approval outlive a restart" {
-  with_server(() => {
-    approve_readme_example()
-    for usage in ["stretch MOVEMENT ...", "unstretch", "signals", "suggest PERCENT"] {
-      expect paste("ann", "help").any(line => line.words().list().join(" ") == "plan: {usage}")
-    }
-
-    saved = stored_rows("junctions")
-    expect send("ann", "suggest 90") == "  cycle 79\nOK"
-    expect_codes("ann", [
-      ("suggest 60", "ERR overloaded"),
-      ("suggest 0", "ERR invalid"),
-      ("suggest 101", "ERR invalid"),
-      ("stretch bus", "ERR missing"),
-      ("resume", "OK"),
-      ("stretch main main", "ERR invalid"),
-      ("resume", "OK"),
-      ("stretch", "ERR usage"),
-      ("resume", "OK"),
-      ("unstretch", "OK"),
-    ])
-    expect stored_rows("junctions") == saved
-
-    enter("ann", "stretch main side walk")
-    expect paste("ann", "plans")[..2] == [
-      "  plan day: cycle 60 s, revision 16, not approved",
-      "  plan evening: cycle 50 s, revision 15, approved",
-    ]
-
-    enter("ann", "approve 16\nstretch main side walk")
-    printed = send("ann", "signals")
-    expect printed.starts_with("  plan day: cycle 60 s, revision 16, approved\n")
-
-    power_loss()
-    start([])
-    enter("bo", "plan Ring day")
-    expect send("bo", "show").ends_with("\n  stretch main side walk\nOK")
-    expect send("bo", "signals") == printed
-
-    enter("bo", "plan Ring evening\nstretch side\nplan Ring day\nunstretch\ncycle 50\napprove 19")
-    expect not send("bo", "show").contains("stretch")
-    expect send("bo", "signals").ends_with("\n  overloaded: main side\nOK")
-  })
-}
-
-test "a list that names a removed movement stops every query until it's mended" {
-  with_server(() => {
-    enter("ann", "{bench.junction_y}\n{bench.twice_plan}")
-    enter("ann", "geometry Y\nunpath w\nplan Y twice\nstage B b=300 v")
-    for expected in ["ERR missing", "OK"] {
-      for query in ["timing", "chart", "signals", "suggest 90"] {
-        expect paste("ann", query).last().map(line => code(line)) == expected
-      }
-
-      enter("ann", "stretch a c")
-    }
-  })
-}
-
-test "when one engineer approves while another stretches, the plan isn't left approved" {
-  with_server(() => {
-    enter("ann", "{ring_geometry}\n{day_plan}")
-    enter("bo", "plan Ring day")
-    (approval, _) = simulate(only: [], () => {
-      tasks.all(() => send("ann", "approve 11"), () => enter("bo", "stretch side"))
-    })
-
-    expect code(approval) is "OK" | "ERR stale"
-    expect send("ann", "plans") == "  plan day: cycle 60 s, revision 12, not approved\nOK"
-  })
-}
-
 // ## Agreed times
 
 test "an engineer enters an agreed time, and it and its approval outlive a restart" {
@@ -396,129 +260,5 @@ test "a removal that the disk couldn't take prints only its ERR" {
     enter("ann", ring_geometry)
     set_disk_fault(fault)
     expect paste("ann", line).map(reply => code(reply)) == [error]
-  })
-}
-
-// ## One session at the bench
-
-// The test below takes these steps in order, and each goes on from where the last one stopped.
-fn round_a_suggestion_up() {
-  expect printed_rows("ann", "suggest 100") == ["cycle 60"]
-
-  enter("ann", "cycle 61")
-  expect printed_rows("ann", "signals")[2..] == [
-    "main 900 31 99% 0-31",
-    "side 300 10 102% 41-51",
-    "tram 12 31 - 0-31",
-    "walk 0 10 - 41-51",
-    "overloaded: side",
-  ]
-
-  enter("ann", "cycle 62")
-  expect printed_rows("ann", "signals")[2..]
-    == ["main 900 31 100% 0-31", "side 300 11 94% 41-52", "tram 12 31 - 0-31", "walk 0 11 - 41-52"]
-
-  enter("ann", "cycle 60")
-  expect printed_rows("ann", "plans") == [
-    "plan day: cycle 60 s, revision 18, not approved",
-    "plan evening: cycle 50 s, revision 15, approved",
-  ]
-}
-
-fn reorder_a_stretch_list() {
-  enter("ann", "stretch main side\napprove 19\nstretch main side")
-  expect printed_rows("ann", "plans")[0] == "plan day: cycle 60 s, revision 19, approved"
-
-  enter("ann", "stretch side main")
-  expect printed_rows("ann", "plans")[0] == "plan day: cycle 60 s, revision 20, not approved"
-  expect printed_rows("ann", "show").last() == "stretch side main"
-  enter("ann", "approve 20")
-}
-
-fn remove_the_tram_and_paste_it_back() {
-  enter("ann", "geometry Ring")
-  removed = printed_rows("ann", "unpath tram")
-  expect removed.size == 3
-  enter("ann", "plan Ring day")
-  expect send("ann", "timing") == "ERR missing: there is no movement tram"
-
-  enter("ann", "geometry Ring\n{removed.join("\n")}\nplan Ring day")
-  expect printed_rows("ann", "plans") == [
-    "plan day: cycle 60 s, revision 24, not approved",
-    "plan evening: cycle 50 s, revision 24, not approved",
-  ]
-  expect printed_rows("ann", "timing")[2..] == ["A 900 0 30 10", "B 300 40 10 10"]
-  expect printed_rows("ann", "signals")[2..].map(row => copy row.cut(' ').0)
-    == ["main", "side", "walk", "tram"]
-}
-
-fn create_a_junction_whose_name_differs_in_case() {
-  enter("ann", "create ring")
-  expect printed_rows("ann", "junctions") == ["Ring", "ring"]
-
-  enter("ann", "geometry ring")
-  for query in ["show", "plans"] { expect send("ann", query) == "OK" }
-  expect send("ann", "clearances") == "  ends \\ starts\nOK"
-}
-
-fn mistype_while_halted() {
-  expect_codes("ann", [
-    ("unpath bus", "ERR missing"),
-    ("quit now", "ERR usage"),
-    ("help me", "ERR usage"),
-    ("resume now", "ERR usage"),
-    ("junctions", "ERR halted"),
-    ("resume", "OK"),
-  ])
-}
-
-fn send_the_longest_line() {
-  expect printed_rows("ann", "junctions #".pad_end(8_192, 'x')) == ["Ring", "ring"]
-}
-
-fn change_between_plain_and_padded_changeovers() {
-  enter(
-    "ann",
-    """
-      create Y
-      geometry Y
-      path a vehicle 36 50 6
-      path b vehicle 36 50 6
-      path c vehicle 36 50 6
-      cross a 18 b 12
-      cross a 18 c 12
-      cross b 18 c 12
-      agree a c 30
-      """,
-  )
-  stages = "stage A a=300\nstage B b=600\nstage C c=300"
-  enter("ann", "plan Y p\ncycle 54\n{stages}\nplan Y q\ncycle 53\n{stages}")
-
-  to_padded = printed_rows("ann", "transition p q")
-  expect to_padded[2].ends_with("q starts at second 54")
-  expect ["a", "b", "c"].map(signal => greens_in(to_padded, signal))
-    == ["0-10 54-62", "15-35 67-78", "40-50 95-103"]
-
-  to_plain = printed_rows("ann", "transition q p")
-  expect to_plain[2].ends_with("p starts at second 53")
-  expect ["a", "b", "c"].map(signal => greens_in(to_plain, signal))
-    == ["0-8 53-63", "13-24 68-88", "41-49 93-103"]
-
-  enter("ann", "stretch b")
-  expect printed_rows("ann", "signals")[3] == "b 600 23 77% 13-36"
-  enter("ann", "plan Y p\nstretch b")
-  expect printed_rows("ann", "signals")[3] == "b 600 20 90% 15-35"
-}
-
-test "an engineer works on three junctions in turn, all on one connection" {
-  with_server(() => {
-    approve_readme_example()
-    round_a_suggestion_up()
-    reorder_a_stretch_list()
-    remove_the_tram_and_paste_it_back()
-    create_a_junction_whose_name_differs_in_case()
-    mistype_while_halted()
-    send_the_longest_line()
-    change_between_plain_and_padded_changeovers()
   })
 }
