@@ -1,12 +1,6 @@
-// These tests run the real main on a simulated network, disk and clock.
-import tasks
-import server/scenarios {
-  checkpoint, close, power_loss, send_sigterm, set_disk_fault, start, stored_rows, wait,
-  write_bytes, DiskFault,
-}
-import ./bench { day_plan, ring_geometry }
-
-with scenarios
+// Helpers for the tests in scenes/, which run the real main on a simulated network, disk and clock.
+import server/scenarios { write_bytes }
+import ./bench
 
 // ## Starting the server
 
@@ -71,194 +65,4 @@ pub fn greens_in(chart: [Text], signal: Str) -> Text {
   }
 
   greens.join(" ")
-}
-
-// ## Agreed times
-
-test "an engineer enters an agreed time, and it and its approval outlive a restart" {
-  with_server(() => {
-    approve_readme_example()
-    for usage in ["agree ENDING STARTING SECONDS", "unagree ENDING STARTING"] {
-      expect printed_rows("ann", "help").has("geometry: {usage}")
-    }
-
-    enter("ann", "geometry Ring\nagree tram side 12")
-    expect send("ann", "plans").count("revision 16, not approved") == 2
-
-    enter("ann", "plan Ring day")
-    expect printed_rows("ann", "timing")[2..] == ["A 900 0 28 12", "B 300 40 10 10"]
-    expect printed_rows("ann", "suggest 100") == ["cycle 66"]
-    enter("ann", "approve 16\ngeometry Ring\nagree tram side 12")
-
-    for _ in 0..2 {
-      expect printed_rows("ann", "plans")[0] == "plan day: cycle 60 s, revision 16, approved"
-      expect printed_rows("ann", "show").last() == "agree tram side 12"
-      expect printed_rows("ann", "clearances")[1..]
-        == ["main - 5 - 3", "side 4 - 3 -", "tram - 12* - 6", "walk 10 - 10 -"]
-
-      power_loss()
-      close("ann")
-      start([])
-      enter("ann", "geometry Ring")
-    }
-  })
-}
-
-// Leaves the day plan open, stretched.
-fn enter_three_agreed_times() {
-  approve_readme_example()
-  enter("ann", "geometry Ring\nagree tram side 12\nagree side tram 13\nagree main side 7")
-  enter("ann", "plan Ring day\nstretch main side walk")
-}
-
-test "stretching and a change of plans go by the agreed times" {
-  with_server(() => {
-    enter_three_agreed_times()
-    expect printed_rows("ann", "signals")[2..] == [
-      "main 900 31 97% 0-31",
-      "side 300 9 112% 38-47",
-      "tram 12 26 - 0-26",
-      "walk 0 16 - 34-50",
-      "overloaded: side",
-    ]
-
-    chart = printed_rows("ann", "transition evening day")
-    expect chart[2].ends_with("day starts at second 50")
-    expect greens_in(chart, "main") == "8-22 47-81"
-    expect greens_in(chart, "side") == "29-37 88-97"
-    expect greens_in(chart, "tram") == "0-8 50-76"
-  })
-}
-
-test "agreed times outlive a new survey, and go with their crossing points or their movement" {
-  with_server(() => {
-    enter_three_agreed_times()
-    enter("ann", "geometry Ring\nagree tram side 11\npath tram tram 26 30 35")
-    enter("ann", "cross tram 10 side 20")
-    shown = printed_rows("ann", "show")
-    expect shown.last_items(3) == ["agree tram side 11", "agree side tram 13", "agree main side 7"]
-    times = printed_rows("ann", "clearances")
-    expect times[1..4] == ["main - 7* - 3", "side 4 - 13* -", "tram - 11* - 6"]
-    enter("ann", "create Copy\ngeometry Copy\n{shown.join("\n")}")
-    expect printed_rows("ann", "clearances") == times
-
-    // Their order is saved too.
-    power_loss()
-    close("ann")
-    start([])
-    enter("ann", "geometry Ring")
-    expect printed_rows("ann", "show") == shown
-
-    enter("ann", "agree side tram 40\nplan Ring day")
-    expect send("ann", "timing")
-      == "ERR cycle-too-short: these stages need a cycle of at least 67 s"
-    enter("ann", "geometry Ring\nunagree side tram")
-    expect printed_rows("ann", "clearances")[2..4] == ["side 4 - 5 -", "tram - 11* - 6"]
-
-    enter("ann", "uncross side tram\ncross tram 20 side 16")
-    expect printed_rows("ann", "clearances")[2..4] == ["side 4 - 3 -", "tram - 10 - 6"]
-    expect printed_rows("ann", "show").filter(line => line.starts_with("agree"))
-      == ["agree main side 7"]
-    enter("ann", "unpath side")
-    expect not send("ann", "show").contains("agree")
-  })
-}
-
-test "when one engineer agrees a time while another uncrosses its pair, none is left behind" {
-  with_server(() => {
-    enter("ann", ring_geometry)
-    enter("bo", "geometry Ring")
-    (reply, _) = simulate(only: [], () => {
-      tasks.all(() => send("ann", "agree tram side 12"), () => enter("bo", "uncross side tram"))
-    })
-
-    expect reply is "OK" | "ERR missing: tram and side don't cross"
-    expect not send("bo", "show").contains("agree")
-  })
-}
-
-test "clearances names each agreed time that's below the geometry's, for as long as it is" {
-  with_server(() => {
-    enter("ann", "{bench.readme_example}\ngeometry Ring\nagree tram side 12\nagree side tram 2")
-    enter("ann", "agree walk main 6\nagree main side 5")
-    unused: List<Text> = [
-      "not used: agree side tram 2, the geometry needs 3 s",
-      "not used: agree walk main 6, the geometry needs 10 s",
-    ]
-    expect printed_rows("ann", "clearances")[1..]
-      == ["main - 5* - 3", "side 4 - 3 -", "tram - 12* - 6", "walk 10 - 10 -"] + unused
-
-    enter("ann", "path tram tram 15 30 35")
-    expect printed_rows("ann", "clearances")[5..]
-      == ["not used: agree tram side 12, the geometry needs 15 s"] + unused
-    enter("ann", "path tram tram 25 30 35\nplan Ring day")
-    expect printed_rows("ann", "clearances")[5..] == unused
-  })
-}
-
-// ## What an edit removes
-
-test "uncross and unpath print what they remove, and it can be pasted back" {
-  with_server(() => {
-    enter("ann", "{bench.readme_example}\ngeometry Ring\nagree tram side 12\nagree side tram 2")
-    enter("ann", "agree walk main 6\nagree main side 5\ncross side 2 tram 3")
-    of_pair: List<Text> = [
-      "  cross tram 20 side 16 # removed",
-      "  cross side 2 tram 3 # removed",
-      "  agree tram side 12 # removed",
-      "  agree side tram 2 # removed",
-    ]
-    expect paste("ann", "uncross side tram") == of_pair + ["OK"]
-    enter("ann", of_pair.join("\n"))
-
-    of_tram = ["  path tram tram 25 30 35 # removed", "  cross tram 4 walk 7.5 # removed"] + of_pair
-    expect paste("ann", "unpath tram") == of_tram + ["OK"]
-    enter("ann", of_tram.join("\n"))
-    expect printed_rows("ann", "clearances")[..5] == [
-      "ends \\ starts main side walk tram",
-      "main - 5* 3 -",
-      "side 4 - - 4",
-      "walk 10 - - 10",
-      "tram - 12* 6 -",
-    ]
-
-    enter("ann", "unagree main side")
-  })
-}
-
-test "while others edit too, each line is either still there or printed by the one who removed it" {
-  with_server(() => {
-    enter("ann", ring_geometry)
-    for who in ["bo", "cy", "di"] { enter(who, "geometry Ring") }
-    var entered = printed_rows("ann", "show")
-    edits = [
-      ("ann", "cross tram 9 side 9"),
-      ("bo", "agree tram side 12"),
-      ("cy", "uncross side tram"),
-      ("di", "unpath tram"),
-    ]
-    replies = simulate(only: [], () => tasks.map(edits, ((who, line)) => send(who, line)))
-
-    enter("ann", "resume")  // Her point is refused if the tram has already gone.
-    var found = printed_rows("ann", "show")
-    for i, reply in replies {
-      if i < 2 and reply == "OK" { entered.push(edits[i].1) }
-      expect reply.ends_with("OK") or (reply.starts_with("ERR missing") and not reply.has('\n'))
-      for line in reply.lines() {
-        if line.strip_suffix(" # removed") is some(removed) { found.push(removed.trim()) }
-      }
-    }
-
-    expect found.sorted() == entered.sorted()
-  })
-}
-
-test "a removal that the disk couldn't take prints only its ERR" {
-  (fault, error) = each((DiskFault.full, "ERR not-saved"), (DiskFault.error, "ERR unconfirmed"))
-  line = each("unpath tram", "uncross tram side")
-  with_server(() => {
-    enter("ann", ring_geometry)
-    set_disk_fault(fault)
-    expect paste("ann", line).map(reply => code(reply)) == [error]
-  })
 }
