@@ -1,5 +1,6 @@
 // Helpers for tests: a console with no server or disk behind it, and a junction to try it on.
 import ./changes
+import ./output { squeeze, without_removals }
 import ./protocol { Mode, Verb }
 import ./queries
 import ./state { State }
@@ -90,16 +91,18 @@ pub fn Bench.enter(edit self, script: Str) {
   }
 }
 
-// Returns a command's reply, less the lines that unpath and uncross print of what they removed.
-pub fn without_removals(command: Str, reply: Str) -> Text {
-  if command.cut(' ').0 is not "unpath" | "uncross" { return reply }
-  reply.lines().filter(line => not line.ends_with(" # removed")).join("\n")
-}
-
 // Returns what the command prints, or the reason that it's refused.
 pub fn Bench.send(edit self, line: Str) -> Text {
   @run(line) catch reason { reason.message() }
 }
+
+// Returns the lines that a query prints, with single spaces.
+pub fn Bench.rows(edit self, query: Str) -> List<Text> {
+  @send(query).lines().map(line => squeeze(line))
+}
+
+// The same, for a plan's table, without its two lines of headings.
+pub fn Bench.table_rows(edit self, query: Str) -> List<Text> { @rows(query)[2..] }
 
 fn Bench.run(edit self, line: Str) -> Text {
   words = protocol.command_words(line)

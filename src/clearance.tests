@@ -46,8 +46,7 @@ test "the slowest and longest movement doesn't overflow" {
 test "where two paths cross twice, each direction takes its own worst point" {
   var twice = Bench("create J\ngeometry J\npath a vehicle 36 36 6\npath b vehicle 36 36 6")
   twice.enter(each("cross a 44 b 10\ncross a 10 b 24", "cross b 24 a 10\ncross a 44 b 10"))
-  expect twice.send("clearances").lines()[1..].map(line => line.words().list().join(" "))
-    == ["a - 7", "b 5 -"]
+  expect twice.rows("clearances")[1..] == ["a - 7", "b 5 -"]
 }
 
 // ## Agreed times

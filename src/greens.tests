@@ -1,4 +1,5 @@
 import ./bench { Bench }
+import ./output { greens_in }
 
 test "only a movement that's in both stages stays green between them" {
   periods = [
@@ -31,37 +32,25 @@ test "stretched greens take their other lights with them, and the stages keep th
     """
 }
 
-// Returns a signal's greens in a printed chart, as START-END.
-fn greens_in(printed: Str, movement: Str) -> Text {
-  lights = printed.lines().filter_map(line => line.strip_prefix("{movement} ")?.trim()).join("")
-  var found = List<Text>(), start = 0
-  for run in lights.bytes.chunks_by(light => light is '#' | '*') {
-    if run[0] is '#' | '*' { found.push("{start}-{start + run.size}") }
-    start += run.size
-  }
-
-  found.join(" ")
-}
-
 test "in a change of plans, greens stretch against what really comes before and after them" {
   var ring = Bench(bench.readme_example)
   ring.enter("plan Ring day\nstretch main side walk")
-  dusk = ring.send("transition day evening")
-  expect dusk.lines()[2].ends_with("evening starts at second 60")
+  dusk = ring.rows("transition day evening")
+  expect dusk[2].ends_with("evening starts at second 60")
   expect greens_in(dusk, "side") == "40-57 92-100"
 
   ring.enter("plan Ring evening\nstretch side")
-  expect greens_in(ring.send("chart"), "side") == "32-47"
-  dawn = ring.send("transition evening day")
-  expect dawn.lines()[2].ends_with("day starts at second 50")
+  expect greens_in(ring.rows("chart"), "side") == "32-47"
+  dawn = ring.rows("transition evening day")
+  expect dawn[2].ends_with("day starts at second 50")
   expect greens_in(dawn, "side") == "32-46 90-106"
   expect greens_in(dawn, "walk") == "32-40 88-100"
 }
 
 test "a green's start goes by the plan that opens it, and its end by the plan that closes it" {
   var console = Bench("{bench.junction_y}\n{bench.twice_plan}")
-  change = console.send("transition day twice")
-  expect change.lines()[2].ends_with("twice starts at second 60")
+  change = console.rows("transition day twice")
+  expect change[2].ends_with("twice starts at second 60")
   expect greens_in(change, "a") == "0-27 49-95 121-133"
 }
 
@@ -70,5 +59,5 @@ test "a green that runs from one plan into the next has one end from each" {
   (name, expected) = each(("day", "33-60"), ("evening", "40-61"))
   var ring = bench.ring()
   ring.enter("geometry Ring\nuncross tram walk\nplan Ring {name}\nstretch walk")
-  expect greens_in(ring.send("transition day evening"), "walk").split(' ').first() == expected
+  expect greens_in(ring.rows("transition day evening"), "walk").split(' ').first() == expected
 }

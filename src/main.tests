@@ -1,6 +1,7 @@
 // Helpers for the tests in scenes/, which run the real main on a simulated network, disk and clock.
 import server/scenarios { write_bytes }
 import ./bench
+import ./output { code, squeeze, without_removals }
 
 // ## Starting the server
 
@@ -28,16 +29,13 @@ pub fn paste(connection: Str, script: Str) -> List<Text> {
 pub fn printed_rows(connection: Str, query: Str) -> List<Text> {
   lines = paste(connection, query)
   expect lines.last() == "OK"
-  lines[..lines.size - 1].map(line => line.words().list().join(" "))
+  lines[..lines.size - 1].map(line => squeeze(line))
 }
-
-// Returns OK, or ERR and its code.
-pub fn code(reply: Str) -> Text { reply.cut(':').0 }
 
 // Sends each line of a script, and expects it to be accepted.
 pub fn enter(connection: Str, script: Str) {
   for line in script.lines() {
-    expect bench.without_removals(line, send(connection, line)) == "OK"
+    expect without_removals(line, send(connection, line)) == "OK"
   }
 }
 
@@ -50,19 +48,4 @@ pub fn expect_codes(connection: Str, exchanges: [(Str, Str)]) {
 
 pub fn approve_readme_example() {
   enter("ann", "{bench.readme_example}\napprove 15\nplan Ring day\napprove 11")
-}
-
-// Returns each of a signal's greens in a printed chart, as START-END.
-pub fn greens_in(chart: [Text], signal: Str) -> Text {
-  lights = chart.filter_map(line => line.strip_prefix("{signal} ")).join("").replace("*", "#")
-  var greens = List<Text>(), from: Int? = none
-  for second, light in "{lights}.".bytes {
-    if light == '#' {
-      from = from else second
-    } else if from.take() is some(first) {
-      greens.push("{first}-{second}")
-    }
-  }
-
-  greens.join(" ")
 }

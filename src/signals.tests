@@ -1,10 +1,5 @@
 import ./bench { Bench }
 
-// Returns the lines that `signals` prints below its headings, with single spaces.
-fn rows(edit console: Bench) -> List<Text> {
-  console.send("signals").lines()[2..].map(line => line.words().list().join(" "))
-}
-
 test "a load of exactly 100% isn't an overload, and only vehicles have a load" {
   var ring = bench.ring()
   ring.enter("approve 11")
@@ -18,38 +13,38 @@ test "a load of exactly 100% isn't an overload, and only vehicles have a load" {
     """
 
   ring.enter("stage A main=901 tram=900\nstage B side=300 walk=300")
-  expect rows(edit ring)[0] == "main 901 30 101% 0-30"
-  expect rows(edit ring).last() == "overloaded: main"
+  expect ring.table_rows("signals")[0] == "main 901 30 101% 0-30"
+  expect ring.table_rows("signals").last() == "overloaded: main"
 }
 
 test "stretched greens lower the loads" {
   var ring = bench.ring()
   ring.enter("stretch main side walk")
-  expect rows(edit ring)
+  expect ring.table_rows("signals")
     == ["main 900 35 86% 0-35", "side 300 16 63% 40-56", "tram 12 30 - 0-30", "walk 0 12 - 38-50"]
 
   var evening = Bench("{bench.readme_example}\nstretch side")
-  expect rows(edit evening)[1] == "side 100 15 19% 32-47"
+  expect evening.table_rows("signals")[1] == "side 100 15 19% 32-47"
 }
 
 test "overloaded signals are named, and their plan can still be approved" {
   var ring = bench.ring()
   ring.enter("cycle 50")
-  expect rows(edit ring)[..2] == ["main 900 22 114% 0-22", "side 300 8 105% 32-40"]
-  expect rows(edit ring)[4..] == ["overloaded: main side"]
+  expect ring.table_rows("signals")[..2] == ["main 900 22 114% 0-22", "side 300 8 105% 32-40"]
+  expect ring.table_rows("signals")[4..] == ["overloaded: main side"]
   ring.enter("approve 16")
 }
 
 test "a green may start in the cycle before, but another's later end comes first" {
   var console = Bench("{bench.junction_y}\nstretch a")
-  expect rows(edit console)[..2] == ["a 400 38 36% 49-27", "b 300 13 77% 32-45"]
+  expect console.table_rows("signals")[..2] == ["a 400 38 36% 49-27", "b 300 13 77% 32-45"]
   console.enter("stretch a b")
-  expect rows(edit console)[..2] == ["a 400 27 50% 0-27", "b 300 24 42% 32-56"]
+  expect console.table_rows("signals")[..2] == ["a 400 27 50% 0-27", "b 300 24 42% 32-56"]
 }
 
 test "a signal's demands are added up, and each of its greens is listed" {
   var console = Bench("{bench.junction_y}\n{bench.twice_plan}")
-  expect rows(edit console) == [
+  expect console.table_rows("signals") == [
     "a 600 47 64% 0-35,61-73",
     "b 400 25 80% 40-57,78-86",
     "c 600 51 59% 76-37",
@@ -61,9 +56,9 @@ test "a signal's demands are added up, and each of its greens is listed" {
 test "a green may end with the cycle, and one across its end is listed by its start" {
   var lone = Bench("create J\ngeometry J\npath a vehicle 36 50 6\npath b vehicle 36 50 6")
   lone.enter("plan J p\ncycle 40\nstage A a\nstage B b\nstage C a\nstage D b")
-  expect rows(edit lone) == ["a 0 20 0% 0-10,20-30", "b 0 20 0% 10-20,30-40"]
+  expect lone.table_rows("signals") == ["a 0 20 0% 0-10,20-30", "b 0 20 0% 10-20,30-40"]
   lone.enter("cycle 50\nstage E a")
-  expect rows(edit lone)[0] == "a 0 30 0% 20-30,40-10"
+  expect lone.table_rows("signals")[0] == "a 0 30 0% 20-30,40-10"
 }
 
 test "signals and suggest are refused as timing is" {

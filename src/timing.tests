@@ -76,11 +76,6 @@ test "in a cycle that has room, padded changeovers hold no stage back" {
     """
 }
 
-// Returns the lines that a table has below its headings, with single spaces.
-fn rows(edit console: Bench, query: Str) -> List<Text> {
-  console.send(query).lines()[2..].map(line => line.words().list().join(" "))
-}
-
 const long_agreed_time = """
   create Y
   geometry Y
@@ -100,7 +95,7 @@ const long_agreed_time = """
 
 test "an agreed time that the greens already keep takes nothing from them" {
   var console = Bench(long_agreed_time)
-  expect rows(edit console, "signals")
+  expect console.table_rows("signals")
     == ["a 300 12 84% 0-12", "b 600 23 87% 17-40", "c 300 11 91% 45-56"]
   expect console.send("suggest 100") == "cycle 54"
 }
@@ -108,7 +103,7 @@ test "an agreed time that the greens already keep takes nothing from them" {
 test "changeovers are longer only where plain ones would cut a clearance time short" {
   (cycle, greens) = each((54, "0-10 15-35 40-50"), (53, "0-8 13-24 41-49"))
   var console = Bench("{long_agreed_time}\ncycle {cycle}")
-  expect rows(edit console, "signals")[..3].filter_map(row => row.words().last()).join(" ")
+  expect console.table_rows("signals")[..3].filter_map(row => row.words().last()).join(" ")
     == greens
 
   console.enter("cycle 49")
@@ -129,7 +124,7 @@ test "the end of a cycle doesn't wait for a clearance time that the next green o
     stage B tram=12
     stage C walk
     """)
-  expect rows(edit console, "timing") == ["A 900 0 50 0", "B 12 50 8 4", "C 0 62 8 0"]
+  expect console.table_rows("timing") == ["A 900 0 50 0", "B 12 50 8 4", "C 0 62 8 0"]
   expect console.send("transition p p").lines()[2].ends_with("p starts at second 70")
   expect console.send("suggest 100") == "cycle 40"
 }

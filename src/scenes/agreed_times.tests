@@ -2,7 +2,8 @@
 import tasks
 import server/scenarios { close, power_loss, start }
 import ../bench { ring_geometry }
-import ../main { approve_readme_example, enter, greens_in, printed_rows, send, with_server }
+import ../main { approve_readme_example, enter, printed_rows, send, with_server }
+import ../output { greens_in }
 
 with scenarios
 

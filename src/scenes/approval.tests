@@ -2,7 +2,8 @@
 import tasks
 import server/scenarios { close, power_loss, set_disk_fault, start, wait, write_bytes }
 import ../bench { day_plan, ring_geometry }
-import ../main { code, enter, send, with_server }
+import ../main { enter, send, with_server }
+import ../output { code }
 
 with scenarios
 

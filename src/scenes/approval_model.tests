@@ -1,6 +1,7 @@
 // A model of revisions and approvals. On purpose, it shares no code with the program.
 import server/scenarios { close, power_loss, start }
-import ../main { code, enter, send, with_server }
+import ../main { enter, send, with_server }
+import ../output { code }
 
 with scenarios
 

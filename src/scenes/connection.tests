@@ -1,7 +1,8 @@
 // How lines are read and answered, and when a connection is closed.
 import server/scenarios { checkpoint, close, send_sigterm, set_disk_fault, wait, write_bytes }
 import ../bench { day_plan, ring_geometry }
-import ../main { code, enter, printed_rows, send, with_server }
+import ../main { enter, printed_rows, send, with_server }
+import ../output { code }
 
 with scenarios
 

@@ -3,8 +3,9 @@
 import server/scenarios { close, send_sigterm, set_disk_fault, start, stored_rows, DiskFault }
 import ../bench
 import ../main {
-  approve_readme_example, code, enter, expect_codes, paste, printed_rows, send, with_server,
+  approve_readme_example, enter, expect_codes, paste, printed_rows, send, with_server,
 }
+import ../output { code, squeeze }
 import ../protocol
 
 with scenarios
@@ -53,7 +54,7 @@ test "an engineer mends a halted script, and no later slip touches the plan that
       ("resume", "OK"),
       ("cross a 18 b 12 #north", "OK"),
     ])
-    expect send("ann", "clearances").words().list().join(" ").ends_with("a b a - 5 b 4 - OK")
+    expect squeeze(send("ann", "clearances")).ends_with("a b a - 5 b 4 - OK")
 
     enter("ann", "plan X day\ncycle 60")
     expect_codes("ann", [
@@ -66,7 +67,7 @@ test "an engineer mends a halted script, and no later slip touches the plan that
     approved = "  plan day: cycle 60 s, revision 6, approved"
     timing = send("ann", "timing")
     expect timing.starts_with(approved)
-    expect timing.words().list().join(" ").ends_with("A 600 0 34 5 B 300 39 17 4 OK")
+    expect squeeze(timing).ends_with("A 600 0 34 5 B 300 39 17 4 OK")
 
     expect_codes("ann", [
       ("create X", "ERR exists"),

@@ -1,9 +1,8 @@
 // One long session on README.md's example, in which revisions, modes and a halt carry over from
 // each step to the next.
 import server/scenarios
-import ../main {
-  approve_readme_example, enter, expect_codes, greens_in, printed_rows, send, with_server,
-}
+import ../main { approve_readme_example, enter, expect_codes, printed_rows, send, with_server }
+import ../output { greens_in }
 
 with scenarios
 

@@ -1,9 +1,8 @@
 // Which junction or plan a connection has open.
 import server/scenarios { stored_rows }
 import ../bench { ring_geometry }
-import ../main {
-  approve_readme_example, code, enter, expect_codes, printed_rows, send, with_server,
-}
+import ../main { approve_readme_example, enter, expect_codes, printed_rows, send, with_server }
+import ../output { code }
 
 with scenarios
 

@@ -2,7 +2,8 @@
 // the padding at its end.
 import server/scenarios { power_loss, start }
 import ../bench { day_plan, ring_geometry }
-import ../main { code, enter, greens_in, paste, printed_rows, send, with_server_on }
+import ../main { enter, paste, printed_rows, send, with_server_on }
+import ../output { code, greens_in }
 
 with scenarios
 

@@ -2,7 +2,8 @@
 import tasks
 import server/scenarios { set_disk_fault, DiskFault }
 import ../bench { ring_geometry }
-import ../main { code, enter, paste, printed_rows, send, with_server }
+import ../main { enter, paste, printed_rows, send, with_server }
+import ../output { code }
 
 with scenarios
 

@@ -1,7 +1,10 @@
 // A plan's stretch list, from entering it to a restart.
 import server/scenarios { power_loss, start, stored_rows }
 import ../bench
-import ../main { approve_readme_example, code, enter, expect_codes, paste, send, with_server }
+import ../main {
+  approve_readme_example, enter, expect_codes, paste, printed_rows, send, with_server,
+}
+import ../output { code }
 
 with scenarios
 
@@ -9,7 +12,7 @@ test "an engineer stretches a plan, and its list and approval outlive a restart"
   with_server(() => {
     approve_readme_example()
     for usage in ["stretch MOVEMENT ...", "unstretch", "signals", "suggest PERCENT"] {
-      expect paste("ann", "help").any(line => line.words().list().join(" ") == "plan: {usage}")
+      expect printed_rows("ann", "help").has("plan: {usage}")
     }
 
     saved = stored_rows("junctions")
