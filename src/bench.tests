@@ -28,20 +28,21 @@ pub const day_plan = """
 pub const evening_plan = """
   plan Ring evening
   cycle 50
-  stage W walk side=100
-  stage T tram=6
-  stage M main=250
-  """
-
-// README.md has the evening's stages in another order.
-pub const readme_example = """
-  {ring_geometry}
-  {day_plan}
-  plan Ring evening
-  cycle 50
   stage T tram=6
   stage M main=250
   stage W side=100 walk
+  """
+
+// The edits of README.md's example, which leave day at revision 11 and evening at revision 15.
+pub const readme_example = "{ring_geometry}\n{day_plan}\n{evening_plan}"
+
+// Another plan for the Ring, which begins with the movements that end the day plan.
+pub const walk_first_plan = """
+  plan Ring walk-first
+  cycle 50
+  stage W walk side=100
+  stage T tram=6
+  stage M main=250
   """
 
 // Its changeovers are sized by c and w, which leaves a and b seconds to spare.
@@ -80,9 +81,7 @@ pub fn Bench.new(script: Str) -> Bench {
 }
 
 // Returns a console that has the whole Ring, and is in plan mode on its day plan.
-pub fn ring() -> Bench {
-  Bench("{ring_geometry}\n{day_plan}\n{evening_plan}\nplan Ring day")
-}
+pub fn ring() -> Bench { Bench("{readme_example}\nplan Ring day") }
 
 // Runs each line of a script, and expects it to be accepted.
 pub fn Bench.enter(edit self, script: Str) {

@@ -43,7 +43,6 @@ test "a plan with one stage is always green" {
 
 test "the change to the evening plan waits for the pedestrians to clear the tram's path" {
   var ring = bench.ring()
-  ring.enter("plan Ring evening\nunstage W\nstage W walk side=100\ncycle 50")
   expect ring.send("transition day evening").lines()[2..16].join("\n") == """
     day runs its last cycle from second 0, and evening starts at second 60
     second  |0        |10       |20       |30       |40       |50
@@ -64,8 +63,9 @@ test "the change to the evening plan waits for the pedestrians to clear the tram
 
 test "movements that end one plan and begin the next stay green" {
   var ring = bench.ring()
-  lines = ring.send("transition day evening").lines().map(line => copy line)
-  expect lines[2].ends_with("evening starts at second 50")
+  ring.enter(bench.walk_first_plan)
+  lines = ring.send("transition day walk-first").lines().map(line => copy line)
+  expect lines[2].ends_with("walk-first starts at second 50")
   expect lines[4] == "stage   [A---------------------------]          [B-------][W-----]"
   expect lines[8] == "walk    ........................................##############****.."
 }
@@ -73,8 +73,8 @@ test "movements that end one plan and begin the next stay green" {
 test "a change of plans can take longer than the old plan's own changeover" {
   // The tram's green ends with its cycle, since main follows it. But side has to wait 10 s for it.
   var ring = bench.ring()
-  ring.enter("cycle 68\nstage C tram")
-  expect ring.send("transition day evening").lines()[2].ends_with("starts at second 78")
+  ring.enter("cycle 68\nstage C tram\n{bench.walk_first_plan}")
+  expect ring.send("transition day walk-first").lines()[2].ends_with("starts at second 78")
 }
 
 test "a transition says which of its plans is at fault" {

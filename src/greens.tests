@@ -33,8 +33,8 @@ test "stretched greens take their other lights with them, and the stages keep th
 }
 
 test "in a change of plans, greens stretch against what really comes before and after them" {
-  var ring = Bench(bench.readme_example)
-  ring.enter("plan Ring day\nstretch main side walk")
+  var ring = bench.ring()
+  ring.enter("stretch main side walk")
   dusk = ring.rows("transition day evening")
   expect dusk[2].ends_with("evening starts at second 60")
   expect greens_in(dusk, "side") == "40-57 92-100"
@@ -56,8 +56,9 @@ test "a green's start goes by the plan that opens it, and its end by the plan th
 
 test "a green that runs from one plan into the next has one end from each" {
   // Its stages run from 40 to 60. main's green ends at 30 and starts at 71, which leaves 33 to 61.
-  (name, expected) = each(("day", "33-60"), ("evening", "40-61"))
+  (name, expected) = each(("day", "33-60"), ("walk-first", "40-61"))
   var ring = bench.ring()
+  ring.enter(bench.walk_first_plan)
   ring.enter("geometry Ring\nuncross tram walk\nplan Ring {name}\nstretch walk")
-  expect greens_in(ring.rows("transition day evening"), "walk").split(' ').first() == expected
+  expect greens_in(ring.rows("transition day walk-first"), "walk").split(' ').first() == expected
 }

@@ -62,8 +62,7 @@ test "the store refuses an approval that comes with an edit, or with a new junct
 
 test "the store refuses another geometry or plan under the same revision" {
   (entered, mistyped) = each(("side 12", "side 21"), ("cycle 60", "cycle 90"))
-  script =
-    "{bench.ring_geometry}\n{bench.day_plan}\n{bench.evening_plan}".replace(entered, mistyped)
+  script = bench.readme_example.replace(entered, mistyped)
   lookalike = bench.Bench(script).state.junction("Ring")
   expect broken_rule(junctions => junctions.put("Ring", lookalike)) == not_revised
 }

@@ -1,7 +1,7 @@
 // Data that other builds saved. Each journal in test/data is the state.1 of a real server, without
 // the padding at its end.
 import server/scenarios { power_loss, start }
-import ../bench { day_plan, ring_geometry }
+import ../bench { day_plan, evening_plan, ring_geometry }
 import ../main { enter, paste, printed_rows, send, with_server_on }
 import ../output { code, greens_in }
 
@@ -12,8 +12,7 @@ const approvals_without_times: [u8] = embed "../../test/data/approvals_without_t
 
 test "approvals that were saved without their times are withdrawn, and the rest opens as it was" {
   with_server_on(approvals_without_times, () => {
-    evening = "plan Ring evening\ncycle 50\nstage T tram=6\nstage M main=250\nstage W side=100 walk"
-    for script in [ring_geometry.trim_prefix("create Ring\n"), day_plan, evening] {
+    for script in [ring_geometry.trim_prefix("create Ring\n"), day_plan, evening_plan] {
       lines = script.lines()
       enter("ann", lines[0])
       expect send("ann", "show") == "  {lines[1..].join("\n  ")}\nOK"
