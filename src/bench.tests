@@ -46,9 +46,9 @@ pub const walk_first_plan = """
   """
 
 // Its changeovers are sized by c and w, which leaves a and b seconds to spare.
-pub const junction_y = """
-  create Y
-  geometry Y
+pub const roomy_junction = """
+  create Roomy
+  geometry Roomy
   path a vehicle 36 50 6
   path b vehicle 36 50 6
   path c vehicle 36 50 6
@@ -56,14 +56,15 @@ pub const junction_y = """
   path v pedestrian 4.32 5.4 6
   cross a 18 b 12
   cross c 4 w 3
-  plan Y day
+  plan Roomy day
   cycle 60
   stage A a=400 c=600
   stage B b=300 w v
   """
 
+// Another plan for Roomy, in which most movements have two stages or more.
 pub const twice_plan = """
-  plan Y twice
+  plan Roomy twice
   cycle 90
   stage A a=400 c=600 v
   stage B b=300 w v
@@ -71,6 +72,24 @@ pub const twice_plan = """
   stage D b=100 c v
   stretch a c w
   """
+
+// Three movements that all cross, with a time from a to c that can outlast b's stage.
+pub const y_geometry = """
+  create Y
+  geometry Y
+  path a vehicle 36 50 6
+  path b vehicle 36 50 6
+  path c vehicle 36 50 6
+  cross a 18 b 12
+  cross a 18 c 12
+  cross b 18 c 12
+  agree a c 30
+  """
+
+// Its changeovers are plain at a cycle of 54 s, and padded at 53 s.
+pub fn y_plan(name: Str, cycle: Int) -> Text {
+  "plan Y {name}\ncycle {cycle}\nstage A a=300\nstage B b=600\nstage C c=300"
+}
 
 pub type Bench { pub state: State = State(), mode: Mode = :top }
 

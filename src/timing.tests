@@ -1,4 +1,4 @@
-import ./bench { Bench }
+import ./bench { Bench, y_geometry, y_plan }
 
 test "changeovers take their longest clearance time, and demand divides the rest" {
   var ring = bench.ring()
@@ -76,25 +76,8 @@ test "in a cycle that has room, padded changeovers hold no stage back" {
     """
 }
 
-const long_agreed_time = """
-  create Y
-  geometry Y
-  path a vehicle 36 50 6
-  path b vehicle 36 50 6
-  path c vehicle 36 50 6
-  cross a 18 b 12
-  cross a 18 c 12
-  cross b 18 c 12
-  agree a c 30
-  plan Y p
-  cycle 60
-  stage A a=300
-  stage B b=600
-  stage C c=300
-  """
-
 test "an agreed time that the greens already keep takes nothing from them" {
-  var console = Bench(long_agreed_time)
+  var console = Bench("{y_geometry}\n{y_plan("p", 60)}")
   expect console.table_rows("signals")
     == ["a 300 12 84% 0-12", "b 600 23 87% 17-40", "c 300 11 91% 45-56"]
   expect console.send("suggest 100") == "cycle 54"
@@ -102,7 +85,7 @@ test "an agreed time that the greens already keep takes nothing from them" {
 
 test "changeovers are longer only where plain ones would cut a clearance time short" {
   (cycle, greens) = each((54, "0-10 15-35 40-50"), (53, "0-8 13-24 41-49"))
-  var console = Bench("{long_agreed_time}\ncycle {cycle}")
+  var console = Bench("{y_geometry}\n{y_plan("p", cycle)}")
   expect console.table_rows("signals")[..3].filter_map(row => row.words().last()).join(" ")
     == greens
 

@@ -148,7 +148,7 @@ test "a halt ends with its connection, and doesn't echo control characters" {
 }
 
 // Which of these are refused depends on the mode, and on the lines before them.
-const script_lines: List<Text> = ["create Y", "geometry X", "geometry Y", "plan X day"]
+const script_lines: List<Text> = ["create Other", "geometry X", "geometry Other", "plan X day"]
   + ["path c tram 25 30 35", "unpath c", "cross a 18 c 12", "uncross a c"]
   + ["cross a 18 b 12", "agree a b 12", "unagree a b"]
   + ["cycle 60", "stage A a b", "unstage A", "approve 4", "discard"]
@@ -196,7 +196,7 @@ test "any script is halted exactly from a refused create or edit until resume" (
 test "an edit that the disk couldn't take halts too, even once the disk is well again" {
   (fault, error) = each((DiskFault.full, "ERR not-saved"), (DiskFault.error, "ERR unconfirmed"))
   line = each(
-    "create Y",
+    "create Other",
     "path c tram 25 30 35",
     "unpath a",
     "cross a 9 b 9",

@@ -1,6 +1,7 @@
 // One long session on README.md's example, in which revisions, modes and a halt carry over from
 // each step to the next.
 import server/scenarios
+import ../bench { y_geometry, y_plan }
 import ../main { approve_readme_example, enter, expect_codes, printed_rows, send, with_server }
 import ../output { greens_in }
 
@@ -82,22 +83,7 @@ fn send_the_longest_line() {
 }
 
 fn change_between_plain_and_padded_changeovers() {
-  enter(
-    "ann",
-    """
-      create Y
-      geometry Y
-      path a vehicle 36 50 6
-      path b vehicle 36 50 6
-      path c vehicle 36 50 6
-      cross a 18 b 12
-      cross a 18 c 12
-      cross b 18 c 12
-      agree a c 30
-      """,
-  )
-  stages = "stage A a=300\nstage B b=600\nstage C c=300"
-  enter("ann", "plan Y p\ncycle 54\n{stages}\nplan Y q\ncycle 53\n{stages}")
+  enter("ann", "{y_geometry}\n{y_plan("p", 54)}\n{y_plan("q", 53)}")
 
   to_padded = printed_rows("ann", "transition p q")
   expect to_padded[2].ends_with("q starts at second 54")

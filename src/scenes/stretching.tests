@@ -55,8 +55,8 @@ test "an engineer stretches a plan, and its list and approval outlive a restart"
 
 test "a list that names a removed movement stops every query until it's mended" {
   with_server(() => {
-    enter("ann", "{bench.junction_y}\n{bench.twice_plan}")
-    enter("ann", "geometry Y\nunpath w\nplan Y twice\nstage B b=300 v")
+    enter("ann", "{bench.roomy_junction}\n{bench.twice_plan}")
+    enter("ann", "geometry Roomy\nunpath w\nplan Roomy twice\nstage B b=300 v")
     for expected in ["ERR missing", "OK"] {
       for query in ["timing", "chart", "signals", "suggest 90"] {
         expect paste("ann", query).last().map(line => code(line)) == expected
