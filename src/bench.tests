@@ -1,9 +1,11 @@
-// Helpers for tests: a console with no server or disk behind it, and a junction to try it on.
+// Helpers for tests: sample junctions, and a way to run commands with no server or disk.
 import ./changes
 import ./output { squeeze, without_removals }
 import ./protocol { Mode, Verb }
 import ./queries
 import ./state { State }
+
+// ## Sample junctions
 
 pub const ring_geometry = """
   create Ring
@@ -91,6 +93,15 @@ pub fn y_plan(name: Str, cycle: Int) -> Text {
   "plan Y {name}\ncycle {cycle}\nstage A a=300\nstage B b=600\nstage C c=300"
 }
 
+// ## Running commands
+
+// Parses each command, and runs it on a State in memory. It isn't the console, since it has none of
+// a connection's rules from talk.stet:
+// - It never halts.
+// - It keeps its mode after `create`, and after a `geometry` or `plan` that's refused.
+// - It enters a junction's mode even if there's no such junction.
+// - Its replies have no indent, OK or ERR.
+// So test those rules in scenes/, on the real server.
 pub type Bench { pub state: State = State(), mode: Mode = :top }
 
 pub fn Bench.new(script: Str) -> Bench {
@@ -99,7 +110,7 @@ pub fn Bench.new(script: Str) -> Bench {
   bench
 }
 
-// Returns a console that has the whole Ring, and is in plan mode on its day plan.
+// Returns a Bench that has README.md's example, and is in plan mode on its day plan.
 pub fn ring() -> Bench { Bench("{readme_example}\nplan Ring day") }
 
 // Runs each line of a script, and expects it to be accepted.

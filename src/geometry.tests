@@ -66,8 +66,8 @@ test "a full junction takes no more paths or crossings, but can still be correct
 
 // ## Agreed times
 
-fn agreed_lines(edit console: Bench) -> List<Text> {
-  console.send("show").lines().filter(line => line.starts_with("agree")).map(line => copy line)
+fn agreed_lines(edit bench: Bench) -> List<Text> {
+  bench.send("show").lines().filter(line => line.starts_with("agree")).map(line => copy line)
 }
 
 const three_agreed = "agree tram side 12\nagree side tram 13\nagree main side 7"
@@ -149,26 +149,26 @@ fn Step.line(self) -> Text {
 
 // Three movements that all cross, with an agreed time in every direction.
 fn triangle() -> Bench {
-  var console = Bench("create J\ngeometry J")
-  for a in 0..3 { console.enter("path m{a} vehicle 20 50 6") }
+  var bench = Bench("create J\ngeometry J")
+  for a in 0..3 { bench.enter("path m{a} vehicle 20 50 6") }
   for a in 0..3 {
     b = (a + 1) % 3
-    console.enter("cross m{a} 10 m{b} 10\nagree m{a} m{b} 12\nagree m{b} m{a} 30")
+    bench.enter("cross m{a} 10 m{b} 10\nagree m{a} m{b} 12\nagree m{b} m{a} 30")
   }
 
-  console
+  bench
 }
 
 test "after any edits, what show prints gives a new junction the same clearances" (
   steps: [Step; 12],
 ) {
-  var console = triangle()
+  var bench = triangle()
   for step in steps {
-    _ = console.send(step.line())  // It may be refused.
-    shown = console.send("show")
+    _ = bench.send(step.line())  // It may be refused.
+    shown = bench.send("show")
     var pasted = Bench("create Copy\ngeometry Copy")
     pasted.enter(shown)
-    expect pasted.send("clearances") == console.send("clearances")
+    expect pasted.send("clearances") == bench.send("clearances")
     expect pasted.send("show") == shown
   }
 }
@@ -187,17 +187,17 @@ fn Step.own_line(self) -> Text? {
 test "no edit loses a line of show without printing it, and pasting those back restores it all" (
   steps: [Step; 12],
 ) {
-  var console = triangle()
+  var bench = triangle()
   for step in steps {
-    before = console.state.junction("J").geometry
-    shown = console.send("show")
-    reply = console.send(step.line())
+    before = bench.state.junction("J").geometry
+    shown = bench.send("show")
+    reply = bench.send(step.line())
     if reply.contains(":") {  // It was refused.
-      expect console.send("show") == shown
+      expect bench.send("show") == shown
       continue
     }
 
-    left = console.send("show")
+    left = bench.send("show")
     lost = shown.lines().filter(line => {
       not left.lines().has(line) and not (step.own_line() is some(own) and line.starts_with(own))
     })
@@ -205,7 +205,7 @@ test "no edit loses a line of show without printing it, and pasting those back r
     expect reply == lost.map(line => "{line} # removed").join("\n")
     if lost.is_empty() { continue }
 
-    var mended = copy console
+    var mended = copy bench
     mended.enter(reply)
     expect mended.send("show").lines().sorted() == shown.lines().sorted()
     expect clearance.derive(mended.state.junction("J").geometry) == clearance.derive(before)

@@ -48,8 +48,8 @@ test "in a change of plans, greens stretch against what really comes before and 
 }
 
 test "a green's start goes by the plan that opens it, and its end by the plan that closes it" {
-  var console = Bench("{bench.roomy_junction}\n{bench.twice_plan}")
-  change = console.rows("transition day twice")
+  var roomy = Bench("{bench.roomy_junction}\n{bench.twice_plan}")
+  change = roomy.rows("transition day twice")
   expect change[2].ends_with("twice starts at second 60")
   expect greens_in(change, "a") == "0-27 49-95 121-133"
 }

@@ -87,23 +87,23 @@ fn Stream.on_path(self, distance: Measure) -> Measure {
   }
 }
 
-fn Site.console(self) -> Bench {
-  var console = Bench("create J\ngeometry J")
+fn Site.on_bench(self) -> Bench {
+  var bench = Bench("create J\ngeometry J")
   for id, it in @streams {
-    console.enter(
+    bench.enter(
       "path m{id} {it.traffic.name} {typed(it.slow())} {typed(it.fast())} {it.length.text()}"
     )
   }
 
   for it in @meetings {
-    console.enter("cross m{it.a} {it.along_a.text()} m{it.b} {it.along_b.text()}")
+    bench.enter("cross m{it.a} {it.along_a.text()} m{it.b} {it.along_b.text()}")
   }
 
   for it in @deals {
-    console.enter("agree m{it.ending} m{it.starting} {it.seconds}")
+    bench.enter("agree m{it.ending} m{it.starting} {it.seconds}")
   }
 
-  console
+  bench
 }
 
 // Returns as much of each wished-for stage as can be green together, and a stage for each movement
@@ -129,22 +129,22 @@ fn Site.stages(self, wish: Wish) -> List<List<Id>> {
 }
 
 // The cycle is close to the shortest, where a mistake is likeliest to show. Returns its length.
-fn Site.enter_plan(self, edit console: Bench, name: Str, wish: Wish) -> Int {
-  console.enter("plan J {name}\ncycle 1")
+fn Site.enter_plan(self, edit bench: Bench, name: Str, wish: Wish) -> Int {
+  bench.enter("plan J {name}\ncycle 1")
   for i, stage in @stages(wish) {
-    console.enter("stage s{i} {stage.map(id => "m{id}={wish.demands[id]}").join(" ")}")
+    bench.enter("stage s{i} {stage.map(id => "m{id}={wish.demands[id]}").join(" ")}")
   }
 
-  shortest = console.send("timing").words().filter_map(word => word.to_int())[0]
-  console.enter("cycle {shortest + wish.slack}")
+  shortest = bench.send("timing").words().filter_map(word => word.to_int())[0]
+  bench.enter("cycle {shortest + wish.slack}")
   shortest + wish.slack
 }
 
 const no_stretching: Choice = [false; movement_count]
 
-fn enter_choice(edit console: Bench, choice: Choice) {
+fn enter_choice(edit bench: Bench, choice: Choice) {
   named = List.filled_by(movement_count, id => if choice[id] { " m{id}" } else { "" }).join("")
-  console.enter(if named.is_empty() { "unstretch" } else { "stretch{named}" })
+  bench.enter(if named.is_empty() { "unstretch" } else { "stretch{named}" })
 }
 
 // ## Charts
@@ -219,16 +219,16 @@ test "nobody collides and no light is skipped, through a day, an evening and the
   choices: (Choice, Choice),
 ) {
   site = Site(streams, meetings, deals)
-  var console = site.console()
+  var bench = site.on_bench()
   for (day_choice, evening_choice) in [(no_stretching, no_stretching), choices] {
-    _ = site.enter_plan(edit console, "day", day)
-    enter_choice(edit console, day_choice)
-    by_day = read_chart(console.send("chart"))
-    _ = site.enter_plan(edit console, "evening", evening)
-    enter_choice(edit console, evening_choice)
-    by_night = read_chart(console.send("chart"))
-    dusk = read_chart(console.send("transition day evening"))
-    dawn = read_chart(console.send("transition evening day"))
+    _ = site.enter_plan(edit bench, "day", day)
+    enter_choice(edit bench, day_choice)
+    by_day = read_chart(bench.send("chart"))
+    _ = site.enter_plan(edit bench, "evening", evening)
+    enter_choice(edit bench, evening_choice)
+    by_night = read_chart(bench.send("chart"))
+    dusk = read_chart(bench.send("transition day evening"))
+    dawn = read_chart(bench.send("transition evening day"))
 
     charts = [by_day, by_day, dusk, by_night, by_night, dawn, by_day, dusk, dawn]
     site.expect_safe(List.filled_by(movement_count, id => charts.map(rows => rows[id]).join("")))
@@ -272,8 +272,8 @@ test "clearances has each pair's worst point or a longer agreed time, and names 
   deals: Deals,
 ) {
   site = Site(streams, meetings, deals)
-  var console = site.console()
-  rows = read_table(console.send("clearances"))
+  var bench = site.on_bench()
+  rows = read_table(bench.send("clearances"))
   expect rows[0][3..] == List.filled_by(movement_count, id => "m{id}")
   for ending, row in rows[1..1 + movement_count] {
     cells = List.filled_by(movement_count, starting => {
@@ -285,7 +285,7 @@ test "clearances has each pair's worst point or a longer agreed time, and names 
   }
 
   // Each agreed time that `show` prints either has its star, or is named below the table.
-  unused = read_table(console.send("show")).filter_map(words => {
+  unused = read_table(bench.send("show")).filter_map(words => {
     ["agree", ending, starting, seconds] = words else return none
     row = rows.first_where(it => it[0] == ending) else panic("each movement has a row")
     column = rows[0][2..].find(starting) else panic("each movement has a column")
@@ -293,7 +293,7 @@ test "clearances has each pair's worst point or a longer agreed time, and names 
     "not used: {words.join(" ")}, the geometry needs {row[column]} s"
   })
 
-  expect console.send("clearances").lines()[1 + movement_count..].join("\n") == unused.join("\n")
+  expect bench.send("clearances").lines()[1 + movement_count..].join("\n") == unused.join("\n")
 }
 
 type AnySpeed = Int where 100 <= it <= 20_000
@@ -307,14 +307,13 @@ test "at any speed, the centimetre that passes a whole second adds one" (
 ) {
   furthest = way_in.hundredths() + seconds * speed * 10 / 36
   for beyond in [0, 1] {
-    var console = Bench("create J\ngeometry J")
+    var bench = Bench("create J\ngeometry J")
     for name in ["a", "b"] {
-      console.enter("path {name} tram {typed(speed)} {typed(speed)} 0.25")
+      bench.enter("path {name} tram {typed(speed)} {typed(speed)} 0.25")
     }
 
-    console.enter("cross a {typed(furthest - 25 + beyond)} b {way_in.text()}")
-    expect read_table(console.send("clearances"))[1][2]
-      == "{amber(:tram, speed) + seconds + beyond}"
+    bench.enter("cross a {typed(furthest - 25 + beyond)} b {way_in.text()}")
+    expect read_table(bench.send("clearances"))[1][2] == "{amber(:tram, speed) + seconds + beyond}"
   }
 }
 
@@ -368,11 +367,11 @@ test "the timing table fills the cycle, keeps each clearance time and shares gre
   is_long: Bool,
 ) {
   site = Site(streams, meetings, deals)
-  var console = site.console()
-  short_cycle = site.enter_plan(edit console, "day", wish)
+  var bench = site.on_bench()
+  short_cycle = site.enter_plan(edit bench, "day", wish)
   cycle = if is_long { 600 - wish.slack } else { short_cycle }
-  console.enter("cycle {cycle}")
-  phases = site.read_timing(console.send("timing"), wish)
+  bench.enter("cycle {cycle}")
+  phases = site.read_timing(bench.send("timing"), wish)
   expect site.allows(phases)
   expect phases.sum(it => it.green + it.changeover) == cycle
 
@@ -456,11 +455,11 @@ test "changeovers are plain wherever that's safe, and padded ones give no stage 
   more: u8,
 ) {
   site = Site(streams, meetings, deals)
-  var console = site.console()
-  short_cycle = site.enter_plan(edit console, "day", wish)
+  var bench = site.on_bench()
+  short_cycle = site.enter_plan(edit bench, "day", wish)
   for cycle in [short_cycle - wish.slack, short_cycle, min(short_cycle + more, 600)] {
-    console.enter("cycle {cycle}")
-    phases = site.read_timing(console.send("timing"), wish)
+    bench.enter("cycle {cycle}")
+    phases = site.read_timing(bench.send("timing"), wish)
     padded = fill(phases, site.padded_changeovers(phases, cycle), cycle) else panic("it fits")
     if fill(phases, site.plain_changeovers(phases), cycle) is some(plain) and site.allows(plain) {
       expect phases == plain
@@ -566,18 +565,18 @@ test "the charts show what a controller would, if it were given the timing table
   choices: (Choice, Choice),
 ) {
   site = Site(streams, meetings, deals)
-  var console = site.console()
+  var bench = site.on_bench()
   var unstretched = List<Text>()
   for (day_choice, evening_choice) in [(no_stretching, no_stretching), choices] {
-    _ = site.enter_plan(edit console, "day", day)
-    enter_choice(edit console, day_choice)
-    by_day = site.read_timing(console.send("timing"), day, day_choice)
-    site.expect_chart(console.send("chart"), by_day, by_day, by_day)
+    _ = site.enter_plan(edit bench, "day", day)
+    enter_choice(edit bench, day_choice)
+    by_day = site.read_timing(bench.send("timing"), day, day_choice)
+    site.expect_chart(bench.send("chart"), by_day, by_day, by_day)
 
-    _ = site.enter_plan(edit console, "evening", evening)
-    enter_choice(edit console, evening_choice)
-    by_night = site.read_timing(console.send("timing"), evening, evening_choice)
-    printed = console.send("transition day evening")
+    _ = site.enter_plan(edit bench, "evening", evening)
+    enter_choice(edit bench, evening_choice)
+    by_night = site.read_timing(bench.send("timing"), evening, evening_choice)
+    printed = bench.send("transition day evening")
     switch =
       read_table(printed)[2].last()?.to_int() else panic("a transition says when it switches")
     var dusk = copy by_day
@@ -624,12 +623,12 @@ test "the signals table has the chart's greens, and the least load that carries 
 ) {
   site = Site(streams, meetings, deals)
   wish = any_wish.with_light_traffic()
-  var console = site.console()
-  cycle = site.enter_plan(edit console, "day", wish)
-  enter_choice(edit console, choice)
+  var bench = site.on_bench()
+  cycle = site.enter_plan(edit bench, "day", wish)
+  enter_choice(edit bench, choice)
 
   var expected = List<List<Text>>(), overloaded = List<Text>()
-  for id, row in read_chart(console.send("chart")) {
+  for id, row in read_chart(bench.send("chart")) {
     demand = wish.demands[id] * site.stages(wish).count(stage => stage.has(id))
     green = row.bytes.count(light => shows_green(light))
     var percent = 0
@@ -641,15 +640,15 @@ test "the signals table has the chart's greens, and the least load that carries 
   }
 
   if not overloaded.is_empty() { expected.push(["overloaded:"] + overloaded) }
-  expect read_table(console.send("signals"))[2..] == expected
+  expect read_table(bench.send("signals"))[2..] == expected
 }
 
 type Limit = Int where 1 <= it <= 100
 
 // Whether `signals` has a table at this cycle, with no load above the limit.
-fn carries(edit console: Bench, cycle: Int, limit: Limit) -> Bool {
-  console.enter("cycle {cycle}")
-  printed = console.send("signals")
+fn carries(edit bench: Bench, cycle: Int, limit: Limit) -> Bool {
+  bench.enter("cycle {cycle}")
+  printed = bench.send("signals")
   loads = printed.words().filter_map(word => word.strip_suffix("%")?.to_int())
   not printed.starts_with("cycle-too-short") and loads.all(load => load <= limit)
 }
@@ -664,12 +663,12 @@ test "suggest finds what an engineer would, by trying each cycle in turn" (
 ) {
   set_time_limit(120s)
   site = Site(streams, meetings, deals)
-  var console = site.console()
-  _ = site.enter_plan(edit console, "day", wish.with_light_traffic())
-  enter_choice(edit console, choice)
-  suggested = console.send("suggest {limit}")
+  var bench = site.on_bench()
+  _ = site.enter_plan(edit bench, "day", wish.with_light_traffic())
+  enter_choice(edit bench, choice)
+  suggested = bench.send("suggest {limit}")
   for cycle in 1..=600 {
-    if carries(edit console, cycle, limit) {
+    if carries(edit bench, cycle, limit) {
       expect suggested == "cycle {cycle}"
       return
     }

@@ -36,15 +36,15 @@ test "overloaded signals are named, and their plan can still be approved" {
 }
 
 test "a green may start in the cycle before, but another's later end comes first" {
-  var console = Bench("{bench.roomy_junction}\nstretch a")
-  expect console.table_rows("signals")[..2] == ["a 400 38 36% 49-27", "b 300 13 77% 32-45"]
-  console.enter("stretch a b")
-  expect console.table_rows("signals")[..2] == ["a 400 27 50% 0-27", "b 300 24 42% 32-56"]
+  var roomy = Bench("{bench.roomy_junction}\nstretch a")
+  expect roomy.table_rows("signals")[..2] == ["a 400 38 36% 49-27", "b 300 13 77% 32-45"]
+  roomy.enter("stretch a b")
+  expect roomy.table_rows("signals")[..2] == ["a 400 27 50% 0-27", "b 300 24 42% 32-56"]
 }
 
 test "a signal's demands are added up, and each of its greens is listed" {
-  var console = Bench("{bench.roomy_junction}\n{bench.twice_plan}")
-  expect console.table_rows("signals") == [
+  var roomy = Bench("{bench.roomy_junction}\n{bench.twice_plan}")
+  expect roomy.table_rows("signals") == [
     "a 600 47 64% 0-35,61-73",
     "b 400 25 80% 40-57,78-86",
     "c 600 51 59% 76-37",

@@ -56,20 +56,20 @@ const overlapping_clearances = """
 test "the shortest cycle is the same, whichever stage it begins with" {
   (stages, changeovers) =
     each(("walk car tram", "8 4 3"), ("car tram walk", "3 3 9"), ("tram walk car", "3 8 4"))
-  var console = Bench("{overlapping_clearances}\ncycle 38")
-  for name in stages.words() { console.enter("stage {name} {name}") }
-  expect console.send("timing") == "cycle-too-short: these stages need a cycle of at least 39 s"
+  var bench = Bench("{overlapping_clearances}\ncycle 38")
+  for name in stages.words() { bench.enter("stage {name} {name}") }
+  expect bench.send("timing") == "cycle-too-short: these stages need a cycle of at least 39 s"
 
-  console.enter("cycle 39")
-  printed = console.send("timing")
+  bench.enter("cycle 39")
+  printed = bench.send("timing")
   expect printed.lines()[2..].filter_map(line => line.words().last()).join(" ") == changeovers
 }
 
 // Timings aren't saved, so other changeovers here would alter plans that are already approved.
 test "in a cycle that has room, padded changeovers hold no stage back" {
-  var console = Bench("{overlapping_clearances}\ncycle 90")
-  console.enter("stage W walk\nstage C car=600\nstage T tram=12")
-  expect console.send("timing").lines()[2..].join("\n") == """
+  var bench = Bench("{overlapping_clearances}\ncycle 90")
+  bench.enter("stage W walk\nstage C car=600\nstage T tram=12")
+  expect bench.send("timing").lines()[2..].join("\n") == """
     W      0       0      8      0
     C      600     8      51     12
     T      12      71     8      11
@@ -77,24 +77,23 @@ test "in a cycle that has room, padded changeovers hold no stage back" {
 }
 
 test "an agreed time that the greens already keep takes nothing from them" {
-  var console = Bench("{y_geometry}\n{y_plan("p", 60)}")
-  expect console.table_rows("signals")
+  var bench = Bench("{y_geometry}\n{y_plan("p", 60)}")
+  expect bench.table_rows("signals")
     == ["a 300 12 84% 0-12", "b 600 23 87% 17-40", "c 300 11 91% 45-56"]
-  expect console.send("suggest 100") == "cycle 54"
+  expect bench.send("suggest 100") == "cycle 54"
 }
 
 test "changeovers are longer only where plain ones would cut a clearance time short" {
   (cycle, greens) = each((54, "0-10 15-35 40-50"), (53, "0-8 13-24 41-49"))
-  var console = Bench("{y_geometry}\n{y_plan("p", cycle)}")
-  expect console.table_rows("signals")[..3].filter_map(row => row.words().last()).join(" ")
-    == greens
+  var bench = Bench("{y_geometry}\n{y_plan("p", cycle)}")
+  expect bench.table_rows("signals")[..3].filter_map(row => row.words().last()).join(" ") == greens
 
-  console.enter("cycle 49")
-  expect console.send("timing") == "cycle-too-short: these stages need a cycle of at least 50 s"
+  bench.enter("cycle 49")
+  expect bench.send("timing") == "cycle-too-short: these stages need a cycle of at least 50 s"
 }
 
 test "the end of a cycle doesn't wait for a clearance time that the next green outlasts" {
-  var console = Bench("""
+  var bench = Bench("""
     create Z
     geometry Z
     path car vehicle 36 50 6
@@ -107,9 +106,9 @@ test "the end of a cycle doesn't wait for a clearance time that the next green o
     stage B tram=12
     stage C walk
     """)
-  expect console.table_rows("timing") == ["A 900 0 50 0", "B 12 50 8 4", "C 0 62 8 0"]
-  expect console.send("transition p p").lines()[2].ends_with("p starts at second 70")
-  expect console.send("suggest 100") == "cycle 40"
+  expect bench.table_rows("timing") == ["A 900 0 50 0", "B 12 50 8 4", "C 0 62 8 0"]
+  expect bench.send("transition p p").lines()[2].ends_with("p starts at second 70")
+  expect bench.send("suggest 100") == "cycle 40"
 }
 
 test "a plan that no longer fits the geometry has no timing" {
