@@ -126,11 +126,17 @@ pub fn parse(mode: Mode, verb: Verb, arguments: [Str]) -> Request {
       mode.edit_geometry(:cross(crossing))
     }
     (:uncross, [a, b]) => mode.edit_geometry(:uncross(parse_name(a), parse_name(b)))
-    (:agree, [ending, starting, seconds]) =>
-      mode.edit_geometry(:agree(parse_name(ending), parse_name(starting), parse_agreed(seconds)))
+    (:agree, [first, second, word]) => {
+      (ending, starting) = (parse_name(first), parse_name(second))
+      seconds = parse_whole(word, AgreedTime.of, "a whole number of seconds from 1 to 99")
+      mode.edit_geometry(:agree(ending, starting, seconds))
+    }
     (:unagree, [ending, starting]) =>
       mode.edit_geometry(:unagree(parse_name(ending), parse_name(starting)))
-    (:cycle, [seconds]) => mode.edit_plan(:set_cycle(parse_cycle(seconds)))
+    (:cycle, [word]) => {
+      cycle = parse_whole(word, Cycle.of, "a cycle from 1 to 600 s")
+      mode.edit_plan(:set_cycle(cycle))
+    }
     (:stage, [name, _, ..]) => mode.edit_plan(:set_stage(parse_stage(name, arguments[1..])))
     (:unstage, [name]) => mode.edit_plan(:remove_stage(parse_name(name)))
     (:stretch, [_, ..]) => {
@@ -143,7 +149,7 @@ pub fn parse(mode: Mode, verb: Verb, arguments: [Str]) -> Request {
     (:chart, []) => :query(:chart(mode.plan_id()))
     (:signals, []) => :query(:signals(mode.plan_id()))
     (:suggest, [word]) => {
-      percent = parse_percent(word)
+      percent = parse_whole(word, Percent.of, "a whole percentage from 1 to 100")
       :query(:suggest(mode.plan_id(), percent))
     }
     (:approve, [word]) => {
@@ -194,30 +200,19 @@ fn parse_point(movement: Str, distance: Str) -> Point {
   Point { movement: parse_name(movement), distance: parse_metres(distance) }
 }
 
-fn parse_agreed(word: Str) -> AgreedTime {
-  if word.parse_digits(10) is some(number) and AgreedTime.of(number) is some(time) { return time }
-  fail Refusal.invalid("a whole number of seconds from 1 to 99")
-}
-
-fn parse_cycle(word: Str) -> Cycle {
-  if word.parse_digits(10) is some(number) and Cycle.of(number) is some(cycle) { return cycle }
-  fail Refusal.invalid("a cycle from 1 to 600 s")
-}
-
-fn parse_demand(word: Str) -> Demand {
-  if word.parse_digits(10) is some(number) and Demand.of(number) is some(demand) { return demand }
-  fail Refusal.invalid("a demand from 0 to 100000 an hour")
-}
-
-fn parse_percent(word: Str) -> Percent {
-  if word.parse_digits(10) is some(number) and Percent.of(number) is some(it) { return it }
-  fail Refusal.invalid("a whole percentage from 1 to 100")
+// `in_range` is the `of` of the number's type.
+fn parse_whole<T>(word: Str, in_range: fn(Int) -> T?, expected: Str) -> T {
+  if word.parse_digits(10) is some(number) and in_range(number) is some(value) { return value }
+  fail Refusal.invalid(expected)
 }
 
 fn parse_stage(name: Str, words: [Str]) -> Stage {
   flows = words.map(word => {
     (movement, demand) = word.cut('=')
-    Flow { movement: parse_name(movement), demand: parse_demand(demand else "0") }
+    Flow {
+      movement: parse_name(movement),
+      demand: parse_whole(demand else "0", Demand.of, "a demand from 0 to 100000 an hour"),
+    }
   })
 
   stage = Stage { name: parse_name(name), flows }
