@@ -10,8 +10,9 @@ import ./split { Demand }
 import ./timeline
 
 const max_stages = 16
+pub const longest_cycle = 600
 
-pub type Cycle = Int where 1 <= it <= 600  // In seconds.
+pub type Cycle = Int where 1 <= it <= longest_cycle  // In seconds.
 
 // A movement that has green in a stage, and how much of its traffic that stage has to carry.
 pub data Flow { movement: Name, demand: Demand }

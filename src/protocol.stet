@@ -1,7 +1,7 @@
 // Parses a command's words into a request. What a command means depends on the console's mode.
 import ./geometry { AgreedTime, Crossing, Hundredths, Kind, Metres, Movement, Point, Speed }
 import ./names { Name }
-import ./plan { Cycle, Flow, Stage }
+import ./plan { longest_cycle, Cycle, Flow, Stage }
 import ./refusal { Refusal }
 import ./signals { Percent }
 import ./split { Demand }
@@ -134,7 +134,7 @@ pub fn parse(mode: Mode, verb: Verb, arguments: [Str]) -> Request {
     (:unagree, [ending, starting]) =>
       mode.edit_geometry(:unagree(parse_name(ending), parse_name(starting)))
     (:cycle, [word]) => {
-      cycle = parse_whole(word, Cycle.of, "a cycle from 1 to 600 s")
+      cycle = parse_whole(word, Cycle.of, "a cycle from 1 to {longest_cycle} s")
       mode.edit_plan(:set_cycle(cycle))
     }
     (:stage, [name, _, ..]) => mode.edit_plan(:set_stage(parse_stage(name, arguments[1..])))

@@ -18,7 +18,7 @@ pub type Refusal =
   | no_stages
   | unserved(movement: Name)
   | cycle_too_short(shortest: Int)
-  | overloaded(percent: Int)
+  | overloaded(longest: Int, percent: Int)
   | stale(plan: Name, revision: Int)
   | in_plan(plan: Name, reason: Refusal)
   | not_saved
@@ -45,8 +45,8 @@ pub fn Refusal.message(self) -> Text {
     :no_stages => "incomplete: the plan has no stages"
     :unserved(movement) => "incomplete: {movement} is in no stage"
     :cycle_too_short(least) => "cycle-too-short: these stages need a cycle of at least {least} s"
-    :overloaded(percent) =>
-      "overloaded: no cycle of up to 600 s has a timing with every load at {percent}% or less"
+    :overloaded(longest, percent) =>
+      "overloaded: no cycle of up to {longest} s has a timing with every load at {percent}% or less"
     :stale(plan, revision) => "stale: plan {plan} isn't at revision {revision}; look at it again"
     :in_plan(plan, reason) => "{reason.message()} (plan {plan})"
     :not_saved => "not-saved: the change couldn't be stored"

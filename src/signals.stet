@@ -5,14 +5,13 @@ import ./geometry { Geometry }
 import ./greens
 import ./lights { lets_go }
 import ./names { Name }
-import ./plan { Cycle, Plan }
+import ./plan { longest_cycle, Cycle, Plan }
 import ./refusal { Refusal }
 import ./spacing
 import ./timeline
 import ./timing { Timing }
 
 const vehicles_per_green_hour = 1_800
-const longest_cycle: Cycle = 600
 
 pub type Percent = Int where 1 <= it <= 100
 
@@ -83,7 +82,7 @@ pub fn shortest_cycle(layout: Geometry, entered: Plan, percent: Percent) -> Cycl
     if not all.any(signal => signal.is_loaded_above(percent)) { return cycle }
   }
 
-  fail Refusal.overloaded(percent)
+  fail Refusal.overloaded(longest_cycle, percent)
 }
 
 // Like a chart, this takes the second of three cycles.
