@@ -7,35 +7,49 @@ import ./signals { Percent }
 import ./split { Demand }
 
 // A command's first word. `help` prints this table.
-pub table Verb | modes: Str | usage: Str {
-  help         | "anywhere" | "help"
-  quit         | "anywhere" | "quit"
-  resume       | "anywhere" | "resume"
-  junctions    | "anywhere" | "junctions"
-  create       | "anywhere" | "create JUNCTION"
-  geometry     | "anywhere" | "geometry JUNCTION"
-  plan         | "anywhere" | "plan JUNCTION PLAN"
-  path         | "geometry" | "path MOVEMENT vehicle|tram|pedestrian CLEAR-KM/H ENTER-KM/H LENGTH"
-  unpath       | "geometry" | "unpath MOVEMENT"
-  cross        | "geometry" | "cross MOVEMENT METRES MOVEMENT METRES"
-  uncross      | "geometry" | "uncross MOVEMENT MOVEMENT"
-  agree        | "geometry" | "agree ENDING STARTING SECONDS"
-  unagree      | "geometry" | "unagree ENDING STARTING"
-  cycle        | "plan"     | "cycle SECONDS"
-  stage        | "plan"     | "stage STAGE MOVEMENT[=DEMAND] ..."
-  unstage      | "plan"     | "unstage STAGE"
-  stretch      | "plan"     | "stretch MOVEMENT ..."
-  unstretch    | "plan"     | "unstretch"
-  timing       | "plan"     | "timing"
-  chart        | "plan"     | "chart"
-  signals      | "plan"     | "signals"
-  suggest      | "plan"     | "suggest PERCENT"
-  approve      | "plan"     | "approve REVISION"
-  discard      | "plan"     | "discard"
-  show         | "both"     | "show"
-  clearances   | "both"     | "clearances"
-  plans        | "both"     | "plans"
-  transition   | "both"     | "transition FROM-PLAN TO-PLAN"
+pub table Verb | role: Role   | usage: Str {
+  help         | :control     | "help"
+  quit         | :control     | "quit"
+  resume       | :control     | "resume"
+  junctions    | :listing     | "junctions"
+  create       | :creation    | "create JUNCTION"
+  geometry     | :mode_change | "geometry JUNCTION"
+  plan         | :mode_change | "plan JUNCTION PLAN"
+  path         | :layout_edit | "path MOVEMENT vehicle|tram|pedestrian CLEAR-KM/H ENTER-KM/H LENGTH"
+  unpath       | :layout_edit | "unpath MOVEMENT"
+  cross        | :layout_edit | "cross MOVEMENT METRES MOVEMENT METRES"
+  uncross      | :layout_edit | "uncross MOVEMENT MOVEMENT"
+  agree        | :layout_edit | "agree ENDING STARTING SECONDS"
+  unagree      | :layout_edit | "unagree ENDING STARTING"
+  cycle        | :plan_edit   | "cycle SECONDS"
+  stage        | :plan_edit   | "stage STAGE MOVEMENT[=DEMAND] ..."
+  unstage      | :plan_edit   | "unstage STAGE"
+  stretch      | :plan_edit   | "stretch MOVEMENT ..."
+  unstretch    | :plan_edit   | "unstretch"
+  timing       | :plan_review | "timing"
+  chart        | :plan_review | "chart"
+  signals      | :plan_review | "signals"
+  suggest      | :plan_review | "suggest PERCENT"
+  approve      | :plan_review | "approve REVISION"
+  discard      | :plan_edit   | "discard"
+  show         | :overview    | "show"
+  clearances   | :overview    | "clearances"
+  plans        | :overview    | "plans"
+  transition   | :overview    | "transition FROM-PLAN TO-PLAN"
+}
+
+// Where a kind of command is used, and what it means for its connection. One that `names_junction`
+// first closes whatever was open. One `halts_if_refused` if the junction or plan then isn't what
+// the rest of a script was written for.
+pub table Role | modes: Str | names_junction: Bool | halts_if_refused: Bool | runs_halted: Bool {
+  control      | "anywhere" | false                | false                  | true
+  listing      | "anywhere" | false                | false                  | false
+  creation     | "anywhere" | true                 | true                   | false
+  mode_change  | "anywhere" | true                 | false                  | false
+  layout_edit  | "geometry" | false                | true                   | false
+  plan_edit    | "plan"     | false                | true                   | false
+  plan_review  | "plan"     | false                | false                  | false
+  overview     | "both"     | false                | false                  | false
 }
 
 pub data PlanId { junction: Name, plan: Name }
@@ -65,16 +79,6 @@ pub type Change =
   | approve(id: PlanId, revision: Int)
   | discard(PlanId)
 
-pub fn Verb.names_junction(self) -> Bool { self is :create | :geometry | :plan }
-
-// If one of these is refused, the junction or plan isn't what the rest of a script was written for.
-pub fn Verb.halts_if_refused(self) -> Bool {
-  self is :create | :path | :unpath | :cross | :uncross | :agree | :unagree
-    or self is :cycle | :stage | :unstage | :stretch | :unstretch | :discard
-}
-
-pub fn Verb.runs_while_halted(self) -> Bool { self is :help | :quit | :resume }
-
 pub fn Mode.junction(self) -> Name {
   match self {
     :top => fail Refusal.wrong_mode("geometry or plan")
@@ -98,7 +102,7 @@ pub fn command_words(line: Str) -> List<Str> {
 pub fn parse(mode: Mode, verb: Verb, arguments: [Str]) -> Request {
   // No edit, even one that's added later, can be refused and leave its script running.
   claim if succeeds and result is :change(change) {
-    change is :approve(_, _) or verb.halts_if_refused()
+    change is :approve(_, _) or verb.role.halts_if_refused
   }
 
   match (verb, arguments) {

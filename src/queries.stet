@@ -16,7 +16,7 @@ import ./timing
 
 pub fn run(state: State, query: Query) -> List<Text> {
   match query {
-    :help => columns(Verb.all.map(verb => ["{verb.modes}:", verb.usage]))
+    :help => columns(Verb.all.map(verb => ["{verb.role.modes}:", verb.usage]))
     :junctions => state.junctions.all().keys().map(name => "{name}")
     :geometry(junction) => geometry_text.commands(state.junction(junction).geometry)
     :clearances(junction) => clearance_table(state.junction(junction).geometry)

@@ -54,6 +54,7 @@ spec fn is_resumed_since_each_refusal() -> Bool {
   after Session.run(_, verb, _) failed _ { not is_edit(verb) or Session.run(_, :resume) returned _ }
 }
 
+// This doesn't ask a verb's role, so that a slip in that table breaks the claims.
 spec fn is_edit(verb: Verb) -> Bool {
   verb is :create | :path | :unpath | :cross | :uncross | :agree | :unagree
     or verb is :cycle | :stage | :unstage | :stretch | :unstretch | :discard
@@ -79,11 +80,11 @@ fn Session.run(edit self, verb: Verb, arguments: [Str]) -> List<Text> {
   }
 
   // Whatever becomes of this command, the lines after it aren't meant for what was open before.
-  if verb.names_junction() { @mode = :top }
-  if @halt is some(halt) and not verb.runs_while_halted() { fail Refusal.halted(halt) }
+  if verb.role.names_junction { @mode = :top }
+  if @halt is some(halt) and not verb.role.runs_halted { fail Refusal.halted(halt) }
 
   @obey(protocol.parse(@mode, verb, arguments)) catch Refusal(reason) {
-    if verb.halts_if_refused() {
+    if verb.role.halts_if_refused {
       command = printf.replace_control_chars("{verb.name} {arguments.join(" ")}".trim_end())
       @halt = Halt { command, reason }
     }

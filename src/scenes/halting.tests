@@ -213,7 +213,7 @@ test "an edit that the disk couldn't take halts too, even once the disk is well 
   with_server(() => {
     enter("ann", "{two_paths}\ncross a 18 b 12\nagree a b 12")
     enter("ann", "plan X day\ncycle 60\nstage A a\nstretch a")
-    if protocol.Verb.from_name(line.cut(' ').0)?.modes != "plan" { enter("ann", "geometry X") }
+    if protocol.Verb.from_name(line.cut(' ').0)?.role.modes != "plan" { enter("ann", "geometry X") }
     set_disk_fault(fault)
     expect code(send("ann", line)) == error
     set_disk_fault(:ok)
