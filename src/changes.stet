@@ -1,6 +1,6 @@
 // The commands that write. Each edits a draft of the State, which is discarded if it's refused.
+import ./command_text
 import ./geometry
-import ./geometry_text
 import ./junction { differs_only_in_plan, is_plan_edited, Junction }
 import ./names { Name }
 import ./protocol { Change }
@@ -28,7 +28,7 @@ pub fn apply(edit state: State, change: Change) -> List<Text> {
     :geometry(junction, step) if step is :remove_path(_) | :uncross(_, _) => {
       before = state.junction(junction).geometry
       state.edit_junction(junction, site => site.edit_geometry(step))
-      return geometry_text.removed(before, state.junction(junction).geometry)
+      return command_text.removed(before, state.junction(junction).geometry)
     }
     :geometry(junction, step) => state.edit_junction(junction, site => site.edit_geometry(step))
     :plan(id, step) => state.edit_junction(id.junction, site => site.edit_plan(id.plan, step))

@@ -3,11 +3,10 @@ import unicode
 import ./chart
 import ./chart_text
 import ./clearance
+import ./command_text
 import ./geometry { Geometry }
-import ./geometry_text
 import ./junction { Junction }
 import ./names { Name }
-import ./plan { Plan }
 import ./protocol { Query, Verb }
 import ./refusal { Refusal }
 import ./signals
@@ -18,10 +17,10 @@ pub fn run(state: State, query: Query) -> List<Text> {
   match query {
     :help => columns(Verb.all.map(verb => ["{verb.role.modes}:", verb.usage]))
     :junctions => state.junctions.all().keys().map(name => "{name}")
-    :geometry(junction) => geometry_text.commands(state.junction(junction).geometry)
+    :geometry(junction) => command_text.of_geometry(state.junction(junction).geometry)
     :clearances(junction) => clearance_table(state.junction(junction).geometry)
     :plans(junction) => plan_headings(state.junction(junction))
-    :plan(id) => plan_commands(state.junction(id.junction).plan(id.plan))
+    :plan(id) => command_text.of_plan(state.junction(id.junction).plan(id.plan))
     :timing(id) => timing_table(state.junction(id.junction), id.plan)
     :chart(id) => cycle_chart(state.junction(id.junction), id.plan)
     :signals(id) => signal_table(state.junction(id.junction), id.plan)
@@ -31,21 +30,6 @@ pub fn run(state: State, query: Query) -> List<Text> {
     }
     :transition(junction, from, to) => transition_chart(state.junction(junction), from, to)
   }
-}
-
-// Prints a plan as the commands that would enter it again.
-fn plan_commands(entered: Plan) -> List<Text> {
-  stages = entered.stages.map(stage => {
-    flows = stage.flows.map(flow => {
-      if flow.demand == 0 { "{flow.movement}" } else { "{flow.movement}={flow.demand}" }
-    })
-
-    "stage {stage.name} {flows.join(" ")}"
-  })
-
-  var commands = ["cycle {entered.cycle}"] + stages
-  if not entered.stretched.is_empty() { commands.push("stretch {entered.stretched.join(" ")}") }
-  commands
 }
 
 fn clearance_table(layout: Geometry) -> List<Text> {
@@ -66,7 +50,7 @@ fn clearance_table(layout: Geometry) -> List<Text> {
   unused = layout.agreed.filter_map((pair, agreed) => {
     needed = clearances[pair]
     if agreed >= needed { return none }
-    "not used: {geometry_text.agree_command(pair, agreed)}, the geometry needs {needed} s"
+    "not used: {command_text.of_agreed_time(pair, agreed)}, the geometry needs {needed} s"
   })
 
   columns(rows) + unused
