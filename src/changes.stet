@@ -23,21 +23,20 @@ pub fn apply(edit state: State, change: Change) -> List<Text> {
         and site.can_approve(id.plan, revision))
   }
 
+  var printed = List<Text>()
   match change {
     :create(junction) => state.create_junction(junction)
-    :geometry(junction, step) if step is :remove_path(_) | :uncross(_, _) => {
-      before = state.junction(junction).geometry
-      state.edit_junction(junction, site => site.edit_geometry(step))
-      return command_text.removed(before, state.junction(junction).geometry)
-    }
-    :geometry(junction, step) => state.edit_junction(junction, site => site.edit_geometry(step))
+    :geometry(junction, step) => state.edit_junction(junction, site => {
+      before = site.edit_geometry(step)
+      printed = command_text.removed_by(step, before, site.geometry)
+    })
     :plan(id, step) => state.edit_junction(id.junction, site => site.edit_plan(id.plan, step))
     :approve(id, revision) =>
       state.edit_junction(id.junction, site => site.approve(id.plan, revision))
     :discard(id) => state.edit_junction(id.junction, site => site.discard_plan(id.plan))
   }
 
-  []
+  printed
 }
 
 spec fn junction_of(change: Change) -> Name {

@@ -22,8 +22,11 @@ pub fn of_agreed_time(pair: (Name, Name), seconds: AgreedTime) -> Text {
   "agree {pair.0} {pair.1} {seconds}"
 }
 
-// The mark is a comment, so that these lines can be pasted back.
-pub fn removed(before: Geometry, after: Geometry) -> List<Text> {
+// Returns the lines that `unpath` or `uncross` took out of `show`, marked by a comment so that they
+// can be pasted back. No other edit takes out a line that it doesn't name.
+pub fn removed_by(change: geometry.Edit, before: Geometry, after: Geometry) -> List<Text> {
+  if change is not :remove_path(_) | :uncross(_, _) { return [] }
+
   left = Set.of(of_geometry(after))
   of_geometry(before).filter(line => not left.has(line)).map(line => "{line} # removed")
 }

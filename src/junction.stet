@@ -113,21 +113,23 @@ pub fn Junction.is_approved(self, name: Name) -> Bool {
   now == approved
 }
 
-// A plan has to serve every movement, so each one depends on all of the geometry.
-pub fn Junction.edit_geometry(edit self, change: geometry.Edit) {
+// A plan has to serve every movement, so each one depends on all of the geometry. Returns the
+// geometry as it was before.
+pub fn Junction.edit_geometry(edit self, change: geometry.Edit) -> Geometry {
   claim if succeeds { geometry.is_applied(change, old @geometry, @geometry) }
   claim every name: Name { @plans.get(name)?.plan == (old @plans).get(name)?.plan }
 
   var edited = copy @geometry
   edited.apply(change)
-  if edited == @geometry { return }
+  if edited == @geometry { return edited }
 
-  @geometry = edited
   @last_revision += 1
   for _, edit revision in @plans {
     revision.number = @last_revision
     revision.approval = none
   }
+
+  replace(edit @geometry, edited)
 }
 
 pub fn Junction.edit_plan(edit self, name: Name, change: plan.Edit) {
