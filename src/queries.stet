@@ -38,10 +38,9 @@ fn clearance_table(layout: Geometry) -> List<Text> {
   var rows: List<List<Text>> = [["ends \\ starts"] + movements.map(name => "{name}")]
   for ending in movements {
     cells = movements.map(starting => {
-      seconds = clearances.get((ending, starting)) else return "-"
-
-      // Where the geometry needs longer than was agreed, the time is its own and has no star.
-      if layout.agreed.get((ending, starting)) == seconds { "{seconds}*" } else { "{seconds}" }
+      pair = (ending, starting)
+      seconds = clearances.get(pair) else return "-"
+      if uses_agreed_time(layout, pair, seconds) { "{seconds}*" } else { "{seconds}" }
     })
 
     rows.push(["{ending}"] + cells)
@@ -49,11 +48,16 @@ fn clearance_table(layout: Geometry) -> List<Text> {
 
   unused = layout.agreed.filter_map((pair, agreed) => {
     needed = clearances[pair]
-    if agreed >= needed { return none }
+    if uses_agreed_time(layout, pair, needed) { return none }
     "not used: {command_text.of_agreed_time(pair, agreed)}, the geometry needs {needed} s"
   })
 
   columns(rows) + unused
+}
+
+// A clearance time is the agreed one, unless there's none or the geometry needs longer.
+fn uses_agreed_time(layout: Geometry, pair: (Name, Name), clearance_time: Int) -> Bool {
+  layout.agreed.get(pair) == clearance_time
 }
 
 fn timing_table(site: Junction, name: Name) -> List<Text> {
