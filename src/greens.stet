@@ -53,7 +53,7 @@ fn end_late(clearances: Clearances, periods: [Period], planned: [Track], track: 
   proved require is_planned(periods, track), every other in planned { is_planned(periods, other) }
   claim result.movement == track.movement and is_ended(clearances, periods, result)
 
-  latest = latest_ends(clearances, periods, planned, track.movement)
+  latest = end_limits(clearances, periods, planned, track.movement)
   greens: List<Green?> = List.filled_by(periods.size, i => {
     green = try track.greens[i]
     if periods[i].stretched.has(track.movement) and latest[i + 1..].min() is some(end) {
@@ -72,7 +72,7 @@ fn start_early(clearances: Clearances, periods: [Period], ended: [Track], track:
   proved require every other in ended { is_ended(clearances, periods, other) }
   claim result.movement == track.movement and is_started(clearances, periods, result)
 
-  earliest = earliest_starts(clearances, periods, ended, track.movement)
+  earliest = start_limits(clearances, periods, ended, track.movement)
   greens: List<Green?> = List.filled_by(periods.size, i => {
     green = try track.greens[i]
     if periods[i].stretched.has(track.movement) and earliest[..i].max() is some(start) {
@@ -86,7 +86,7 @@ fn start_early(clearances: Clearances, periods: [Period], ended: [Track], track:
 }
 
 // For each period, how late it lets an earlier green of this movement end.
-fn latest_ends(
+fn end_limits(
   clearances: Clearances,
   periods: [Period],
   planned: [Track],
@@ -124,7 +124,7 @@ fn latest_ends(
 }
 
 // For each period, how early it lets a later green of this movement start.
-fn earliest_starts(
+fn start_limits(
   clearances: Clearances,
   periods: [Period],
   ended: [Track],

@@ -35,7 +35,7 @@ pub type Junction {
     }
   }
 
-  claim every method { can_follow(old self, self) }
+  claim every method { can_become(old self, self) }
 
   // Nothing else approves a plan.
   claim every method except [approve] {
@@ -48,7 +48,7 @@ pub Junction is store.Row, Equal
 
 // Whether `after` may be saved in place of `before`. The claims above only cover a Junction's own
 // methods, so the store asks this of whatever is put in a junction's row.
-pub fn can_follow(before: Junction, after: Junction) -> Bool {
+pub fn can_become(before: Junction, after: Junction) -> Bool {
   same_geometry = after.geometry == before.geometry
   if after.last_revision < before.last_revision { return false }
   if after.last_revision == before.last_revision and not same_geometry { return false }

@@ -26,7 +26,7 @@ pub fn run(state: State, query: Query) -> List<Text> {
     :signals(id) => signal_table(state.junction(id.junction), id.plan)
     :suggest(id, percent) => {
       site = state.junction(id.junction)
-      ["cycle {signals.shortest_cycle(site.geometry, site.plan(id.plan), percent)}"]
+      ["cycle {signals.suggest_cycle(site.geometry, site.plan(id.plan), percent)}"]
     }
     :transition(junction, from, to) => transition_chart(state.junction(junction), from, to)
   }

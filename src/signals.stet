@@ -42,7 +42,7 @@ pub fn of_plan(layout: Geometry, entered: Plan) -> List<Signal> {
 }
 
 // Each cycle is tried, since a longer one can raise a load, as where a stage stays at its minimum.
-pub fn shortest_cycle(layout: Geometry, entered: Plan, percent: Percent) -> Cycle {
+pub fn suggest_cycle(layout: Geometry, entered: Plan, percent: Percent) -> Cycle {
   claim if succeeds {
     of_plan(layout, entered.with_cycle(result)) returns all and are_within(all, percent)
   }

@@ -32,7 +32,7 @@ pub State is saved_state.Stored {
     // This also stops a junction from being replaced by an empty one, or by an earlier copy.
     revised = junctions.all_changes(before.junctions, (_, was, now) => {
       later = now else return true
-      junction.can_follow(was else Junction(), later)
+      junction.can_become(was else Junction(), later)
     })
 
     kept_revised = tx.keeps_rule("an edit makes a new revision, which isn't approved", revised)

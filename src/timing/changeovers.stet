@@ -52,11 +52,11 @@ fn with_plain_changeovers(
     changeovers_decide_times(periods, plain, entered.stages, entered.cycle)
   }
 
-  if keeps_clearances(entered, periods, leads, clearances) { periods } else { none }
+  if clears_in_time(entered, periods, leads, clearances) { periods } else { none }
 }
 
 // Whether each stage has cleared by the next start of every other, in this cycle or the next.
-fn keeps_clearances(
+fn clears_in_time(
   entered: Plan,
   periods: [Period],
   leads: Leads,
