@@ -50,8 +50,9 @@ test "it counts whose lights they are, but not in what order they're listed" {
 
 test "a plan's stretched greens count" {
   var ring = bench.ring()
-  plain = ring.state.junction("Ring")
+  site = ring.state.junction("Ring")
+  unstretched = site.plan("day")
   ring.enter("stretch walk")
   stretched = ring.state.junction("Ring").plan("day")
-  expect of_plan(plain.geometry, stretched) != of_plan(plain.geometry, plain.plan("day"))
+  expect of_plan(site.geometry, stretched) != of_plan(site.geometry, unstretched)
 }

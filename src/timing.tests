@@ -65,7 +65,7 @@ test "the shortest cycle is the same, whichever stage it begins with" {
   expect printed.lines()[2..].filter_map(line => line.words().last()).join(" ") == changeovers
 }
 
-// Timings aren't saved, so other changeovers here would alter plans that are already approved.
+// Other changeovers here would change the lights of such plans, and so withdraw their approval.
 test "in a cycle that has room, padded changeovers hold no stage back" {
   var bench = Bench("{overlapping_clearances}\ncycle 90")
   bench.enter("stage W walk\nstage C car=600\nstage T tram=12")

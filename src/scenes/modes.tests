@@ -6,7 +6,7 @@ import ../output { code }
 
 with scenarios
 
-test "each connection has its own mode, and a change of mode that's refused leaves the old one" {
+test "each connection has its own mode, and a change of mode that's refused leaves it in none" {
   with_server(() => {
     enter("ann", ring_geometry)
     expect send("bo", "unpath main") == "ERR mode: enter geometry mode first"
