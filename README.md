@@ -1,16 +1,36 @@
 # Junction Signal Timing Console
 
-A TCP console for preparing a junction's signal timings. It derives clearance times from the junction's geometry, builds plans that respect them, and charts those second by second.
+This is a console, reached over TCP, for engineers who prepare a junction's traffic lights on a test bench. You enter the junction's geometry and its traffic. The console works out how long each light has to wait for the others, divides the green time by demand, and charts every light second by second, so that you can check a plan and approve it.
+
+**Its fixed times and its formula for clearance times haven't been checked against the Austrian RVS guidelines.** They're given under [How the times are worked out](#how-the-times-are-worked-out).
+
+## The terms
+- A **movement** is a stream of vehicles, trams or pedestrians that has a signal of its own. A junction's **geometry** is the path of each movement, and the points where two paths cross.
+- A **clearance time** is the time from the end of one movement's green until a movement that crosses it may get green. It lets the last of the one get out of the way of the first of the other.
+- A **stage** is a group of movements that are green together, so none of them may cross another.
+- A **changeover** is the time from the end of one stage's green to the start of the next one's. It's there to keep the clearance times.
+- A **plan** runs its stages in order, and repeats them in a **cycle** of a fixed number of seconds. Every movement has to be in at least one stage. The plan's **timing** says when each stage is green.
+- A movement's **demand** is its traffic, in vehicles an hour. Its **load** is the share of its green that this traffic needs, so a signal is overloaded above 100%.
+- A **revision** is a number that a plan is given whenever it or the geometry changes. You approve a plan by that number, so you can't approve a change that you haven't seen.
+
+## Running it
+Build the server and start it:
 
     stet build
     tmp/main --port 7400 --data data
 
-It saves every edit in the `--data` folder. There's no sign-in, so it only listens on 127.0.0.1.
+It saves every edit in the `--data` folder. There's no sign-in, so it only listens on 127.0.0.1, and anyone who can connect may edit and approve. Connect from another terminal:
+
+    nc 127.0.0.1 7400
+
+There's no prompt or greeting. Type `help` for a list of the commands, or `quit` to leave.
 
 ## An example
-Run `nc 127.0.0.1 7400`, and paste this:
+Paste these scripts in turn, into a server that has no junction called Ring yet. Each line gets `OK`, and the last line of each script prints what's shown below it.
 
-```
+First create a junction, enter its geometry, and ask for its clearance times.
+
+```script
 create Ring
 geometry Ring
 path main vehicle 36 50 6          # clears at 36 km/h, enters at 50 km/h, 6 m long
@@ -21,25 +41,66 @@ cross main 18 side 12              # 18 m past main's stop line, and 12 m past s
 cross tram 20 side 16
 cross main 4 walk 3
 cross tram 4 walk 7.5
+clearances
+```
+```reply
+  ends \ starts  main  side  tram  walk
+  main           -     5     -     3
+  side           4     -     3     -
+  tram           -     10    -     6
+  walk           10    -     10    -
+OK
+```
 
+So when main's green ends, side has to wait 5 s. A `-` means that the two don't cross. Next, enter a plan for the daytime, and see whether its greens carry the traffic.
+
+```script
 plan Ring day
 cycle 60
 stage A main=900 tram=12           # demand, in vehicles an hour
 stage B side=300 walk
+signals
+```
+```reply
+  plan day: cycle 60 s, revision 11, not approved
+  signal  demand  green  load  seconds
+  main    900     30     100%  0-30
+  side    300     10     100%  40-50
+  tram    12      30     -     0-30
+  walk    0       10     -     40-50
+OK
+```
 
+No load is above 100%. Approve the plan by the revision in its heading, and then enter one for the evening.
+
+```script
+approve 11
 plan Ring evening
 cycle 50
 stage T tram=6
 stage M main=250
 stage W side=100 walk
+signals
+```
+```reply
+  plan evening: cycle 50 s, revision 15, not approved
+  signal  demand  green  load  seconds
+  main    250     19     37%   8-27
+  side    100     8      35%   32-40
+  tram    6       8      -     0-8
+  walk    0       8      -     32-40
+OK
+```
+
+Approve that one too, and chart the change from one plan to the other. Each character is one second.
+
+```script
+approve 15
 transition day evening
 ```
-
-The last command prints this. `approve 15` then approves the evening plan.
-
-```
-  plan day: cycle 60 s, revision 11, not approved
-  plan evening: cycle 50 s, revision 15, not approved
+```reply
+  plan day: cycle 60 s, revision 11, approved
+  plan evening: cycle 50 s, revision 15, approved
   day runs its last cycle from second 0, and evening starts at second 60
   second  |0        |10       |20       |30       |40       |50
   stage   [A---------------------------]          [B-------]

@@ -1,5 +1,5 @@
 #!/bin/bash
-# Approves two plans, and then opens that data with builds whose times differ. The gate doesn't run
+# Approves some plans, and then opens that data with builds whose times differ. The gate doesn't run
 # it, since it needs the source and builds it six times. Run it from the project's top.
 set -euo pipefail
 project=$PWD
@@ -34,6 +34,9 @@ expect() {
   grep -qE "$3" <<<"$reply" || { echo "$1: $2 didn't print $3, but: $reply" >&2; exit 1; }
 }
 
+# The scripts of README.md's example, which approve the Ring's day plan at revision 11.
+example=$(sed -n '/^```script/,/^```/{/^```/!p}' "$project/README.md")
+
 build
 console >/dev/null <<END
 create X
@@ -46,9 +49,7 @@ cycle 60
 stage A a=600
 stage B b=300
 approve 6
-$(sed -n '/^create Ring/,/^transition/p' "$project/README.md")
-plan Ring day
-approve 11
+$example
 END
 
 for edit in \
