@@ -14,29 +14,24 @@
 
 ## Other rules
 ### Geometry
-- There's no "give way on green": turning traffic that's meant to yield is entered with no crossing point, and gets no clearance time.
-- Entering `cross` again with other distances adds a point. To correct one, `uncross` the pair first, and paste back the lines that are still right.
 - Lines that are pasted back are new entries, so they go last among the paths, crossing points or agreed times of `show`.
 - An agreed time that equals the geometry's has its star.
 - An edit to the geometry is accepted even if it breaks a plan. That plan can't be timed, charted or approved until it's mended.
 
 ### Plans
-- A movement that's in two stages in a row stays green between them.
 - A demand that's left out is 0. If all are 0, the stages share equally.
 - With padded changeovers, a stage is held back for a clearance time from the cycle before only if the plan wouldn't fit otherwise, and then every green is at its minimum.
 - A `stretch` list may name any movement of the junction, even before it has a stage. If that movement is removed, it stays on the list, and the plan has no timing until that's mended.
 - Stages that need a cycle of over 600 s get `ERR overloaded` from `suggest`, even with no demand.
 
 ### Approval
-- Anyone at the bench may approve.
-- A plan that isn't approved can be charted, and its heading says so.
+- A plan that isn't approved can still be charted.
 - An edit that changes nothing keeps approvals. Undoing an edit doesn't bring them back.
 - An `agree` or `unagree` withdraws approvals even if no clearance time moves. A `stretch` of the same names in another order withdraws its plan's, since `show` prints them as entered.
 - An approval doesn't cover the chart of a change of plans.
 - An approval counts again if a later release restores its times. Only a plan's latest approval is kept.
 
 ### Connections and limits
-- A `geometry` or `plan` command that's refused leaves the console in no mode, so that the rest of a pasted script can't edit the wrong thing.
 - On a halted connection, `help`, `quit` or `resume` with extra words gets `ERR usage`, and the halt stays.
 - A connection is closed after an hour of silence, or a line of over 8,192 bytes. If a client hangs up without reading its replies, the rest of its script may not run.
 - Speeds run from 1 to 200 km/h, and the clearing speed can't be above the entering one. Lengths run to 1,000 m. Both are plain digits, with at most two after a decimal point. More are refused rather than rounded, even if they're zeros.

@@ -120,21 +120,31 @@ transition day evening
 OK
 ```
 
-## Commands
+## Everyday use
+A command is one line. `#` begins a comment at the start of a line or after white space, and anywhere else it's part of its word. A reply is any indented lines, and then `OK` or `ERR code: explanation`. A line that doesn't begin with a command closes the connection.
+
+If an edit gets an `ERR`, the connection [halts](#halts), and you have to type `resume` before you go on.
+
+### Modes and commands
+A connection's **mode** is what it has open: one junction's geometry, or one plan. Edits go to whatever is open. A new connection has nothing open, so only the commands marked "Anywhere" work.
+
+`create` **leaves no mode**, which means that afterward nothing is open: neither the new junction, nor what was open before. Type `geometry JUNCTION` or `plan JUNCTION PLAN` to go on. The same is true after a `create`, `geometry` or `plan` that's refused, so that the lines after it can't edit the wrong junction.
+
 | Mode | Command | What it does |
 |-|-|-|
-| Anywhere | `help`, `quit`, `junctions` | |
-| | `create JUNCTION` | Adds an empty junction. It leaves no mode, even if it's refused |
-| | `resume` | Ends a halt |
-| | `geometry JUNCTION`, `plan JUNCTION PLAN` | Enters that mode |
+| Anywhere | `help`, `junctions` | Lists the commands, or the junctions |
+| | `quit` | Closes the connection |
+| | `create JUNCTION` | Adds an empty junction, and leaves no mode |
+| | `resume` | Ends a [halt](#halts) |
+| | `geometry JUNCTION`, `plan JUNCTION PLAN` | Opens a junction's geometry, or one of its plans |
 | Geometry | `path MOVEMENT KIND CLEAR-KM/H ENTER-KM/H LENGTH` | Adds or changes a `vehicle`, `tram` or `pedestrian` movement |
 | | `cross MOVEMENT METRES MOVEMENT METRES` | Adds a crossing point. Two paths may have several |
-| | `unpath MOVEMENT`, `uncross MOVEMENT MOVEMENT` | Removes a movement with its points, or all the points of a pair. Their agreed times go too, and all that goes is printed |
+| | `unpath MOVEMENT`, `uncross MOVEMENT MOVEMENT` | [Removes](#removing-paths-and-crossing-points) a movement, or all the crossing points of a pair |
 | | `agree ENDING STARTING SECONDS`, `unagree ENDING STARTING` | Enters the road authority's clearance time for one direction of a pair that crosses, from 1 to 99 s, or takes it back |
 | Plan | `cycle SECONDS` | Sets the cycle, and creates the plan if it's new |
 | | `stage STAGE MOVEMENT[=DEMAND] ...` | Adds a stage at the end, or replaces it where it is |
 | | `unstage STAGE`, `discard` | Removes a stage, or the plan |
-| | `stretch MOVEMENT ...`, `unstretch` | Names the signals that may use the changeovers, in place of any earlier list, or empties the list |
+| | `stretch MOVEMENT ...`, `unstretch` | Names the signals whose greens may [grow into the changeovers](#stretching), in place of any earlier list, or empties the list |
 | | `timing`, `chart` | Prints each stage's times, or each signal's lights |
 | | `signals` | Prints each signal's demand, greens and load |
 | | `suggest PERCENT` | Prints the shortest cycle at which no load is above PERCENT, from 1 to 100 |
@@ -143,40 +153,31 @@ OK
 | | `clearances`, `plans` | Prints the clearance times, or each plan's revision and approval |
 | | `transition FROM-PLAN TO-PLAN` | Charts a change of plans |
 
-A command is one line. `#` begins a comment at the start of a line or after white space, and anywhere else it's part of its word. A reply is any indented lines, and then `OK` or `ERR code: explanation`. A refused command saves nothing, but after `ERR unconfirmed` or no reply, the edit may have been saved, or may still be a moment later. A line that doesn't begin with a command closes the connection.
+### Loads
+A demand is that of the movement's busiest lane. If the movement is in several stages, enter it once or split it between them, since `signals` adds them up. Beside the demand, `signals` has three columns:
+- `green` is the signal's seconds of green in a cycle, flashing included.
+- `load` is demand × cycle ÷ (1,800 × green), as a percentage, rounded up. Trams and pedestrians have `-`.
+- `seconds` gives each green as `START-END`, where END is the second after its last. One across the cycle's end looks like `49-27`, and one that never ends is `0-60` in a 60 s cycle.
 
-Before their `OK`, `unpath` and `uncross` print each line of `show` that they removed, in `show`'s order, like `agree tram side 12 # removed`. Pasting those lines back restores every clearance time and agreed time, but no approval. An `ERR` comes with no such lines, even `ERR unconfirmed`, so keep a copy of `show` if the disk is in doubt.
+A last line, such as `overloaded: main side`, names any signals whose load is over 100%. The plan can still be approved.
 
-Any `ERR` in reply to `create`, a geometry edit (`path`, `unpath`, `cross`, `uncross`, `agree`, `unagree`) or a plan edit (`cycle`, `stage`, `unstage`, `stretch`, `unstretch`, `discard`) halts that connection, so the rest of a pasted script doesn't run. A refused `approve` or query doesn't. Until you type `resume`, every other command but `help` and `quit` gets `ERR halted`, with the command that was refused and its error. `resume` runs none of the skipped lines. It keeps the mode, but a skipped `create`, `geometry` or `plan` leaves none.
+### Choosing a cycle
+`suggest 90` prints the shortest cycle at which no load is above 90%. It tries the plan, with its stretching, at every cycle up to 600 s, and saves nothing. If none will do, the reply is `ERR overloaded`.
 
-## Approval and new releases
-A plan counts as approved only while every light of its chart, and every clearance time of its junction, is what it was when it was approved. That's checked whenever its approval is printed, so `plans` can take a few seconds on a junction that's filled to every limit. If a new release changes one of those, or leaves the plan with no timing, the plan is "not approved". It keeps its revision, and `approve` works as usual.
+**A cycle that's longer than the suggested one can be overloaded,** since the extra seconds may all go to other stages. For Ring's day plan, `suggest 100` prints `cycle 60`, but at `cycle 61` side's load is 102%. So check `signals` if you round a suggestion up.
 
-Approvals from releases that didn't have this check are withdrawn. Those releases can't open data once this one has saved an approval in it, so keep a copy if you may go back. The same goes for releases without `stretch`, once this one has saved a list, even if it's emptied again, and for those without `agree`, once it has saved an agreed time, even if that's taken back.
-
-## How the times are worked out
-**These values haven't been checked against the RVS guidelines.**
-
-- **A clearance time** is the ending movement's amber, plus its time to clear the point, less the starting one's time to reach it. It's rounded up, and is never less than the amber. A vehicle or tram is clear when its tail has passed. Pedestrians clear the whole footpath, and enter from the nearer kerb.
-- **Amber** goes by the entering speed. A vehicle's is 3 s up to 50 km/h, 4 s up to 60, and 5 s above. A tram's is 3 s up to 30 km/h, 5 s up to 50, and 7 s above. Pedestrians have none.
-- **Green** lasts at least 8 s. The last 4 s flash, except for trams, and vehicles get 2 s of red and amber before it.
-- **The cycle,** less its changeovers, is divided in proportion to the demand of each stage's busiest movement.
-- **A change of plans** follows the old plan's last stage. The new plan starts as soon as all clearance times allow.
-
-### Changeovers
-A plan is first tried with *plain* changeovers, each of which lasts just the longest clearance time from its stage to the next. If that fits, and keeps every clearance time, across the cycle's end too, it's the plan's timing. No stage has less green that way than with longer changeovers. But a signal that's stretched, or stays green between two stages, has less changeover to use, so its load can be higher.
-
-**Otherwise all of its changeovers are *padded*, and can be longer than its greens need.** They're then as long as they would be if every stage had 8 s of green and started as early as it could. Nothing in between is tried. That happens where a clearance time outlasts the stages that it spans, so one second of cycle or a small change of demand can take several seconds from the greens.
+### Approval
+The heading of a plan's table or chart gives its revision, and says whether it's approved. `approve` takes that revision, and is refused if the plan has changed since, or has no timing. Changing a plan withdraws its approval, and changing the geometry withdraws approval from all of the junction's plans.
 
 ### Agreed times
-An agreed time takes the place of the derived one in every timing, chart and load, and `clearances` marks it with a star, like `12*`. `show` prints the agreed times last, in the order entered, and one that's replaced keeps its place. They stay when a path is entered again or a crossing point is added.
+If the road authority has agreed a clearance time with you, enter it with `agree`. It takes the place of the derived one in every timing, chart and load, and `clearances` marks it with a star, like `12*`. `show` prints the agreed times last, in the order entered, and one that's replaced keeps its place. Agreed times stay when a path is entered again or a crossing point is added.
 
 **An agreed time never shortens a clearance time.** If the geometry needs longer, from the start or after a new survey, the geometry's time is used and has no star. `agree` still replies `OK`, and the time stays in `show`, and counts again once the geometry needs no more. After its table, `clearances` names each such time, in `show`'s order:
 
     not used: agree walk main 6, the geometry needs 10 s
 
 ### Stretching
-The greens of the signals that `stretch` names grow into the changeovers, while the stages keep their times in `timing`:
+A changeover is as long as its slowest pair of movements needs, so other signals often have seconds to spare. The greens of the signals that `stretch` names grow into the changeovers, while the stages keep their times in `timing`:
 1. Each ends as late as its clearance times allow, given when the other greens start without stretching, and no later than the next stage starts.
 2. Then each starts as early as the clearance times allow, given those later ends, and no earlier than the stage before ends.
 
@@ -184,17 +185,43 @@ This goes on across the end of the cycle, and the other lights move with the gre
 
 **Stretching knows nothing of turning traffic that yields on green.** That traffic has no crossing point, so a stretched green may take the seconds in which it clears the junction, or let it start before the pedestrians that it yields to. Check those movements by hand.
 
-### Loads
-A demand is that of the movement's busiest lane, in vehicles an hour. If the movement is in several stages, enter it once or split it between them, since `signals` adds them up. Its columns are:
-- `green`: the signal's seconds of green in a cycle, flashing included.
-- `load`: demand × cycle ÷ (1,800 × green), as a percentage, rounded up. Trams and pedestrians have `-`.
-- `seconds`: each green as `START-END`, where END is the second after its last. One across the cycle's end looks like `49-27`, and one that never ends is `0-60` in a 60 s cycle.
+## How the times are worked out
+**These values haven't been checked against the RVS guidelines.**
 
-A last line, such as `overloaded: main side`, names any signals whose load is over 100%. The plan can still be approved.
+- **A clearance time** is the ending movement's amber, plus its time to clear the point, less the starting one's time to reach it. It's rounded up, and is never less than the amber. A vehicle or tram is clear when its tail has passed. Pedestrians clear the whole footpath, and enter from the nearer kerb.
+- **Amber** goes by the entering speed. A vehicle's is 3 s up to 50 km/h, 4 s up to 60, and 5 s above. A tram's is 3 s up to 30 km/h, 5 s up to 50, and 7 s above. Pedestrians have none.
+- **Green** lasts at least 8 s. The last 4 s flash, except for trams, and vehicles get 2 s of red and amber before it.
+- **The cycle,** less its changeovers, is divided in proportion to the demand of each stage's busiest movement. A movement that's in two stages in a row stays green between them.
+- **A change of plans** follows the old plan's last stage. The new plan starts as soon as all clearance times allow.
 
-`suggest` tries the plan, with its stretching, at every cycle up to 600 s, and saves nothing. If none will do, the reply is `ERR overloaded`.
+Movements conflict only if you've entered a crossing point for them. There's no "give way on green", so turning traffic that's meant to yield is entered with no crossing point, and gets no clearance time.
+
+### Changeovers
+A plan is first tried with *plain* changeovers, each of which lasts just the longest clearance time from its stage to the next. If that fits, and keeps every clearance time, across the cycle's end too, it's the plan's timing. No stage has less green that way than with longer changeovers. But a signal that's stretched, or stays green between two stages, has less changeover to use, so its load can be higher.
+
+**Otherwise all of its changeovers are *padded*, and can be longer than its greens need.** They're then as long as they would be if every stage had 8 s of green and started as early as it could. Nothing in between is tried. That happens where a clearance time outlasts the stages that it spans, so one second of cycle or a small change of demand can take several seconds from the greens.
+
+## Mistakes, removals and new releases
+### Halts
+A halt keeps the rest of a pasted script from running after a mistake. Any `ERR` in reply to `create`, a geometry edit (`path`, `unpath`, `cross`, `uncross`, `agree`, `unagree`) or a plan edit (`cycle`, `stage`, `unstage`, `stretch`, `unstretch`, `discard`) halts that connection. A refused `approve` or query doesn't.
+
+Until you type `resume`, every other command but `help` and `quit` gets `ERR halted`, with the command that was refused and its error. `resume` runs none of the skipped lines. What was open stays open, unless a `create`, `geometry` or `plan` was among those lines, in which case nothing is.
+
+A refused command saves nothing. But after `ERR unconfirmed` or no reply, the edit may have been saved, or may still be a moment later.
+
+### Removing paths and crossing points
+`unpath` removes a movement with its crossing points, and `uncross` removes all the points of a pair. Their agreed times go too. Before their `OK`, both print each line of `show` that they removed, in `show`'s order, like `agree tram side 12 # removed`. Pasting those lines back restores every clearance time and agreed time, but no approval. An `ERR` comes with no such lines, even `ERR unconfirmed`, so keep a copy of `show` if the disk is in doubt.
+
+Entering `cross` again with other distances adds a point. So to correct one, `uncross` the pair, and paste back the lines that are still right. To correct a path, just enter its `path` again, which keeps its crossing points.
+
+### New releases
+A plan counts as approved only while every light of its chart, and every clearance time of its junction, is what it was when it was approved. That's checked whenever its approval is printed, so `plans` can take a few seconds on a junction that's filled to every limit. If a new release changes one of those, or leaves the plan with no timing, the plan is "not approved". It keeps its revision, and `approve` works as usual.
+
+Approvals from releases that didn't have this check are withdrawn. Those releases can't open data once this one has saved an approval in it, so keep a copy if you may go back. The same goes for releases without `stretch`, once this one has saved a list, even if it's emptied again, and for those without `agree`, once it has saved an agreed time, even if that's taken back.
 
 ## What's proved
+The compiler proves these rules for every input, when you run `stet prove`.
+
 - **Geometry.** An accepted edit is made as it was given, and no other path, crossing point or agreed time is changed or lost. `uncross` and `unpath` remove just the agreed times of their pair or movement, and no edit leaves one for paths that don't cross.
 - **Plans.** An accepted `cycle`, `stage`, `unstage`, `stretch` or `unstretch` is made as it was given, and the rest of the plan stays as it was, in order.
 - **Clearance times.** Two movements conflict exactly if they have a crossing point. In each direction, their time is the shortest whole number of seconds that covers the amber, is enough at every point, and is no less than any agreed time.
@@ -213,19 +240,21 @@ A last line, such as `overloaded: main side`, names any signals whose load is ov
 - **Modes.** Any `create` leaves no mode. After a `geometry` or `plan`, accepted or not, no other junction is open.
 - **Halting.** After an `ERR` to `create`, a geometry edit or a plan edit, that connection saves nothing until a `resume` has been accepted.
 
-### Where the proofs stop
-They begin with a command that has been read, and end with numbers and lights that are still to be printed, or with a change that's handed to Stet's store. They take the store's word for what it does, and don't rule out a panic or an endless loop. Nothing can tell whether the geometry that was entered matches the street.
+## What's only tested
+The proofs begin with a command that has been read, and end with numbers and lights that are still to be printed, or with a change that's handed to Stet's store. They take the store's word for what it does, and don't rule out a panic or an endless loop. Nothing can tell whether the geometry that was entered matches the street.
 
-These are only tested:
-- Reading commands, that an edit goes to the junction and plan that are open, and that a query looks up the junction and plans that were asked for.
-- That a valid edit is accepted.
-- What `unpath` and `uncross` print, also while others edit, and that it can be pasted back.
-- The order of the agreed times, their stars and `not used` lines, and that what `show` prints of a geometry gives a new junction the same `clearances`. `slow/most_agreed_times.sh` enters as many as there can be.
-- That other refusals don't halt, what a halted connection replies, and that `resume` ends the halt.
-- The printed text. For generated junctions with decimal speeds and distances and with agreed times, the `clearances` and `timing` tables are checked by a separate calculation, each second of the charts is checked against the timing tables and `stretch` lists, and the `signals` table and its `overloaded` line against the chart.
-- Which error a refused command gets, and that `suggest` answers within 10 s. It takes about 3 s on the slowest junctions that were tried.
-- That the fingerprint, which is a SHA-256 hash, changes with any light or clearance time, and that other builds' data opens with the right approvals. `slow/other_builds.sh` tries that with real rebuilds.
-- The fixed times (amber, the 8 s of green, flashing, and red and amber), and the order of the lights.
-- That confirmed edits survive a crash, and that engineers can edit and approve at the same time.
+`stet test --scripts` runs the tests, and the two scripts in slow/ are run by hand. Only tests show the following:
+- Commands are read correctly, an edit goes to the junction and plan that are open, and a query looks up the junction and plans that were asked for.
+- A valid edit is accepted, and a refused command gets the right error.
+- `unpath` and `uncross` print what they remove, even while others edit, and it can be pasted back.
+- Agreed times keep their order, and have the right stars and `not used` lines. What `show` prints of a geometry gives a new junction the same `clearances`. `slow/most_agreed_times.sh` enters as many agreed times as there can be.
+- A refused `approve`, query or change of mode doesn't halt a connection. A halted one replies as described, and `resume` ends the halt.
+- The printed text is right, including the example above. For generated junctions with decimal speeds and distances and with agreed times, the `clearances` and `timing` tables are checked by a separate calculation. Each second of the charts is checked against the timing tables and `stretch` lists, and the `signals` table and its `overloaded` line against the chart.
+- `suggest` answers within 10 s. It takes about 3 s on the slowest junctions that were tried.
+- The fingerprint, which is a SHA-256 hash, changes with any light or clearance time, and other builds' data opens with the right approvals. `slow/other_builds.sh` tries that with real rebuilds.
+- The fixed times (amber, the 8 s of green, flashing, and red and amber) are those given above, and the lights come in the right order.
+- Confirmed edits survive a crash, and engineers can edit and approve at the same time.
 
 Ranges and limits are checked as each command runs. The store's rules in src/state.stet are proved, and are also checked before each change is saved.
+
+NOTES.md has the limits, and the finer rules that this page leaves out.
