@@ -93,6 +93,7 @@ pub fn of_transition(layout: Geometry, from: Plan, to: Plan) -> Transition {
 
   // The new plan starts after the first stage of the old one's second cycle.
   prove switch > 0 by {
+    // That stage ends after the first cycle does, and the new plan has to wait for it.
     prove starting[0].start == 0 and ending[old_times.periods.size].end > from.cycle
     prove timeline.are_apart(clearances, ending[old_times.periods.size], starting[0], delay)
   }

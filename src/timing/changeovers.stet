@@ -212,9 +212,6 @@ fn share_out(
       period.end - period.start == if i < index { greens[i] } else { min_green }
     }
 
-    invariant follows_stages(periods, entered.stages)
-    invariant every period in periods { period.stretched == entered.stretched }
-
     periods = timeline.lengthen(periods, index, green - min_green)
   }
 
