@@ -177,7 +177,7 @@ If the road authority has agreed a clearance time with you, enter it with `agree
     not used: agree walk main 6, the geometry needs 10 s
 
 ### Stretching
-A changeover is as long as its slowest pair of movements needs, so other signals often have seconds to spare. The greens of the signals that `stretch` names grow into the changeovers, while the stages keep their times in `timing`:
+A changeover has to be long enough for its slowest pair of movements, so other signals often have seconds to spare. The greens of the signals that `stretch` names grow into the changeovers, while the stages keep their times in `timing`:
 1. Each ends as late as its clearance times allow, given when the other greens start without stretching, and no later than the next stage starts.
 2. Then each starts as early as the clearance times allow, given those later ends, and no earlier than the stage before ends.
 
